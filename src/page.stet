@@ -1,0 +1,120 @@
+// A page's nested elements, the changes that can be made to them, and where each lands on screen.
+import ./rect { Rect }
+
+// In pixels. The limits let any area fit in an Int.
+pub type Offset = Int where -1_000_000_000 <= it <= 1_000_000_000
+pub type Length = Int where 0 <= it <= 1_000_000_000
+
+// An element's position in its Page.
+pub type Id = Size
+
+// The viewport is the first element. It clips, and all the others are inside it.
+pub const viewport: Id = 0
+
+pub type Anchor =
+  | scrolling            // moves with its parent's contents
+  | fixed                // is placed in the viewport, which alone clips it
+  | sticky(top: Offset)  // scrolls until it's this far below the top of what clips it
+
+pub data Element {
+  name: Text,
+  parent: Id = viewport,
+  x: Offset = 0,
+  y: Offset = 0,
+  width: Length,
+  height: Length,
+  scroll_x: Offset = 0,
+  scroll_y: Offset = 0,
+  z: Int = 0,
+  anchor: Anchor = :scrolling,
+  clips: Bool = false,
+  is_transparent: Bool = false,
+  is_banner: Bool = false,
+}
+
+// What a change leaves out stays as it was.
+pub type Change =
+  | scroll(x: Offset?, y: Offset?)
+  | move(x: Offset?, y: Offset?)
+  | resize(width: Length?, height: Length?)
+
+pub type Page { pub readonly elements: List<Element> }
+  claim @elements.size > 0
+  // A parent comes before its children, so no element is inside itself.
+  claim every id in 1..@elements.size { @elements[id].parent < id }
+
+pub fn Page.new(width: Length, height: Length) -> Page {
+  Page {
+    elements: [Element { name: "viewport", width, height, clips: true, is_transparent: true }],
+  }
+}
+
+pub fn Page.add(edit self, take element: Element) -> Id {
+  require element.parent < @elements.size
+
+  @elements.push(element)
+  @elements.size - 1
+}
+
+pub fn Page.apply(edit self, id: Id, change: Change) {
+  edit element = @elements[id]
+  match change {
+    :scroll(x, y) => {
+      element.scroll_x = x else element.scroll_x
+      element.scroll_y = y else element.scroll_y
+    }
+    :move(x, y) => {
+      element.x = x else element.x
+      element.y = y else element.y
+    }
+    :resize(width, height) => {
+      element.width = width else element.width
+      element.height = height else element.height
+    }
+  }
+}
+
+pub data Placement {
+  rect: Rect,   // measured from the viewport's top left corner
+  clipper: Id,  // the nearest element that clips this one
+}
+
+// Returns each element's placement, by its Id.
+pub fn Page.place(self) -> List<Placement> {
+  claim result.size == @elements.size
+  claim every id, element in @elements {
+    result[id].rect.exact_area() == element.width * element.height
+  }
+
+  screen = @elements[viewport]
+  var placements = List<Placement>()
+  placements.push(Placement { rect: Rect.at(0, 0, screen.width, screen.height), clipper: viewport })
+  for id in 1..@elements.size { placements.push(@place_one(@elements[id], placements)) }
+  placements
+}
+
+// `earlier` has to include the placements of the element's ancestors.
+fn Page.place_one(self, element: Element, earlier: [Placement]) -> Placement {
+  claim result.rect.exact_area() == element.width * element.height
+
+  if element.anchor is :fixed {
+    rect = Rect.at(element.x, element.y, element.width, element.height)
+    return Placement { rect, clipper: viewport }
+  }
+
+  parent = @elements[element.parent]
+  outer = earlier[element.parent]
+  clipper = if parent.clips { element.parent } else { outer.clipper }
+  x = outer.rect.left - parent.scroll_x + element.x
+  var y = outer.rect.top - parent.scroll_y + element.y
+
+  if element.anchor is :sticky(top) {
+    var stuck = earlier[clipper].rect.top + top
+
+    // It leaves with its parent's bottom edge. The contents of a parent that scrolls have no end.
+    if not parent.clips { stuck = min(stuck, outer.rect.bottom - element.height) }
+    y = max(y, stuck)
+  }
+
+  Placement { rect: Rect.at(x, y, element.width, element.height), clipper }
+}
