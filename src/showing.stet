@@ -1,13 +1,14 @@
 // The designers' rule for a sufficient showing, and the stopwatch that applies it to one banner.
+import json { Json }
 
 // A time since the start, or a length of time. The limit is over 31 years, and lets a time be
 // multiplied by an area.
 pub type Ms = Int where 0 <= it <= 1_000_000_000_000
 
-type Hundredths = Decimal(2)
+pub type Hundredths = Decimal(2)
 pub type Threshold = Hundredths where 0 <= it < 100
 
-pub data Rule { above_percent: Threshold, for_ms: Ms }
+pub data Rule is Json { above_percent: Threshold, for_ms: Ms }
 
 // How much of a banner can be seen, in pixels.
 pub data Sight { visible: Int, area: Int }

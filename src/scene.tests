@@ -1,0 +1,92 @@
+const banner = `{"name": "sale", "width": 10, "height": 20, "banner": true}`
+
+fn source(elements: Str = banner, events: Str = "") -> Text {
+  """
+    \{"viewport": \{"width": 800, "height": 600}, "rule": \{"above_percent": 50, "for_ms": 1000},
+     "elements": [{elements}], "events": [{events}], "end_ms": 5000}
+    """
+}
+
+fn complaint(text: Str) -> Text {
+  _ = read(text) catch mistake { return "{mistake.place}: {mistake.reason}" }
+  "accepted"
+}
+
+test "every field reaches the scene" {
+  elements = """
+    \{"name": "bar", "x": 1, "y": -2, "width": 3, "height": 4, "z": 5, "fixed": true, "clips": true},
+    \{"name": "ad", "parent": "bar", "width": 6, "height": 7, "sticky_top": 8, "transparent": true,
+     "banner": true}
+    """
+  events = """
+    \{"at_ms": 0, "do": "scroll", "y": 9},
+    \{"at_ms": 0, "do": "move", "element": "ad", "x": 10, "y": 11},
+    \{"at_ms": 5000, "do": "resize", "element": "bar", "width": 12}
+    """
+  scene = read(source(elements, events))
+  expect scene.rule == Rule { above_percent: 50, for_ms: 1000 } and scene.end_ms == 5000
+  expect scene.page.elements == [
+    Page(800, 600).elements[viewport],
+    Element { name: "bar", x: 1, y: -2, width: 3, height: 4, z: 5, anchor: :fixed, clips: true },
+    Element {
+      name: "ad",
+      parent: 1,
+      width: 6,
+      height: 7,
+      anchor: :sticky(8),
+      is_transparent: true,
+      is_banner: true,
+    },
+  ]
+  expect scene.events == [
+    Event { at_ms: 0, element: viewport, change: :scroll(none, 9) },
+    Event { at_ms: 0, element: 2, change: :move(10, 11) },
+    Event { at_ms: 5000, element: 1, change: :resize(12, none) },
+  ]
+}
+
+test "a mistake in an element is refused" {
+  (fields, expected) = each(
+    (`"name": "sale"`, `elements[1]: the name "sale" is already taken`),
+    (`"name": "viewport"`, `elements[1]: the name "viewport" is already taken`),
+    (`"name": "a", "parent": "a"`, `elements[1]: its parent "a" isn't listed before it`),
+    (
+      `"name": "a", "fixed": true, "sticky_top": 0`,
+      "elements[1]: it can't be both fixed and sticky",
+    ),
+    (`"name": "a\nb"`, "elements[1].name: can't be blank or have control characters"),
+    (`"name": " "`, "elements[1].name: can't be blank or have control characters"),
+    (`"name": "a", "x": 1000000001`, "elements[1].x: must be -1000000000 to 1000000000"),
+    (
+      `"name": "a", "clip": true`,
+      "elements[1].clip: line 2: clip isn't allowed here. Did you mean clips?",
+    ),
+  )
+  expect complaint(source("{banner}, \{{fields}, \"width\": 1, \"height\": 1}")) == expected
+}
+
+test "a mistake in an event is refused" {
+  (fields, expected) = each(
+    (`9, "do": "scroll", "y": 1`, "it's earlier than the event before it"),
+    (`5001, "do": "scroll", "y": 1`, "it's later than end_ms"),
+    (`10, "do": "scroll"`, "it needs an x or a y"),
+    (`10, "do": "move", "element": "sale"`, "it needs an x or a y"),
+    (`10, "do": "resize"`, "it needs a width or a height"),
+    (`10, "do": "move", "x": 1`, "the viewport can't move, so name an element"),
+    (`10, "do": "move", "element": "sail", "x": 1`, `there's no element named "sail"`),
+    (
+      `10, "do": "scroll", "element": "sale", "x": 1`,
+      `"sale" can't scroll unless it has "clips": true`,
+    ),
+  )
+  events = `{"at_ms": 10, "do": "scroll", "y": 1}, {"at_ms": ` + fields + "}"
+  expect complaint(source(events: events)) == "events[1]: {expected}"
+}
+
+test "a mistake in the scene as a whole is refused" {
+  expect complaint(source("")) == `elements: none of them has "banner": true`
+  expect complaint(source().replace(": 50,", ": 100,"))
+    == "rule.above_percent: must be at least 0 and less than 100"
+  expect complaint("[]") == "the scene: must be an object"
+  expect complaint("\{\n\"end") == "line 2, column 5: must be JSON, but ends too soon"
+}
