@@ -1,0 +1,55 @@
+// Adds up a banner's area over time, in pixel-milliseconds, and charges what was hidden.
+import ./frame { Culprit, Loss, View }
+import ./showing { Ms }
+
+pub data Charge {
+  pixel_ms: i128 = 0,
+  ms: Int = 0,    // how long it hid anything
+  peak: Int = 0,  // the most pixels that it hid at once
+}
+
+pub type Ledger {
+  pub readonly total: i128 = 0,
+  pub readonly visible: i128 = 0,
+  pub readonly charges: Map<Culprit, Charge> = Map(),
+}
+  // Whatever wasn't visible is charged, and only once.
+  claim @visible + @charges.values().sum(charge => charge.pixel_ms) == @total
+
+pub spec fn owed(charges: Map<Culprit, Charge>, culprit: Culprit) -> Int {
+  if charges.get(culprit) is some(charge) { charge.pixel_ms } else { 0 }
+}
+
+pub spec fn lost_to(losses: [Loss], culprit: Culprit) -> Int {
+  losses.sum(loss => if loss.culprit == culprit { loss.pixels } else { 0 })
+}
+
+// Records that the banner looked like this for a time.
+pub fn Ledger.add(edit self, view: View, ms: Ms) {
+  claim @total == old @total + view.sight.area * ms
+  claim @visible == old @visible + view.sight.visible * ms
+
+  // Nobody is charged for another's pixels.
+  claim every culprit: Culprit {
+    owed(@charges, culprit) == owed(old @charges, culprit) + lost_to(view.losses, culprit) * ms
+  }
+
+  if ms == 0 { return }  // Nobody saw it, so it mustn't set a peak.
+
+  @total += i128(view.sight.area) * ms
+  @visible += i128(view.sight.visible) * ms
+  for at, loss in view.losses {
+    invariant @charges.values().sum(charge => charge.pixel_ms)
+      == (old @charges).values().sum(charge => charge.pixel_ms)
+        + view.losses[..at].sum(each => each.pixels) * ms
+    invariant every culprit: Culprit {
+      owed(@charges, culprit)
+        == owed(old @charges, culprit) + lost_to(view.losses[..at], culprit) * ms
+    }
+
+    edit charge = @charges.get_or_insert(loss.culprit, Charge {})
+    charge.pixel_ms += i128(loss.pixels) * ms
+    charge.ms += ms
+    charge.peak = max(charge.peak, loss.pixels)
+  }
+}
