@@ -9,9 +9,9 @@ pub data Charge {
 }
 
 pub type Ledger {
-  pub readonly total: i128 = 0,
-  pub readonly visible: i128 = 0,
-  pub readonly charges: Map<Culprit, Charge> = Map(),
+  pub readonly total: i128,
+  pub readonly visible: i128,
+  pub readonly charges: Map<Culprit, Charge>,
 }
   // Whatever wasn't visible is charged, and only once.
   claim @visible + @charges.values().sum(charge => charge.pixel_ms) == @total
@@ -23,6 +23,8 @@ pub spec fn owed(charges: Map<Culprit, Charge>, culprit: Culprit) -> Int {
 pub spec fn lost_to(losses: [Loss], culprit: Culprit) -> Int {
   losses.sum(loss => if loss.culprit == culprit { loss.pixels } else { 0 })
 }
+
+pub fn Ledger.new() -> Ledger { Ledger { total: 0, visible: 0, charges: Map() } }
 
 // Records that the banner looked like this for a time.
 pub fn Ledger.add(edit self, view: View, ms: Ms) {

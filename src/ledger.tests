@@ -14,7 +14,7 @@ fn covered(side: Length, rows: Length) -> View {
 }
 
 test "a culprit is charged for its pixels, for as long as it hid them" {
-  var ledger = Ledger {}
+  var ledger = Ledger()
   ledger.add(covered(10, rows: 3), 100)
   ledger.add(covered(10, rows: 0), 50)
   ledger.add(covered(10, rows: 10), 0)
@@ -24,7 +24,7 @@ test "a culprit is charged for its pixels, for as long as it hid them" {
 }
 
 test "the largest banner can be hidden for the longest time" {
-  var ledger = Ledger {}
+  var ledger = Ledger()
   ledger.add(covered(1_000_000_000, rows: 1_000_000_000), 1_000_000_000_000)
   expect ledger.charges.get(header)?.pixel_ms == i128(1_000_000_000_000_000_000) * 1_000_000_000_000
 }

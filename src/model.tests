@@ -1,0 +1,199 @@
+// A slow and obvious version of the rules, which looks at one pixel at a time. It shares no code
+// with the program. Element 0 is the viewport.
+import random
+
+pub data Part {
+  parent: Int = 0,
+  x: Int = 0,
+  y: Int = 0,
+  width: Int,
+  height: Int,
+  scroll_x: Int = 0,
+  scroll_y: Int = 0,
+  z: Int = 0,
+  fixed: Bool = false,
+  sticky_top: Int? = none,
+  clips: Bool = false,
+  transparent: Bool = false,
+  banner: Bool = false,
+}
+
+pub type Verb = scroll | move | resize
+pub data Step { at_ms: Int, verb: Verb, part: Int, across: Int, down: Int }
+pub data World { parts: List<Part>, steps: List<Step>, percent: Int, for_ms: Int, end_ms: Int }
+
+// A crowded little page, where ties and shared edges are common.
+pub fn World.new(seed: u64) -> World {
+  var rng = random.new(seed)
+  var parts: List<Part> = [Part { width: 10, height: 10, clips: true, transparent: true }]
+  for id in 1..2 + rng.below(8) {
+    anchor = rng.below(5)
+    parts.push(Part {
+      parent: if rng.below(2) == 0 { 0 } else { rng.below(id) },
+      x: rng.below(7) - 2,
+      y: rng.below(7) - 2,
+      width: rng.below(9),
+      height: rng.below(9),
+      z: rng.below(3) - 1,
+      fixed: anchor == 0,
+      sticky_top: if anchor == 1 { rng.below(4) - 1 } else { none },
+      clips: rng.below(3) == 0,
+      transparent: rng.below(4) == 0,
+      banner: id == 1 or rng.below(2) == 0,
+    })
+  }
+
+  var steps = List<Step>(), at_ms = 0
+  for _ in 0..rng.below(10) {
+    at_ms += rng.below(3)
+    part = if rng.below(4) == 0 { 0 } else { rng.below(parts.size) }
+    verb = Verb.all[rng.below(3)]
+    if (verb is :scroll and not parts[part].clips) or (verb is :move and part == 0) { continue }
+    low = if verb is :resize { 0 } else { -3 }
+    steps.push(Step { at_ms, verb, part, across: low + rng.below(9), down: low + rng.below(9) })
+  }
+
+  World {
+    parts,
+    steps,
+    percent: 25 * rng.below(4),
+    for_ms: rng.below(5),
+    end_ms: at_ms + rng.below(4),
+  }
+}
+
+pub fn name_of(id: Int) -> Text {
+  if id == 0 { "viewport" } else { "e{id}" }
+}
+
+pub fn World.json(self) -> Text {
+  var elements = List<Text>()
+  for id, p in @parts {
+    if id == 0 { continue }
+    sticky: Text = if p.sticky_top is some(top) { "{top}" } else { "null" }
+    elements.push("""
+      \{'name': '{name_of(id)}', 'parent': '{name_of(p.parent)}', 'x': {p.x}, 'y': {p.y},
+      'width': {p.width}, 'height': {p.height}, 'z': {p.z}, 'fixed': {p.fixed}, 'clips': {p.clips},
+      'sticky_top': {sticky}, 'transparent': {p.transparent}, 'banner': {p.banner}}
+      """)
+  }
+
+  events = @steps.map(step => {
+    (across, down) = if step.verb is :resize { ("width", "height") } else { ("x", "y") }
+    """
+      \{'at_ms': {step.at_ms}, 'do': '{step.verb.name}', 'element': '{name_of(step.part)}',
+      '{across}': {step.across}, '{down}': {step.down}}
+      """
+  })
+
+  text = """
+    \{'viewport': \{'width': {@parts[0].width}, 'height': {@parts[0].height}}, 'end_ms': {@end_ms},
+    'rule': \{'above_percent': {@percent}, 'for_ms': {@for_ms}},
+    'elements': [{elements.join(",")}], 'events': [{events.join(",")}]}
+    """
+  text.replace("'", "\"")
+}
+
+// The page after its first `count` steps.
+pub fn World.after(self, count: Int) -> List<Part> {
+  var parts = copy @parts
+  for step in @steps[..count] {
+    part = parts[step.part]
+    parts[step.part] = match step.verb {
+      :scroll => Part { ..part, scroll_x: step.across, scroll_y: step.down }
+      :move => Part { ..part, x: step.across, y: step.down }
+      :resize => Part { ..part, width: step.across, height: step.down }
+    }
+  }
+
+  parts
+}
+
+// Everything that clips an element, outermost first.
+fn clippers(parts: [Part], id: Int) -> List<Int> {
+  if id == 0 { return [] }
+  if parts[id].fixed { return [0] }
+  parent = parts[id].parent
+  if parts[parent].clips { clippers(parts, parent) + [parent] } else { clippers(parts, parent) }
+}
+
+fn corner(parts: [Part], id: Int) -> (Int, Int) {
+  part = parts[id]
+  if id == 0 or part.fixed { return (part.x, part.y) }
+  parent = parts[part.parent]
+  (parent_x, parent_y) = corner(parts, part.parent)
+  var y = parent_y + part.y - parent.scroll_y
+  if part.sticky_top is some(top) {
+    line = corner(parts, clippers(parts, id).last() else panic("the viewport clips")).1 + top
+    while y < line and (parent.clips or y + part.height < parent_y + parent.height) { y += 1 }
+  }
+
+  (parent_x + part.x - parent.scroll_x, y)
+}
+
+fn holds(parts: [Part], id: Int, x: Int, y: Int) -> Bool {
+  (left, top) = corner(parts, id)
+  0 <= x - left < parts[id].width and 0 <= y - top < parts[id].height
+}
+
+fn painting_order(parts: [Part], id: Int) -> List<Int> {
+  var order: List<Int> = [id]
+  for z in -1..=1 {
+    for child in 1..parts.size {
+      if parts[child].parent == id and parts[child].z == z {
+        order.append(painting_order(parts, child))
+      }
+    }
+  }
+
+  order
+}
+
+fn fate(parts: [Part], order: [Int], banner: Int, x: Int, y: Int) -> Text {
+  for id in clippers(parts, banner) {
+    if not holds(parts, id, x, y) { return "clip {name_of(id)}" }
+  }
+
+  var seen = 0
+  for id in order {
+    is_opaque = id == banner or not parts[id].transparent
+    if is_opaque
+        and holds(parts, id, x, y)
+        and clippers(parts, id).all(c => holds(parts, c, x, y)) {
+      seen = id
+    }
+  }
+
+  if painting_order(parts, banner).has(seen) { "visible" } else { "cover {name_of(seen)}" }
+}
+
+// Counts a banner's pixels by their fate, such as "visible", "clip viewport" or "cover e3".
+pub fn fates(parts: [Part], banner: Int) -> Map<Text, Int> {
+  var counts = Map<Text, Int>()
+  order = painting_order(parts, 0)
+  (left, top) = corner(parts, banner)
+  for x in left..left + parts[banner].width {
+    for y in top..top + parts[banner].height { counts.increment(fate(parts, order, banner, x, y)) }
+  }
+
+  counts
+}
+
+// A banner's fates in each millisecond.
+pub fn World.film(self, banner: Int) -> List<Map<Text, Int>> {
+  List.filled_by(@end_ms, ms => fates(@after(@steps.count(step => step.at_ms <= ms)), banner))
+}
+
+pub fn World.qualifying(self, film: [Map<Text, Int>]) -> List<(Int, Int)> {
+  above =
+    film.map(counts => (counts.get("visible") else 0) * 100 > @percent * counts.values().sum())
+  var found = List<(Int, Int)>()
+  for from in 0..above.size {
+    for to in from + max(@for_ms, 1)..=above.size {
+      is_whole = above.get(from - 1) != true and above.get(to) != true
+      if is_whole and above[from..to].all(each => each) { found.push((from, to)) }
+    }
+  }
+
+  found
+}
