@@ -1,0 +1,95 @@
+// Puts the outcome of a replay into words.
+import unicode
+import ./frame { Culprit }
+import ./ledger { Ledger }
+import ./page { Page, viewport }
+import ./replay { Outcome }
+import ./scene { Scene }
+import ./showing { Showing, Stopwatch }
+
+pub fn summary(scene: Scene, outcomes: [Outcome]) -> Text {
+  percent = scene.rule.above_percent.text().without_trailing_zeros()
+  var text =
+    "Replayed {scene.events.size.with_noun("event", "events")} over {duration(scene.end_ms)}.\n"
+  text.add(
+    "A showing qualifies if it stays above {percent}% visible for {duration(scene.rule.for_ms)}.\n"
+  )
+  for outcome in outcomes {
+    text.add("\n{scene.page.elements[outcome.banner].name}: {showings(outcome.stopwatch)}")
+    text.add(charges(scene.page, outcome.ledger))
+  }
+
+  text
+}
+
+fn showings(stopwatch: Stopwatch) -> Text {
+  if stopwatch.showings.is_empty() { return "never above the threshold\n" }
+
+  qualifying = stopwatch.qualifying()
+  var text: Text = "no qualifying showing\n"
+  if not qualifying.is_empty() {
+    count = qualifying.size.with_noun("qualifying showing", "qualifying showings")
+    text = "{count}, {duration(qualifying.sum(each => Int(each.length())))} in all\n"
+  }
+
+  for each in qualifying { text.add("  {interval(each)}\n") }
+
+  short = stopwatch.showings.filter(each => not stopwatch.rule.is_long_enough(each))
+  if short.max_by(each => each.length()) is some(longest) {
+    count = short.size.with_noun("showing was too short:", "showings were too short. The longest:")
+    text.add("  {count} {interval(longest)}\n")
+  }
+
+  text
+}
+
+fn interval(showing: Showing) -> Text {
+  "{showing.from.with_commas()} to {duration(showing.to)} ({duration(showing.length())})"
+}
+
+// A table of where the banner's area went, with the worst culprit first.
+fn charges(page: Page, ledger: Ledger) -> Text {
+  if ledger.total == 0 { return "  It had no area, or no time passed.\n" }
+
+  var rows = List<List<Text>>()
+  rows.push(["", "share", "pixel-ms", "for", "at most"])
+  rows.push(["visible", share(ledger.visible, ledger.total), ledger.visible.text().with_commas()])
+  for entry in ledger.charges.entry_list().sorted_by(entry => -entry.value.pixel_ms) {
+    charge = entry.value
+    rows.push([
+      blame(page, entry.key),
+      share(charge.pixel_ms, ledger.total),
+      charge.pixel_ms.text().with_commas(),
+      duration(charge.ms),
+      "{charge.peak.with_commas()} px",
+    ])
+  }
+
+  rows.push(["total", share(ledger.total, ledger.total), ledger.total.text().with_commas()])
+  aligned = unicode.format_table(rows, [:left, :right, :right, :right, :right])
+  aligned.lines().map(line => "  {line}\n").join("")
+}
+
+fn blame(page: Page, culprit: Culprit) -> Text {
+  name = page.elements[culprit.element].name
+  match culprit.effect {
+    :clip if culprit.element == viewport => "off screen"
+    :clip => "clipped by {name}"
+    :cover => "covered by {name}"
+  }
+}
+
+fn duration(ms: Int) -> Text { "{ms.with_commas()} ms" }
+
+// A percentage to one place, which only reads 0 or 100 if that's exact.
+fn share(part: i128, whole: i128) -> Text {
+  require 0 <= part <= whole and whole > 0
+
+  tenths = Int((part * 1000).div_round(whole, :half_up) else panic("the whole isn't 0"))
+  if tenths == 0 and part > 0 { return "<0.1%" }
+  if tenths == 1000 and part < whole { return ">99.9%" }
+  "{tenths / 10}.{tenths % 10}%"
+}
+
+expect share(0, 7) == "0.0%" and share(2, 3) == "66.7%" and share(7, 7) == "100.0%"
+expect share(1, 5000) == "<0.1%" and share(4999, 5000) == ">99.9%"
