@@ -1,4 +1,4 @@
-// bannertime [SCENE]
+// bannertime [--events] [SCENE]
 //
 // Reads a scene, replays it and prints the report. Only this module uses ports.
 import cli
@@ -11,6 +11,7 @@ import ./scene
 // Replays a scene of page rectangles, and reports how long each banner showed and what hid it.
 data Options {
   file: cli.FileOrDash?,  // a JSON file, or else standard input
+  events: Bool,           // first list what was visible after every event
 }
 
 Options is cli.Cli { file as "SCENE" }
@@ -35,7 +36,10 @@ fn main() -> u8 {
   source = read_input(options.file) catch e { return complain(:unreadable, "{e}") }
   script = scene.read(source) catch e { return complain(:invalid_scene, "{e.place}: {e.reason}") }
   io.with_stdout(print => {
-    outcomes = replay.run(script, (_, _) => {})
+    outcomes = replay.run(script, (event, measurements) => {
+      if options.events { print(report.step(script.page, event, measurements)) }
+    })
+
     print(report.summary(script, outcomes))
   }) catch e {
     return complain(:output_lost, "the report is incomplete: {e}")

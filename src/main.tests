@@ -31,6 +31,35 @@ test "the example, from a file or from standard input" with scenarios {
   })
 }
 
+test "--events lists every event, even one that's undone at once, before the report"
+    with scenarios {
+  events = """
+    \{"at_ms": 3, "do": "move", "element": "ad", "x": 5, "y": -2},
+    \{"at_ms": 3, "do": "resize", "element": "ad", "width": 0},
+    \{"at_ms": 9, "do": "scroll", "y": 4}
+    """
+  listing = """
+    At the start
+      ad: 100 of 100 px visible (100.0%)
+
+    At 3 ms, move ad to x 5, y -2
+      ad: 40 of 100 px visible (40.0%); 60 off screen
+
+    At 3 ms, resize ad to width 0
+      ad: 0 of 0 px visible
+
+    At 9 ms, scroll viewport to y 4
+      ad: 0 of 0 px visible
+
+
+    """
+  input = one_banner(10, events, 9)
+  with_tool(() => {
+    summary = run_command("", input: input).stdout
+    expect run_command("--events", input: input) == CommandResult { stdout: listing + summary }
+  })
+}
+
 test "several showings, some of them too short" with scenarios {
   events = scrolls([(5, 10), (6, 0), (8, 9), (9, 8), (13, 10), (14, 0)])
   with_tool(() => {

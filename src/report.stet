@@ -3,8 +3,8 @@ import unicode
 import ./frame { Culprit }
 import ./ledger { Ledger }
 import ./page { Page, viewport }
-import ./replay { Outcome }
-import ./scene { Scene }
+import ./replay { Measurement, Outcome }
+import ./scene { Event, Scene }
 import ./showing { Showing, Stopwatch }
 
 pub fn summary(scene: Scene, outcomes: [Outcome]) -> Text {
@@ -68,6 +68,39 @@ fn charges(page: Page, ledger: Ledger) -> Text {
   rows.push(["total", share(ledger.total, ledger.total), ledger.total.text().with_commas()])
   aligned = unicode.format_table(rows, [:left, :right, :right, :right, :right])
   aligned.lines().map(line => "  {line}\n").join("")
+}
+
+// What could be seen of each banner after an event, or at the start if there's none.
+pub fn step(page: Page, event: Event?, measurements: [Measurement]) -> Text {
+  var text: Text = if event is some(latest) { heading(page, latest) } else { "At the start\n" }
+  for each in measurements {
+    sight = each.view.sight
+    text.add("  {page.elements[each.banner].name}: ")
+    text.add("{sight.visible.with_commas()} of {sight.area.with_commas()} px visible")
+    if sight.area > 0 { text.add(" ({share(sight.visible, sight.area)})") }
+    for loss in each.view.losses {
+      text.add("; {loss.pixels.with_commas()} {blame(page, loss.culprit)}")
+    }
+
+    text.add("\n")
+  }
+
+  text + "\n"
+}
+
+fn heading(page: Page, event: Event) -> Text {
+  name = page.elements[event.element].name
+  action = match event.change {
+    :scroll(x, y) => "scroll {name} to {given([("x", x), ("y", y)])}"
+    :move(x, y) => "move {name} to {given([("x", x), ("y", y)])}"
+    :resize(width, height) => "resize {name} to {given([("width", width), ("height", height)])}"
+  }
+
+  "At {duration(event.at_ms)}, {action}\n"
+}
+
+fn given(fields: [(Str, Int?)]) -> Text {
+  fields.filter_map(((label, value)) => value.map(number => "{label} {number}")).join(", ")
 }
 
 fn blame(page: Page, culprit: Culprit) -> Text {
