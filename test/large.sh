@@ -1,0 +1,65 @@
+#!/bin/sh
+# Runs large and extreme scenes through the built program, $PROGRAM, and checks answers that can be
+# worked out by hand.
+set -eu
+
+# replay SIDE END_MS ELEMENTS EVENTS. The last two are awk code that calls element() and event().
+replay() {
+  awk -v side="$1" -v end_ms="$2" '
+    function element(name, x, y, width, height, more) {
+      printf "%s{\"name\": \"%s\", \"x\": %d, \"y\": %d, \"width\": %d, \"height\": %d%s}\n",
+        (elements++ ? "," : ""), name, x, y, width, height, more
+    }
+    function event(at_ms, y) {
+      printf "%s{\"at_ms\": %d, \"do\": \"scroll\", \"y\": %d}\n", (events++ ? "," : ""), at_ms, y
+    }
+    BEGIN {
+      banner = ", \"banner\": true"
+      printf "{\"viewport\": {\"width\": %s, \"height\": %s}, \"end_ms\": %s,", side, side, end_ms
+      printf "\"rule\": {\"above_percent\": 50, \"for_ms\": 1000}, \"elements\": ["
+      '"$3"'
+      printf "], \"events\": ["
+      '"$4"'
+      print "]}"
+    }' > scene.json
+  "$PROGRAM" scene.json > out
+}
+
+expect_line() {
+  grep -qE -- "$1" out || { echo "expected '$1', but got: $(head -n 40 out)"; exit 1; }
+}
+
+# Five minutes of scrolling, 5 px every 16 ms, past 5,000 tiles, of which 200 are banners. Tile 2500
+# starts at y 50,000, and is more than half in view for scrolls of 49,055 to 49,945.
+replay 1000 320000 '
+  element("header", 0, 0, 1000, 100, ", \"sticky_top\": 0, \"z\": 1")
+  for (i = 0; i < 5000; i++) element("tile" i, i % 5 * 200, int(i / 5) * 100, 200, 100, i % 25 ? "" : banner)
+' 'for (i = 0; i < 20000; i++) event(i * 16, i * 5)'
+expect_line '^tile2500: 1 qualifying showing, 2,864 ms in all$'
+
+# 100,000 clips, one inside another, each a pixel narrower.
+replay 200000 1000 '
+  element("box0", 0, 0, 200000, 1, "")
+  for (i = 1; i <= 100000; i++) element("box" i, 0, 0, 200000 - i, 1, ", \"clips\": true, \"parent\": \"box" (i - 1) "\"")
+  element("ad", 0, 0, 200000, 1, banner ", \"parent\": \"box100000\"")
+' ''
+expect_line '^ad: never above the threshold$'
+expect_line '^  visible +50.0% +100,000,000$'
+
+# A lattice of 600 bars, which cuts what is left of the banner into 90,000 pieces.
+replay 3000 1000 '
+  element("ad", 0, 0, 3000, 3000, banner)
+  for (i = 0; i < 300; i++) {
+    element("row" i, 0, i * 10, 3000, 1, "")
+    element("column" i, i * 10, 0, 1, 3000, "")
+  }
+' ''
+expect_line '^  visible +81.0% +7,290,000,000$'
+
+# The largest banner for the longest time, with one pixel covered.
+replay 1000000000 1000000000000 '
+  element("ad", 0, 0, 1000000000, 1000000000, banner)
+  element("speck", 999999999, 999999999, 1000000000, 1000000000, "")
+' ''
+expect_line '^  visible +>99.9% +999,999,999,999,999,999,000,000,000,000$'
+expect_line '^  covered by speck +<0.1% +1,000,000,000,000 '
