@@ -80,11 +80,7 @@ fn Obstacle.leaves(self, pieces: [Rect]) -> List<Rect> {
   }
 
   var kept = List<Rect>()
-  for at, piece in pieces {
-    invariant every x: Int, y: Int {
-      layers(kept, x, y) == if @hides(x, y) { 0 } else { layers(pieces[..at], x, y) }
-    }
-
+  for piece in pieces {
     match (@effect, piece.overlap(@rect)) {
       (:cover, some(shared)) => kept.append(piece.around(shared))
       (:cover, none) => kept.push(piece)

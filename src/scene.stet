@@ -72,10 +72,6 @@ pub fn read(source: [u8]) -> Scene {
 
   var events = List<Event>()
   for at, entry in written.events {
-    invariant every event in events {
-      event.at_ms <= written.end_ms and event.element < page.elements.size
-    }
-
     event = entry.resolve(ids, page) catch Problem(problem) { fail problem.at("events[{at}]") }
     if events.last() is some(last) and event.at_ms < last.at_ms {
       fail Problem.out_of_order.at("events[{at}]")

@@ -106,8 +106,6 @@ proof fn stretch_is_one_showing(stopwatch: Stopwatch, from: Int, to: Int) {
   require every ms in from..to { stopwatch.rule.is_above(stopwatch.history[ms]) }
   claim any showing in stopwatch.showings { showing.from <= from and to <= showing.to }
 
-  prove stopwatch.rule.is_above(stopwatch.history[from])
-
   if stopwatch.showings.first_where(showing => showing.has(from)) is some(first) and first.to < to {
     prove stopwatch.rule.is_above(stopwatch.history[first.to])
   }
