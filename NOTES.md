@@ -4,7 +4,8 @@
 - **Is exactly the threshold enough?** SPEC.md says "above", so it isn't: half of a banner doesn't
   pass a 50% rule. Advertising standards usually say "at least".
 - **Who is charged for a pixel that several things hide?** Only one of them: the viewport if the
-  pixel is off screen, or else the outermost box that clips it, or else the topmost box over it.
+  pixel is off screen, or else the outermost element that clips it, or else the topmost one over it.
+  So a header isn't charged for what a pop-up above it hides too.
 - **Does a cover that comes and goes within one millisecond interrupt a showing?** No. Of several
   events at the same time, only the page that the last one leaves is ever on screen.
 
@@ -15,3 +16,20 @@
 4. A showing qualifies only if it stays above the threshold for the whole required time.
 5. No showing that lasted long enough is missed, cut short or counted twice.
 6. A scene with a mistake in it is refused, and never gives a report.
+
+## Other rules
+- Events take effect at once, with no animation. Those at the same time apply in the order listed.
+- `--events` lists a state that lasts no time, but it adds nothing to the showings or the charges.
+- A showing that's still going at `end_ms` ends there, and qualifies only if it's long enough by then.
+- The threshold is a share of the banner's current size. A banner with no area is never above it.
+- A scroll isn't limited to the size of the contents, and may be negative.
+- A cover is charged by its own name, so a header's logo is charged apart from the header.
+- A banner covers other banners as any element does, unless it's transparent or inside them.
+- A fixed element keeps its parent's place in the stacking order.
+- A sticky element whose parent clips, as the viewport does, is never pushed off.
+- Banners are reported in the order listed, and charges from the largest down.
+- A share is rounded to one place, but reads 0.0% or 100.0% only if that's exact. The rule is
+  applied to exact counts.
+- These are mistakes too: an unknown field, no banner, an element named `viewport`, a name that's
+  blank or has control characters, an element that's both fixed and sticky, a move of the viewport,
+  and an event that has no values or comes after `end_ms`. Only the first mistake is reported.
