@@ -19,8 +19,15 @@ pub data Part {
 }
 
 pub type Verb = scroll | move | resize
-pub data Step { at_ms: Int, verb: Verb, part: Int, across: Int, down: Int }
-pub data World { parts: List<Part>, steps: List<Step>, percent: Int, for_ms: Int, end_ms: Int }
+pub data Step { at_ms: Int, verb: Verb, part: Int, across: Int?, down: Int? }
+
+pub data World {
+  parts: List<Part>,
+  steps: List<Step>,
+  threshold: Int,  // in hundredths of a percent
+  for_ms: Int,
+  end_ms: Int,
+}
 
 // A crowded little page, where ties and shared edges are common.
 pub fn World.new(seed: u64) -> World {
@@ -44,22 +51,45 @@ pub fn World.new(seed: u64) -> World {
   }
 
   var steps = List<Step>(), at_ms = 0
-  for _ in 0..rng.below(10) {
+  for _ in 0..rng.below(30) {
     at_ms += rng.below(3)
     part = if rng.below(4) == 0 { 0 } else { rng.below(parts.size) }
     verb = Verb.all[rng.below(3)]
     if (verb is :scroll and not parts[part].clips) or (verb is :move and part == 0) { continue }
     low = if verb is :resize { 0 } else { -3 }
-    steps.push(Step { at_ms, verb, part, across: low + rng.below(9), down: low + rng.below(9) })
+    left_out = rng.below(3)
+    across: Int? = if left_out == 0 { none } else { low + rng.below(9) }
+    down: Int? = if left_out == 1 { none } else { low + rng.below(9) }
+    steps.push(Step { at_ms, verb, part, across, down })
   }
 
-  World {
-    parts,
-    steps,
-    percent: 25 * rng.below(4),
-    for_ms: rng.below(5),
-    end_ms: at_ms + rng.below(4),
+  world = World { parts, steps, threshold: 0, for_ms: rng.below(8), end_ms: at_ms + rng.below(4) }
+  World { ..world, threshold: world.pick_threshold(edit rng) }
+}
+
+// A round threshold, any threshold, or one within a hundredth of a share that a banner really has.
+fn World.pick_threshold(self, edit rng: random.Rng) -> Int {
+  counts = fates(@after(rng.below(@steps.size + 1)), 1)
+  reached = visible(counts) * 10_000 / max(area(counts), 1)
+  match rng.below(3) {
+    0 => 2500 * rng.below(4)
+    1 => rng.below(10_000)
+    else => (reached + rng.below(3) - 1).clamp(0, 9999)
   }
+}
+
+// The values that a step gives, with their names.
+pub fn Step.values(self) -> List<(Text, Int)> {
+  var values = List<(Text, Int)>()
+  if @across is some(n) {
+    values.push((if @verb is :resize { "width" } else { "x" }, n))
+  }
+
+  if @down is some(n) {
+    values.push((if @verb is :resize { "height" } else { "y" }, n))
+  }
+
+  values
 }
 
 pub fn name_of(id: Int) -> Text {
@@ -79,16 +109,16 @@ pub fn World.json(self) -> Text {
   }
 
   events = @steps.map(step => {
-    (across, down) = if step.verb is :resize { ("width", "height") } else { ("x", "y") }
+    values = step.values().map(((name, n)) => "'{name}': {n}").join(", ")
     """
       \{'at_ms': {step.at_ms}, 'do': '{step.verb.name}', 'element': '{name_of(step.part)}',
-      '{across}': {step.across}, '{down}': {step.down}}
+      {values}}
       """
   })
 
   text = """
     \{'viewport': \{'width': {@parts[0].width}, 'height': {@parts[0].height}}, 'end_ms': {@end_ms},
-    'rule': \{'above_percent': {@percent}, 'for_ms': {@for_ms}},
+    'rule': \{'above_percent': {@threshold / 100}.{(@threshold % 100).zero_pad(2)}, 'for_ms': {@for_ms}},
     'elements': [{elements.join(",")}], 'events': [{events.join(",")}]}
     """
   text.replace("'", "\"")
@@ -98,11 +128,16 @@ pub fn World.json(self) -> Text {
 pub fn World.after(self, count: Int) -> List<Part> {
   var parts = copy @parts
   for step in @steps[..count] {
-    part = parts[step.part]
-    parts[step.part] = match step.verb {
-      :scroll => Part { ..part, scroll_x: step.across, scroll_y: step.down }
-      :move => Part { ..part, x: step.across, y: step.down }
-      :resize => Part { ..part, width: step.across, height: step.down }
+    edit part = parts[step.part]
+    for (name, n) in step.values() {
+      match (step.verb, name[..]) {
+        (:scroll, "x") => part.scroll_x = n
+        (:scroll, _) => part.scroll_y = n
+        (:move, "x") => part.x = n
+        (:move, _) => part.y = n
+        (:resize, "width") => part.width = n
+        (:resize, _) => part.height = n
+      }
     }
   }
 
@@ -179,14 +214,17 @@ pub fn fates(parts: [Part], banner: Int) -> Map<Text, Int> {
   counts
 }
 
+pub fn visible(counts: Map<Text, Int>) -> Int { counts.get("visible") else 0 }
+
+pub fn area(counts: Map<Text, Int>) -> Int { counts.values().sum() }
+
 // A banner's fates in each millisecond.
 pub fn World.film(self, banner: Int) -> List<Map<Text, Int>> {
   List.filled_by(@end_ms, ms => fates(@after(@steps.count(step => step.at_ms <= ms)), banner))
 }
 
 pub fn World.qualifying(self, film: [Map<Text, Int>]) -> List<(Int, Int)> {
-  above =
-    film.map(counts => (counts.get("visible") else 0) * 100 > @percent * counts.values().sum())
+  above = film.map(counts => visible(counts) * 10_000 > @threshold * area(counts))
   var found = List<(Int, Int)>()
   for from in 0..above.size {
     for to in from + max(@for_ms, 1)..=above.size {

@@ -29,6 +29,22 @@ test "a change keeps what it leaves out, and a resize keeps the top left corner"
   expect page.place().map(each => each.rect) == [Rect.at(0, 0, 400, 600), Rect.at(1, 9, 50, 70)]
 }
 
+test "a change that gives one value keeps the other" {
+  before = Element { ..square(5), x: 1, y: 2, scroll_x: 3, scroll_y: 4, height: 6, clips: true }
+  (change, after) = each(
+    (Change.scroll(0, none), Element { ..before, scroll_x: 0 }),
+    (Change.scroll(none, 0), Element { ..before, scroll_y: 0 }),
+    (Change.move(0, none), Element { ..before, x: 0 }),
+    (Change.move(none, 0), Element { ..before, y: 0 }),
+    (Change.resize(0, none), Element { ..before, width: 0 }),
+    (Change.resize(none, 0), Element { ..before, height: 0 }),
+  )
+  var page = Page(800, 600)
+  panel = page.add(before)
+  page.apply(panel, change)
+  expect page.elements[panel] == after
+}
+
 test "a fixed element ignores its parent's position, scrolling and clip" {
   var page = Page(800, 600)
   panel = page.add(Element { ..square(100), x: 50, y: 50, clips: true })

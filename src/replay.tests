@@ -32,8 +32,8 @@ test "showings and charges agree with looking at each millisecond" (seed: u64) {
     film = world.film(outcome.banner)
     expect outcome.stopwatch.qualifying().map(each => (Int(each.from), Int(each.to)))
       == world.qualifying(film)
-    expect outcome.ledger.total == film.sum(counts => counts.values().sum())
-    expect outcome.ledger.visible == film.sum(counts => counts.get("visible") else 0)
+    expect outcome.ledger.total == film.sum(model.area)
+    expect outcome.ledger.visible == film.sum(model.visible)
     for culprit, charge in outcome.ledger.charges {
       pixels = film.filter_map(counts => counts.get(label(culprit)))
       expect charge.pixel_ms == pixels.sum()
