@@ -27,9 +27,12 @@
 - A banner covers other banners as any element does, unless it's transparent or inside them.
 - A fixed element keeps its parent's place in the stacking order.
 - A sticky element whose parent clips, as the viewport does, is never pushed off.
-- Banners are reported in the order listed, and charges from the largest down.
-- A share is rounded to one place, but reads 0.0% or 100.0% only if that's exact. The rule is
-  applied to exact counts.
+- Banners are reported in the order listed, and charges from the largest down. Of equal charges,
+  the one that began first is listed first, and then they go in the order of blame.
+- `--events` lists what hid a banner in the order of blame.
+- If several showings that were too short are equally long, the first is named as the longest.
+- A share is rounded to one place, and a half goes up, but it reads 0.0% or 100.0% only if that's
+  exact. The rule is applied to exact counts.
 - These are mistakes too: an unknown field, no banner, an element named `viewport`, a name that's
   blank or has control characters, an element that's both fixed and sticky, a move of the viewport,
   and an event that has no values or comes after `end_ms`. Only the first mistake is reported.

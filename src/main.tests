@@ -1,6 +1,8 @@
 // These tests run the real main on a simulated machine.
 import tasks
 import server/scenarios { CommandResult, run_command, start_command }
+import ./model { World }
+import ./model_report
 
 const shop_json: [u8] = embed "../examples/shop.json"
 const shop_report: [u8] = embed "../examples/shop.txt"
@@ -28,6 +30,16 @@ test "the example, from a file or from standard input" with scenarios {
     expect run_command("shop.json") == expected
     expect run_command("", input: shop_json.utf8_lossy()) == expected
     expect run_command("-", input: shop_json.utf8_lossy()) == expected
+  })
+}
+
+test "all that's printed agrees with the model" (seed: u64) with scenarios {
+  world = World(seed)
+  expected = model_report.report(world)
+  with_tool(() => {
+    expect run_command("", input: world.json()) == CommandResult { stdout: expected }
+    expect run_command("--events", input: world.json())
+      == CommandResult { stdout: model_report.listing(world) + expected }
   })
 }
 
@@ -77,6 +89,22 @@ test "several showings, some of them too short" with scenarios {
         total       100.0%     2,000
 
       """
+  })
+}
+
+test "the longest of the short showings is named wherever it comes, or the first in a tie"
+    with scenarios {
+  // The three showings begin at 0, 10 and 20 ms.
+  (ends, longest) = each(
+    ([4, 13, 22], "0 to 4 ms (4 ms)"),
+    ([2, 14, 23], "10 to 14 ms (4 ms)"),
+    ([3, 12, 24], "20 to 24 ms (4 ms)"),
+    ([1, 13, 23], "10 to 13 ms (3 ms)"),
+  )
+  events = scrolls([(ends[0], 10), (10, 0), (ends[1], 10), (20, 0), (ends[2], 10)])
+  with_tool(() => {
+    printed = run_command("", input: one_banner(10, events, 30)).stdout
+    expect printed.lines()[4] == "  3 showings were too short. The longest: {longest}"
   })
 }
 

@@ -214,6 +214,16 @@ pub fn fates(parts: [Part], banner: Int) -> Map<Text, Int> {
   counts
 }
 
+pub fn World.banners(self) -> List<Int> {
+  List.filled_by(@parts.size, id => Int(id)).filter(id => @parts[id].banner)
+}
+
+// The fates that a banner's hidden pixels could have: its clips, and then covers from the top down.
+pub fn World.order_of_blame(self, banner: Int) -> List<Text> {
+  clippers(@parts, banner).map(id => "clip {name_of(id)}")
+    + painting_order(@parts, 0).reversed().map(id => "cover {name_of(id)}")
+}
+
 pub fn visible(counts: Map<Text, Int>) -> Int { counts.get("visible") else 0 }
 
 pub fn area(counts: Map<Text, Int>) -> Int { counts.values().sum() }
@@ -223,15 +233,20 @@ pub fn World.film(self, banner: Int) -> List<Map<Text, Int>> {
   List.filled_by(@end_ms, ms => fates(@after(@steps.count(step => step.at_ms <= ms)), banner))
 }
 
-pub fn World.qualifying(self, film: [Map<Text, Int>]) -> List<(Int, Int)> {
+// Every whole stretch of time above the threshold, however short.
+pub fn World.showings(self, film: [Map<Text, Int>]) -> List<(Int, Int)> {
   above = film.map(counts => visible(counts) * 10_000 > @threshold * area(counts))
   var found = List<(Int, Int)>()
   for from in 0..above.size {
-    for to in from + max(@for_ms, 1)..=above.size {
+    for to in from + 1..=above.size {
       is_whole = above.get(from - 1) != true and above.get(to) != true
       if is_whole and above[from..to].all(each => each) { found.push((from, to)) }
     }
   }
 
   found
+}
+
+pub fn World.qualifying(self, film: [Map<Text, Int>]) -> List<(Int, Int)> {
+  @showings(film).filter(((from, to)) => to - from >= @for_ms)
 }

@@ -126,3 +126,7 @@ fn share(part: i128, whole: i128) -> Text {
 
 expect share(0, 7) == "0.0%" and share(2, 3) == "66.7%" and share(7, 7) == "100.0%"
 expect share(1, 5000) == "<0.1%" and share(4999, 5000) == ">99.9%"
+
+// A half goes up, whether the digit before it is even or odd.
+expect share(1, 16) == "6.3%" and share(3, 16) == "18.8%"
+expect share(1, 2000) == "0.1%" and share(1, 2001) == "<0.1%" and share(1999, 2000) == ">99.9%"
