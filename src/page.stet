@@ -56,7 +56,22 @@ pub fn Page.add(edit self, take element: Element) -> Id {
   @elements.size - 1
 }
 
+pub spec fn Element.after(self, change: Change) -> Element {
+  match change {
+    :scroll(x, y) => Element { ..self, scroll_x: x else @scroll_x, scroll_y: y else @scroll_y }
+    :move(x, y) => Element { ..self, x: x else @x, y: y else @y }
+    :resize(w, h) => Element { ..self, width: w else @width, height: h else @height }
+  }
+}
+
+pub spec fn Page.after(self, id: Id, change: Change) -> Page {
+  element = @elements.get(id) else return self
+  Page { elements: @elements.with_item_at(id, element.after(change)) }
+}
+
 pub fn Page.apply(edit self, id: Id, change: Change) {
+  claim self == (old self).after(id, change)
+
   edit element = @elements[id]
   match change {
     :scroll(x, y) => {
@@ -74,6 +89,55 @@ pub fn Page.apply(edit self, id: Id, change: Change) {
   }
 }
 
+// The nearest element that clips this one.
+pub spec fn Page.clipper_of(self, id: Int) -> Id {
+  claim result == viewport or result < id < @elements.size
+  decreases id
+
+  if not 0 < id < @elements.size or @elements[id].anchor is :fixed { return viewport }
+  parent = @elements[id].parent
+  if @elements[parent].clips { parent } else { @clipper_of(parent) }
+}
+
+// Where an element's left edge is on screen.
+pub spec fn Page.left_of(self, id: Int) -> Int {
+  decreases id
+
+  if not 0 < id < @elements.size { return 0 }
+  element = @elements[id]
+  if element.anchor is :fixed { return element.x }
+  @left_of(element.parent) + element.x - @elements[element.parent].scroll_x
+}
+
+// Where an element's top edge is on screen.
+pub spec fn Page.top_of(self, id: Int) -> Int {
+  decreases id
+
+  if not 0 < id < @elements.size { return 0 }
+  element = @elements[id]
+  parent = @elements[element.parent]
+  scrolled = @top_of(element.parent) + element.y - parent.scroll_y
+  match element.anchor {
+    :fixed => element.y
+    :scrolling => scrolled
+    :sticky(top) => {
+      line = @top_of(@clipper_of(id)) + top
+      lowest = @top_of(element.parent) + parent.height - element.height
+      max(scrolled, if parent.clips { line } else { min(line, lowest) })
+    }
+  }
+}
+
+// Whether the placement is where this element belongs.
+pub spec fn Page.is_placed(self, id: Int, placement: Placement) -> Bool {
+  @elements.get(id) is some(element)
+    and placement.rect.left == @left_of(id)
+    and placement.rect.top == @top_of(id)
+    and placement.rect.right == @left_of(id) + element.width
+    and placement.rect.bottom == @top_of(id) + element.height
+    and placement.clipper == @clipper_of(id)
+}
+
 pub data Placement {
   rect: Rect,   // measured from the viewport's top left corner
   clipper: Id,  // the nearest element that clips this one
@@ -82,6 +146,7 @@ pub data Placement {
 // Returns each element's placement, by its Id.
 pub fn Page.place(self) -> List<Placement> {
   claim result.size == @elements.size
+  claim every id, placement in result { @is_placed(id, placement) }
   claim every id, element in @elements {
     result[id].rect.exact_area() == element.width * element.height
   }
@@ -89,7 +154,13 @@ pub fn Page.place(self) -> List<Placement> {
   screen = @elements[viewport]
   var placements = List<Placement>()
   placements.push(Placement { rect: Rect.at(0, 0, screen.width, screen.height), clipper: viewport })
-  for id in 1..@elements.size { placements.push(@place_one(@elements[id], placements)) }
+  for id in 1..@elements.size {
+    invariant placements.size == id
+    invariant every done, placement in placements { @is_placed(done, placement) }
+
+    placements.push(@place_one(@elements[id], placements))
+  }
+
   placements
 }
 
