@@ -2,33 +2,162 @@
 // children by their z, each with all that's inside it. A tie goes by the order of the page.
 import ./page { Id, Page, viewport }
 
+part proofs/painting_order
+
+// Whether an element is `outer` itself, or is among its contents at any depth.
+pub spec fn is_inside(page: Page, id: Int, outer: Int) -> Bool {
+  claim if result { outer <= id }
+  decreases id
+
+  id == outer or (0 < id < page.elements.size and is_inside(page, page.elements[id].parent, outer))
+}
+
+pub spec fn is_higher_sibling(page: Page, upper: Int, lower: Int) -> Bool {
+  if not (0 < upper < page.elements.size and 0 < lower < page.elements.size) { return false }
+  (a, b) = (page.elements[upper], page.elements[lower])
+  a.parent == b.parent and (a.z > b.z or (a.z == b.z and upper > lower))
+}
+
+// Whether two elements are in different branches of the page, and `upper` is in the higher one.
+pub spec fn is_in_higher_branch(page: Page, upper: Int, lower: Int) -> Bool {
+  any a in 1..page.elements.size, b in 1..page.elements.size {
+    is_higher_sibling(page, a, b) and is_inside(page, upper, a) and is_inside(page, lower, b)
+  }
+}
+
+pub spec fn is_painted_after(page: Page, upper: Int, lower: Int) -> Bool {
+  is_in_higher_branch(page, upper, lower) or (upper != lower and is_inside(page, upper, lower))
+}
+
 pub type Stacking {
   pub readonly topmost_first: List<Id>,
   ranks: List<Int>,   // how many elements are painted before each one
   counts: List<Int>,  // how many elements each is made of, itself included
 }
 
+// Whether this is the page's order. An element and its contents take up a run of ranks, which is
+// inside its parent's run, and comes after those of its lower siblings.
+pub spec fn Stacking.fits(self, page: Page) -> Bool {
+  size = page.elements.size
+  @ranks.size == size
+    and @counts.size == size
+    and (every count in @counts { count >= 1 })
+    and (every id in 1..size {
+      parent = page.elements[id].parent
+      @ranks[parent] < @ranks[id] and @ranks[id] + @counts[id] <= @ranks[parent] + @counts[parent]
+    })
+    and (every a in 1..size, b in 1..size {
+      if is_higher_sibling(page, a, b) { @ranks[a] >= @ranks[b] + @counts[b] }
+    })
+    and (every id in @topmost_first { id < size })
+    and (every id in 0..size { @topmost_first.has(id) })
+    and (every i in 0..@topmost_first.size, j in i + 1..@topmost_first.size {
+      @topmost_first[i] != @topmost_first[j]
+        and @ranks[@topmost_first[i]] >= @ranks[@topmost_first[j]]
+    })
+}
+
 pub fn Stacking.new(page: Page) -> Stacking {
+  claim result.fits(page)
+
+  ids = List.filled_by(page.elements.size, id => Id(id))
+  counts = count_contents(page)
+  within_parent = rank_within_parents(page, counts, ids.sorted_by(id => page.elements[id].z))
+
+  var ranks = copy within_parent
+  for id in 1..page.elements.size {
+    invariant ranks.size == within_parent.size
+    invariant every done in 1..id {
+      ranks[done] == ranks[page.elements[done].parent] + within_parent[done]
+    }
+
+    invariant every rest in id..ranks.size { ranks[rest] == within_parent[rest] }
+
+    ranks[id] += ranks[page.elements[id].parent]
+  }
+
+  Stacking { topmost_first: ids.sorted_by(id => -ranks[id]), ranks, counts }
+}
+
+// Returns how many elements each is made of, itself included.
+fn count_contents(page: Page) -> List<Int> {
+  claim are_counts(page, result)
+
   elements = page.elements
   var counts = List.filled(elements.size, 1)
-  for id in reverse 1..elements.size { counts[elements[id].parent] += counts[id] }
+  for id in reverse 1..elements.size {
+    invariant counts.size == elements.size and every count in counts { count >= 1 }
+    invariant every parent in 0..elements.size {
+      counts[parent]
+        == 1 + range_list(id, elements.size).sum(child => weight(page, counts, parent, child))
+    }
 
-  // Each child is first ranked within its parent, after the parent itself and the lower siblings.
-  ids = List.filled_by(elements.size, id => Id(id))
+    spec before = counts
+    counts[elements[id].parent] += counts[id]
+    prove every parent in 0..elements.size {
+      range_list(id, elements.size).sum(child => weight(page, counts, parent, child))
+        == weight(page, before, parent, id)
+          + range_list(id + 1, elements.size).sum(child => weight(page, before, parent, child))
+    } by {
+      later_weights_are_kept(page, before, counts, parent, id)
+    }
+  }
+
+  counts
+}
+
+// Ranks each child within its parent, after the parent itself and the lower siblings.
+fn rank_within_parents(page: Page, counts: [Int], lowest_first: [Id]) -> List<Int> {
+  proved require are_counts(page, counts) and is_by_z(page, lowest_first)
+  claim result.size == counts.size
+  claim every id in 1..counts.size {
+    result[id] >= 1 and result[id] + counts[id] <= counts[page.elements[id].parent]
+  }
+
+  claim every a in 1..counts.size, b in 1..counts.size {
+    if is_higher_sibling(page, a, b) { result[a] >= result[b] + counts[b] }
+  }
+
+  elements = page.elements
   var ranks = List.filled(elements.size, 0), painted = List.filled(elements.size, 1)
-  for id in ids.sorted_by(id => elements[id].z) {
+  for at, id in lowest_first {
+    invariant ranks.size == counts.size and painted.size == counts.size
+    invariant every parent in 0..counts.size {
+      painted[parent] >= 1
+        and painted[parent]
+          == 1 + lowest_first[..at].sum(child => weight(page, counts, parent, child))
+    }
+
+    invariant every done in lowest_first[..at] {
+      done == viewport
+        or (ranks[done] >= 1 and ranks[done] + counts[done] <= painted[elements[done].parent])
+    }
+
+    invariant every i in 0..at, j in 0..at {
+      (a, b) = (lowest_first[i], lowest_first[j])
+      if is_higher_sibling(page, a, b) { ranks[a] >= ranks[b] + counts[b] }
+    }
+
     if id == viewport { continue }
     ranks[id] = painted[elements[id].parent]
     painted[elements[id].parent] += counts[id]
   }
 
-  for id in 1..elements.size { ranks[id] += ranks[elements[id].parent] }
+  prove every parent in 0..counts.size { painted[parent] == counts[parent] } by {
+    order_keeps_weights(page, counts, lowest_first, parent)
+  }
 
-  Stacking { topmost_first: ids.sorted_by(id => -ranks[id]), ranks, counts }
+  ranks
 }
 
 // Whether `upper` is painted after `lower` and all that's inside it. So an element's own contents
 // aren't over it: they're part of it.
 pub fn Stacking.is_over(self, upper: Id, lower: Id) -> Bool {
+  claim every page: Page {
+    if @fits(page) { result == is_in_higher_branch(page, upper, lower) }
+  } by {
+    ranks_give_order(self, page, upper, lower)
+  }
+
   @ranks[upper] >= @ranks[lower] + @counts[lower]
 }

@@ -1,0 +1,140 @@
+// Why comparing two ranks gives the same answer as comparing branches of the page.
+part of stacking
+
+// What an element adds to the count of `parent`.
+spec fn weight(page: Page, counts: [Int], parent: Int, id: Int) -> Int {
+  if 0 < id < page.elements.size and id < counts.size and page.elements[id].parent == parent {
+    counts[id]
+  } else {
+    0
+  }
+}
+
+spec fn are_counts(page: Page, counts: [Int]) -> Bool {
+  counts.size == page.elements.size and every parent in 0..counts.size {
+    counts[parent] >= 1
+      and counts[parent]
+        == 1 + range_list(1, counts.size).sum(child => weight(page, counts, parent, child))
+  }
+}
+
+// Each element is listed once, after its lower siblings.
+spec fn is_by_z(page: Page, ids: [Id]) -> Bool {
+  is_permutation(ids.map(id => Int(id)), range_list(0, page.elements.size))
+    and (every id in ids { id < page.elements.size })
+    and (every id in 0..page.elements.size { ids.has(id) })
+    and every i in 0..ids.size, j in i + 1..ids.size {
+      ids[i] != ids[j] and not is_higher_sibling(page, ids[i], ids[j])
+    }
+}
+
+proof fn later_weights_are_kept(page: Page, before: [Int], after: [Int], parent: Int, id: Int) {
+  require before.size == after.size == page.elements.size and 0 < id < before.size
+  require every later in id..before.size { after[later] == before[later] }
+  claim range_list(id, before.size).sum(child => weight(page, after, parent, child))
+    == weight(page, before, parent, id)
+      + range_list(id + 1, before.size).sum(child => weight(page, before, parent, child))
+
+  sum_same(
+    range_list(id, before.size),
+    child => weight(page, after, parent, child),
+    child => weight(page, before, parent, child),
+  )
+}
+
+proof fn order_keeps_weights(page: Page, counts: [Int], ids: [Id], parent: Int) {
+  require is_by_z(page, ids)
+  claim ids.sum(child => weight(page, counts, parent, child))
+    == range_list(1, page.elements.size).sum(child => weight(page, counts, parent, child))
+
+  permutation_sum(
+    ids.map(id => Int(id)),
+    range_list(0, page.elements.size),
+    child => weight(page, counts, parent, child),
+  )
+}
+
+proof fn run_is_inside(stacking: Stacking, page: Page, id: Int, outer: Int) {
+  require stacking.fits(page) and 0 <= id < page.elements.size and 0 <= outer
+  require is_inside(page, id, outer)
+  claim id == outer or stacking.ranks[outer] < stacking.ranks[id]
+  claim stacking.ranks[id] + stacking.counts[id] <= stacking.ranks[outer] + stacking.counts[outer]
+  decreases id
+
+  if id != outer {
+    run_is_inside(stacking, page, page.elements[id].parent, outer)
+  }
+}
+
+// The child of `outer` that leads to `id`.
+spec fn branch(page: Page, id: Int, outer: Int) -> Int {
+  claim if id != outer and is_inside(page, id, outer) {
+    0 < result < page.elements.size
+      and page.elements[result].parent == outer
+      and is_inside(page, id, result)
+  }
+
+  decreases id
+
+  if not 0 < id < page.elements.size or page.elements[id].parent == outer { return id }
+  branch(page, page.elements[id].parent, outer)
+}
+
+proof fn all_are_inside_the_viewport(page: Page, id: Int) {
+  require 0 <= id < page.elements.size
+  claim is_inside(page, id, viewport)
+  decreases id
+
+  if id > 0 { all_are_inside_the_viewport(page, page.elements[id].parent) }
+}
+
+// Walks down from an element that holds both, to where their branches part.
+proof fn one_comes_first(page: Page, a: Int, b: Int, outer: Int) {
+  require 0 <= a < page.elements.size and 0 <= b < page.elements.size
+  require is_inside(page, a, outer) and is_inside(page, b, outer)
+  claim a == b or is_painted_after(page, a, b) or is_painted_after(page, b, a)
+  decreases page.elements.size - outer
+
+  if a != outer and b != outer {
+    (to_a, to_b) = (branch(page, a, outer), branch(page, b, outer))
+    if to_a == to_b {
+      one_comes_first(page, a, b, to_a)
+    } else {
+      prove is_higher_sibling(page, to_a, to_b) or is_higher_sibling(page, to_b, to_a)
+    }
+  }
+}
+
+proof fn higher_branch_ranks_higher(stacking: Stacking, page: Page, upper: Int, lower: Int) {
+  require stacking.fits(page)
+  require 0 <= upper < page.elements.size and 0 <= lower < page.elements.size
+  claim if is_in_higher_branch(page, upper, lower) {
+    stacking.ranks[upper] >= stacking.ranks[lower] + stacking.counts[lower]
+  }
+
+  prove every a in 1..page.elements.size, b in 1..page.elements.size {
+    if is_higher_sibling(page, a, b) and is_inside(page, upper, a) and is_inside(page, lower, b) {
+      stacking.ranks[upper] >= stacking.ranks[lower] + stacking.counts[lower]
+    }
+  } by {
+    run_is_inside(stacking, page, upper, a)
+    run_is_inside(stacking, page, lower, b)
+  }
+}
+
+proof fn ranks_give_order(stacking: Stacking, page: Page, upper: Int, lower: Int) {
+  require stacking.fits(page)
+  require 0 <= upper < page.elements.size and 0 <= lower < page.elements.size
+  claim is_in_higher_branch(page, upper, lower)
+    == (stacking.ranks[upper] >= stacking.ranks[lower] + stacking.counts[lower])
+  claim is_painted_after(page, upper, lower) == (stacking.ranks[upper] > stacking.ranks[lower])
+  claim upper == lower or stacking.ranks[upper] != stacking.ranks[lower]
+
+  all_are_inside_the_viewport(page, upper)
+  all_are_inside_the_viewport(page, lower)
+  one_comes_first(page, upper, lower, viewport)
+  higher_branch_ranks_higher(stacking, page, upper, lower)
+  higher_branch_ranks_higher(stacking, page, lower, upper)
+  if is_inside(page, upper, lower) { run_is_inside(stacking, page, upper, lower) }
+  if is_inside(page, lower, upper) { run_is_inside(stacking, page, lower, upper) }
+}
