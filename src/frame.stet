@@ -1,9 +1,12 @@
 // The page as it stands at one moment, and what can be seen of a banner in it.
 import ./exposure { Effect, Obstacle }
 import ./page { Id, Page, Placement, viewport }
+import ./pixels { hides, holds, is_blamed_before, is_clipped_by, is_drawn_at }
 import ./rect { Rect }
 import ./showing { Sight }
-import ./stacking { Stacking }
+import ./stacking { Stacking, is_in_higher_branch, is_painted_after }
+
+part proofs/blame
 
 // An element that hides pixels, and how. Those that the viewport clips are off screen.
 pub data Culprit { element: Id, effect: Effect }
@@ -17,17 +20,30 @@ pub type View { pub readonly sight: Sight, pub readonly losses: List<Loss> }
 
 data Suspect { element: Id, obstacle: Obstacle }
 
+fn Suspect.culprit(self) -> Culprit { Culprit { element: @element, effect: @obstacle.effect } }
+
 pub type Frame {
+  pub readonly page: ProofOnly<Page>,
   stacking: read Stacking,
   pub readonly placements: List<Placement>,
   covers: List<Suspect>,  // what's on screen of each opaque element, topmost first
 }
+  claim @stacking.fits(@page)
+  claim @placements.size == @page.elements.size
+  claim every id, placement in @placements { @page.is_placed(id, placement) }
+  claim are_covers(@page, @covers)
 
 pub fn Frame.new(page: Page, stacking: Stacking) -> Frame {
+  proved require stacking.fits(page)
+  claim result.page == page
+
   placements = page.place()
 
   var unclipped: List<Rect?> = [placements[viewport].rect]
-  for placement in placements[1..] {
+  for at, placement in placements[1..] {
+    invariant unclipped.size == at + 1
+    invariant every id, rect in unclipped { is_drawn_part(page, id, rect) }
+
     unclipped.push(
       if unclipped[placement.clipper] is some(window) {
         placement.rect.overlap(window)
@@ -37,14 +53,26 @@ pub fn Frame.new(page: Page, stacking: Stacking) -> Frame {
     )
   }
 
+  proof stacking.lists_all_from_the_top(page)
   var covers = List<Suspect>()
-  for element in stacking.topmost_first {
+  for at, element in stacking.topmost_first {
+    invariant every cover in covers { is_cover(page, cover) }
+    invariant every cover in covers, rest in stacking.topmost_first[at..] {
+      is_before(page, cover.element, rest)
+    }
+
+    invariant every i in 0..covers.size, j in i + 1..covers.size {
+      is_before(page, covers[i].element, covers[j].element)
+    }
+
+    invariant every done in stacking.topmost_first[..at] { is_listed_if_drawn(page, covers, done) }
+
     if unclipped[element] is some(rect) and not page.elements[element].is_transparent {
       covers.push(Suspect { element, obstacle: Obstacle { effect: :cover, rect } })
     }
   }
 
-  Frame { stacking, placements, covers }
+  Frame { page: proof_only(page), stacking, placements, covers }
 }
 
 pub fn Frame.view(self, banner: Id) -> View {
@@ -57,8 +85,7 @@ pub fn Frame.view(self, banner: Id) -> View {
   var losses = List<Loss>()
   for at, pixels in measured.hidden {
     if pixels == 0 { continue }
-    culprit = Culprit { element: suspects[at].element, effect: suspects[at].obstacle.effect }
-    losses.push(Loss { culprit, pixels })
+    losses.push(Loss { culprit: suspects[at].culprit(), pixels })
   }
 
   View { sight: Sight { visible: measured.visible, area: rect.area() }, losses }
@@ -67,20 +94,73 @@ pub fn Frame.view(self, banner: Id) -> View {
 // Lists what may hide the banner, in the order of blame: its clips from the outermost in, and then
 // its covers from the top down. So a pop-up isn't charged for a pixel that was cut off anyway.
 fn Frame.suspects(self, banner: Id) -> List<Suspect> {
-  var suspects = List<Suspect>(), element = banner
-  while element != viewport {
-    element = @placements[element].clipper
-    obstacle = Obstacle { effect: :clip, rect: @placements[element].rect }
-    suspects.push(Suspect { element, obstacle })
-  }
+  require banner < @placements.size
+  claim are_suspects(@page, banner, result)
 
-  suspects.reverse()
-
+  var suspects = @clips_around(banner)
+  spec clips = suspects
   rect = @placements[banner].rect
-  for cover in @covers {
-    if not @stacking.is_over(cover.element, banner) { break }
+  for at, cover in @covers {
+    invariant every suspect in suspects { is_faithful(@page, banner, suspect) }
+    invariant is_in_order(@page, suspects)
+    invariant every suspect in suspects, rest in @covers[at..] { precedes(@page, suspect, rest) }
+    invariant every clip in clips { suspects.has(clip) }
+    invariant every done in @covers[..at] {
+      is_listed_if_hiding(@page, banner, suspects, done.culprit())
+    }
+
+    if not @stacking.is_over(cover.element, banner) {
+      prove every rest in @covers[at..] {
+        not is_in_higher_branch(@page, rest.element, banner)
+      } by {
+        @stacking.later_is_over_too(@page, cover.element, rest.element, banner)
+      }
+
+      break
+    }
+
     if rect.overlap(cover.obstacle.rect) is not none { suspects.push(cover) }
   }
 
   suspects
+}
+
+// Lists all that clips the banner, from the outermost in.
+fn Frame.clips_around(self, banner: Id) -> List<Suspect> {
+  require banner < @placements.size
+  claim every clip in result {
+    clip.obstacle.effect is :clip and is_faithful(@page, banner, clip)
+  }
+
+  claim every id in 0..banner {
+    if is_clipped_by(@page, banner, id) {
+      any clip in result { clip.element == id }
+    }
+  }
+
+  claim every i in 0..result.size, j in i + 1..result.size { result[i].element < result[j].element }
+
+  var clips = List<Suspect>(), element = banner
+  while element != viewport {
+    invariant element <= banner
+    invariant every clip in clips {
+      clip.element >= element and clip.obstacle.effect is :clip and is_faithful(@page, banner, clip)
+    }
+
+    invariant every id in 0..banner {
+      is_clipped_by(@page, banner, id)
+        == (is_clipped_by(@page, element, id) or any clip in clips { clip.element == id })
+    }
+
+    invariant every i in 0..clips.size, j in i + 1..clips.size {
+      clips[i].element > clips[j].element
+    }
+
+    element = @placements[element].clipper
+    obstacle = Obstacle { effect: :clip, rect: @placements[element].rect }
+    clips.push(Suspect { element, obstacle })
+  }
+
+  clips.reverse()
+  clips
 }

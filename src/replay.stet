@@ -31,8 +31,10 @@ pub fn run<E>(scene: Scene, observe: fn(Event?, [Measurement]) fails E) -> List<
   observe(none, measurements)
   for event in scene.events {
     invariant every outcome in outcomes { outcome.stopwatch.rule == scene.rule }
+    invariant stacking.fits(page)
 
     hold(edit outcomes, measurements, event.at_ms)
+    proof stacking.survives(page, event.element, event.change)
     page.apply(event.element, event.change)
     measurements = measure(page, stacking, outcomes)
     observe(event, measurements)
@@ -43,6 +45,8 @@ pub fn run<E>(scene: Scene, observe: fn(Event?, [Measurement]) fails E) -> List<
 }
 
 fn measure(page: Page, stacking: Stacking, outcomes: [Outcome]) -> List<Measurement> {
+  proved require stacking.fits(page)
+
   now = Frame(page, stacking)
   outcomes.map(outcome => Measurement { banner: outcome.banner, view: now.view(outcome.banner) })
 }

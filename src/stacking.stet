@@ -1,6 +1,6 @@
 // The order in which a page's elements are painted. A parent is painted first, and then its
 // children by their z, each with all that's inside it. A tie goes by the order of the page.
-import ./page { Id, Page, viewport }
+import ./page { Change, Id, Page, viewport }
 
 part proofs/painting_order
 
@@ -38,6 +38,8 @@ pub type Stacking {
 // Whether this is the page's order. An element and its contents take up a run of ranks, which is
 // inside its parent's run, and comes after those of its lower siblings.
 pub spec fn Stacking.fits(self, page: Page) -> Bool {
+  opaque
+
   size = page.elements.size
   @ranks.size == size
     and @counts.size == size
@@ -160,4 +162,39 @@ pub fn Stacking.is_over(self, upper: Id, lower: Id) -> Bool {
   }
 
   @ranks[upper] >= @ranks[lower] + @counts[lower]
+}
+
+pub proof fn Stacking.lists_all_from_the_top(self, page: Page) {
+  require @fits(page)
+  claim every id in @topmost_first { id < page.elements.size }
+  claim every id in 0..page.elements.size { @topmost_first.has(id) }
+  claim every i in 0..@topmost_first.size, j in i + 1..@topmost_first.size {
+    is_painted_after(page, @topmost_first[i], @topmost_first[j])
+      and not is_painted_after(page, @topmost_first[j], @topmost_first[i])
+  } by {
+    ranks_give_order(self, page, @topmost_first[i], @topmost_first[j])
+    ranks_give_order(self, page, @topmost_first[j], @topmost_first[i])
+  }
+}
+
+// What's painted after something that's over `lower` is over it too.
+pub proof fn Stacking.later_is_over_too(self, page: Page, later: Id, upper: Id, lower: Id) {
+  require @fits(page) and every id in [later, upper, lower] { id < page.elements.size }
+  claim if is_painted_after(page, later, upper) and is_in_higher_branch(page, upper, lower) {
+    is_in_higher_branch(page, later, lower)
+  }
+
+  ranks_give_order(self, page, later, upper)
+  ranks_give_order(self, page, upper, lower)
+  ranks_give_order(self, page, later, lower)
+}
+
+pub proof fn Stacking.survives(self, page: Page, id: Id, change: Change) {
+  require @fits(page)
+  claim @fits(page.after(id, change))
+
+  changed = page.after(id, change)
+  prove every at, element in changed.elements {
+    element.parent == page.elements[at].parent and element.z == page.elements[at].z
+  }
 }

@@ -1,0 +1,84 @@
+// What becomes of each of a banner's pixels on a page. This is the definition that the claims hold
+// the program to, and none of it runs.
+import ./frame { Culprit }
+import ./page { Page, viewport }
+import ./stacking { is_in_higher_branch, is_painted_after }
+
+// The columns and rows of the screen that an element takes up, before anything hides it.
+pub spec fn columns(page: Page, id: Int) -> [Int] {
+  element = page.elements.get(id) else return []
+  range_list(page.left_of(id), page.left_of(id) + element.width)
+}
+
+pub spec fn rows(page: Page, id: Int) -> [Int] {
+  element = page.elements.get(id) else return []
+  range_list(page.top_of(id), page.top_of(id) + element.height)
+}
+
+pub spec fn holds(page: Page, id: Int, x: Int, y: Int) -> Bool {
+  page.elements.get(id) is some(element)
+    and page.left_of(id) <= x < page.left_of(id) + element.width
+    and page.top_of(id) <= y < page.top_of(id) + element.height
+}
+
+// Whether `clipper` is the nearest element that clips this one, or one of those further out.
+pub spec fn is_clipped_by(page: Page, id: Int, clipper: Int) -> Bool {
+  claim if result { 0 <= clipper < id }
+  decreases id
+
+  if id <= viewport { return false }
+  page.clipper_of(id) == clipper or is_clipped_by(page, page.clipper_of(id), clipper)
+}
+
+// Whether the element has this pixel, and nothing cuts it off.
+pub spec fn is_drawn_at(page: Page, id: Int, x: Int, y: Int) -> Bool {
+  decreases id
+
+  holds(page, id, x, y) and (id == viewport or is_drawn_at(page, page.clipper_of(id), x, y))
+}
+
+pub spec fn hides(page: Page, culprit: Culprit, banner: Int, x: Int, y: Int) -> Bool {
+  id = culprit.element
+  match culprit.effect {
+    :clip => is_clipped_by(page, banner, id) and not holds(page, id, x, y)
+    :cover => page.elements.get(id) is some(element)
+      and not element.is_transparent
+      and is_in_higher_branch(page, id, banner)
+      and is_drawn_at(page, id, x, y)
+  }
+}
+
+// The order of blame: clips from the outermost in, and then covers from the top down.
+pub spec fn is_blamed_before(page: Page, a: Culprit, b: Culprit) -> Bool {
+  match (a.effect, b.effect) {
+    (:clip, :clip) => a.element < b.element  // An element is listed before its contents.
+    (:clip, :cover) => true
+    (:cover, :clip) => false
+    (:cover, :cover) => is_painted_after(page, a.element, b.element)
+  }
+}
+
+pub spec fn is_visible(page: Page, banner: Int, x: Int, y: Int) -> Bool {
+  every culprit: Culprit { not hides(page, culprit, banner, x, y) }
+}
+
+pub spec fn is_to_blame(page: Page, culprit: Culprit, banner: Int, x: Int, y: Int) -> Bool {
+  hides(page, culprit, banner, x, y) and every other: Culprit {
+    if hides(page, other, banner, x, y) { not is_blamed_before(page, other, culprit) }
+  }
+}
+
+pub spec fn all_pixels(page: Page, banner: Int) -> Int {
+  element = page.elements.get(banner) else return 0
+  element.width * element.height
+}
+
+pub spec fn visible_pixels(page: Page, banner: Int) -> Int {
+  rows(page, banner).sum(y => columns(page, banner).count(x => is_visible(page, banner, x, y)))
+}
+
+pub spec fn blamed_pixels(page: Page, banner: Int, culprit: Culprit) -> Int {
+  rows(page, banner).sum(y => {
+    columns(page, banner).count(x => is_to_blame(page, culprit, banner, x, y))
+  })
+}
