@@ -17,6 +17,22 @@ pub type View { pub readonly sight: Sight, pub readonly losses: List<Loss> }
   // Visible and hidden pixels always add up to the banner's area.
   claim @sight.visible + @losses.sum(loss => loss.pixels) == @sight.area
   claim @sight.visible >= 0 and every loss in @losses { loss.pixels > 0 }
+  claim every i in 0..@losses.size, j in i + 1..@losses.size {
+    @losses[i].culprit != @losses[j].culprit
+  }
+
+pub spec fn lost_to(losses: [Loss], culprit: Culprit) -> Int {
+  losses.sum(loss => if loss.culprit == culprit { loss.pixels } else { 0 })
+}
+
+// Whether these are the counts that looking at each of the banner's pixels would give.
+pub spec fn View.is_of(self, page: Page, banner: Int) -> Bool {
+  @sight.area == pixels.all_pixels(page, banner)
+    and @sight.visible == pixels.visible_pixels(page, banner)
+    and every culprit: Culprit {
+      lost_to(@losses, culprit) == pixels.blamed_pixels(page, banner, culprit)
+    }
+}
 
 data Suspect { element: Id, obstacle: Obstacle }
 
@@ -77,18 +93,61 @@ pub fn Frame.new(page: Page, stacking: Stacking) -> Frame {
 
 pub fn Frame.view(self, banner: Id) -> View {
   claim result.sight.area == @placements[banner].rect.exact_area()
+  claim result.is_of(@page, banner)
 
   rect = @placements[banner].rect
   suspects = @suspects(banner)
-  measured = exposure.measure(rect, suspects.map(suspect => suspect.obstacle))
+  obstacles = suspects.map(suspect => suspect.obstacle)
+  measured = exposure.measure(rect, obstacles)
+  proof clear_pixels_are_visible(@page, banner, rect, suspects, obstacles)
+  prove every at, suspect in suspects {
+    measured.hidden[at] == pixels.blamed_pixels(@page, banner, suspect.culprit())
+  } by {
+    taken_pixels_are_blamed(@page, banner, rect, suspects, obstacles, at)
+  }
 
-  var losses = List<Loss>()
-  for at, pixels in measured.hidden {
-    if pixels == 0 { continue }
-    losses.push(Loss { culprit: suspects[at].culprit(), pixels })
+  losses = list_losses(suspects, measured.hidden)
+  prove every culprit: Culprit {
+    lost_to(losses, culprit) == pixels.blamed_pixels(@page, banner, culprit)
+  } by {
+    others_are_blameless(@page, banner, @placements[banner], suspects, culprit)
   }
 
   View { sight: Sight { visible: measured.visible, area: rect.area() }, losses }
+}
+
+// Leaves out the suspects that hid nothing.
+fn list_losses(suspects: [Suspect], hidden: [Int]) -> List<Loss> {
+  proved require hidden.size == suspects.size and every count in hidden { count >= 0 }
+  proved require every i in 0..suspects.size, j in i + 1..suspects.size {
+    suspects[i].culprit() != suspects[j].culprit()
+  }
+
+  claim result.sum(loss => loss.pixels) == hidden.sum() and every loss in result { loss.pixels > 0 }
+  claim every i in 0..result.size, j in i + 1..result.size {
+    result[i].culprit != result[j].culprit
+  }
+
+  claim every at, suspect in suspects { lost_to(result, suspect.culprit()) == hidden[at] }
+  claim every culprit: Culprit {
+    lost_to(result, culprit) == 0 or any suspect in suspects { suspect.culprit() == culprit }
+  }
+
+  var losses = List<Loss>()
+  for at, count in hidden {
+    invariant every loss in losses, rest in suspects[at..] { loss.culprit != rest.culprit() }
+    invariant every done in 0..at { lost_to(losses, suspects[done].culprit()) == hidden[done] }
+    invariant every culprit: Culprit {
+      lost_to(losses, culprit) == 0
+        or any suspect in suspects[..at] { suspect.culprit() == culprit }
+    }
+
+    if count > 0 {
+      losses.push(Loss { culprit: suspects[at].culprit(), pixels: count })
+    }
+  }
+
+  losses
 }
 
 // Lists what may hide the banner, in the order of blame: its clips from the outermost in, and then

@@ -1,5 +1,5 @@
 // Adds up a banner's area over time, in pixel-milliseconds, and charges what was hidden.
-import ./frame { Culprit, Loss, View }
+import ./frame { Culprit, View, lost_to }
 import ./showing { Ms }
 
 pub data Charge {
@@ -18,10 +18,6 @@ pub type Ledger {
 
 pub spec fn owed(charges: Map<Culprit, Charge>, culprit: Culprit) -> Int {
   if charges.get(culprit) is some(charge) { charge.pixel_ms } else { 0 }
-}
-
-pub spec fn lost_to(losses: [Loss], culprit: Culprit) -> Int {
-  losses.sum(loss => if loss.culprit == culprit { loss.pixels } else { 0 })
 }
 
 pub fn Ledger.new() -> Ledger { Ledger { total: 0, visible: 0, charges: Map() } }

@@ -198,3 +198,13 @@ pub proof fn Stacking.survives(self, page: Page, id: Id, change: Change) {
     element.parent == page.elements[at].parent and element.z == page.elements[at].z
   }
 }
+
+pub proof fn is_not_painted_after_itself(page: Page, id: Int) {
+  claim not is_painted_after(page, id, id)
+
+  prove every a in 1..page.elements.size, b in 1..page.elements.size {
+    if is_higher_sibling(page, a, b) { not (is_inside(page, id, a) and is_inside(page, id, b)) }
+  } by {
+    siblings_share_nothing(page, a, b, id)
+  }
+}

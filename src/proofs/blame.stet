@@ -72,3 +72,112 @@ spec fn are_suspects(page: Page, banner: Int, suspects: [Suspect]) -> Bool {
     and (every culprit: Culprit { is_listed_if_hiding(page, banner, suspects, culprit) })
     and is_in_order(page, suspects)
 }
+
+// What `exposure.measure` is given for a banner.
+spec fn is_measured(
+  page: Page,
+  banner: Int,
+  rect: Rect,
+  suspects: [Suspect],
+  obstacles: [Obstacle],
+) -> Bool {
+  page.is_placed(banner, Placement { rect, clipper: page.clipper_of(banner) })
+    and are_suspects(page, banner, suspects)
+    and obstacles.size == suspects.size
+    and every at, suspect in suspects { obstacles[at] == suspect.obstacle }
+}
+
+proof fn clear_pixels_are_visible(
+  page: Page,
+  banner: Int,
+  rect: Rect,
+  suspects: [Suspect],
+  obstacles: [Obstacle],
+) {
+  require is_measured(page, banner, rect, suspects, obstacles)
+  claim exposure.clear_pixels(rect, obstacles) == pixels.visible_pixels(page, banner)
+
+  prove every y in rect.top..rect.bottom, x in rect.left..rect.right {
+    exposure.is_clear(obstacles, x, y) == pixels.is_visible(page, banner, x, y)
+  } by {
+    prove holds(page, banner, x, y)
+  }
+}
+
+proof fn taken_pixels_are_blamed(
+  page: Page,
+  banner: Int,
+  rect: Rect,
+  suspects: [Suspect],
+  obstacles: [Obstacle],
+  at: Int,
+) {
+  require is_measured(page, banner, rect, suspects, obstacles) and 0 <= at < suspects.size
+  claim exposure.pixels_taken(rect, obstacles[..at], obstacles[at])
+    == pixels.blamed_pixels(page, banner, suspects[at].culprit())
+
+  prove every y in rect.top..rect.bottom, x in rect.left..rect.right {
+    (exposure.is_clear(obstacles[..at], x, y) and obstacles[at].hides(x, y))
+      == pixels.is_to_blame(page, suspects[at].culprit(), banner, x, y)
+  } by {
+    first_to_hide_is_to_blame(page, banner, suspects, at, x, y)
+  }
+}
+
+proof fn first_to_hide_is_to_blame(
+  page: Page,
+  banner: Int,
+  suspects: [Suspect],
+  at: Int,
+  x: Int,
+  y: Int,
+) {
+  require are_suspects(page, banner, suspects) and 0 <= at < suspects.size
+  require holds(page, banner, x, y) and is_on_grid(x, y)
+  claim pixels.is_to_blame(page, suspects[at].culprit(), banner, x, y)
+    == (suspects[at].obstacle.hides(x, y)
+      and every i in 0..at { not suspects[i].obstacle.hides(x, y) })
+
+  prove every suspect in suspects {
+    suspect.obstacle.hides(x, y) == hides(page, suspect.culprit(), banner, x, y)
+  }
+
+  prove every other: Culprit {
+    if hides(page, other, banner, x, y) {
+      any suspect in suspects { suspect.culprit() == other }
+    }
+  } by {
+    prove is_listed_if_hiding(page, banner, suspects, other)
+  }
+
+  prove every i in at..suspects.size {
+    not is_blamed_before(page, suspects[i].culprit(), suspects[at].culprit())
+  } by {
+    stacking.is_not_painted_after_itself(page, suspects[at].element)
+  }
+}
+
+proof fn others_are_blameless(
+  page: Page,
+  banner: Int,
+  placement: Placement,
+  suspects: [Suspect],
+  culprit: Culprit,
+) {
+  require page.is_placed(banner, placement) and are_suspects(page, banner, suspects)
+  claim pixels.blamed_pixels(page, banner, culprit) == 0
+    or any suspect in suspects { suspect.culprit() == culprit }
+
+  prove is_listed_if_hiding(page, banner, suspects, culprit)
+
+  if is_harmless(page, banner, culprit) {
+    prove every y in pixels.rows(page, banner) {
+      pixels.columns(page, banner).count(x => pixels.is_to_blame(page, culprit, banner, x, y)) == 0
+    }
+  }
+}
+
+// `every x: Int` only covers 64 bits, as the corners of a Rect do.
+spec fn is_on_grid(x: Int, y: Int) -> Bool {
+  Int.min_value() <= x <= Int.max_value() and Int.min_value() <= y <= Int.max_value()
+}

@@ -138,3 +138,11 @@ proof fn ranks_give_order(stacking: Stacking, page: Page, upper: Int, lower: Int
   if is_inside(page, upper, lower) { run_is_inside(stacking, page, upper, lower) }
   if is_inside(page, lower, upper) { run_is_inside(stacking, page, lower, upper) }
 }
+
+proof fn siblings_share_nothing(page: Page, a: Int, b: Int, id: Int) {
+  require is_higher_sibling(page, a, b)
+  claim not (is_inside(page, id, a) and is_inside(page, id, b))
+  decreases id
+
+  if 0 < id < page.elements.size { siblings_share_nothing(page, a, b, page.elements[id].parent) }
+}
