@@ -1,18 +1,54 @@
 // Plays a scene's events in order, and measures every banner after each.
-import ./frame { Frame, View }
-import ./ledger { Ledger }
+import ./frame { Culprit, Frame, View, lost_to }
+import ./ledger { Ledger, charge_of }
 import ./page { Id, Page }
+import ./pixels { all_pixels, blamed_pixels, visible_pixels }
 import ./scene { Event, Scene }
 import ./showing { Ms, Stopwatch }
 import ./stacking { Stacking }
+
+part proofs/timeline
 
 pub data Outcome { banner: Id, stopwatch: Stopwatch, ledger: Ledger }
 
 pub data Measurement { banner: Id, view: View }
 
+// Whether the history is that of the page as it stood in each millisecond before `end`.
+pub spec fn Outcome.has_true_history(self, scene: Scene, end: Int) -> Bool {
+  @stopwatch.now == end and every ms, sight in @stopwatch.history {
+    sight.visible == visible_pixels(scene.page_at(ms), @banner)
+      and sight.area == all_pixels(scene.page_at(ms), @banner)
+  }
+}
+
+// Whether the totals are those of the same pages.
+pub spec fn Outcome.has_true_totals(self, scene: Scene, end: Int) -> Bool {
+  @ledger.total == range_list(0, end).sum(ms => all_pixels(scene.page_at(ms), @banner))
+    and @ledger.visible == range_list(0, end).sum(ms => visible_pixels(scene.page_at(ms), @banner))
+}
+
+// Whether a culprit is charged for just the pixels that it was to blame for in those pages.
+pub spec fn Outcome.has_true_charge(self, scene: Scene, end: Int, culprit: Culprit) -> Bool {
+  charge = charge_of(@ledger.charges, culprit)
+  charge.pixel_ms == range_list(0, end).sum(ms => blamed_at(scene, ms, @banner, culprit))
+    and charge.ms == range_list(0, end).count(ms => blamed_at(scene, ms, @banner, culprit) > 0)
+    and (every ms in 0..end { blamed_at(scene, ms, @banner, culprit) <= charge.peak })
+    and (charge.peak == 0
+      or any ms in 0..end { blamed_at(scene, ms, @banner, culprit) == charge.peak })
+}
+
+pub spec fn blamed_at(scene: Scene, ms: Int, banner: Int, culprit: Culprit) -> Int {
+  blamed_pixels(scene.page_at(ms), banner, culprit)
+}
+
 // Returns an outcome for each banner, in the page's order. `observe` is given the measurements at
 // the start, with no event, and then after each event.
 pub fn run<E>(scene: Scene, observe: fn(Event?, [Measurement]) fails E) -> List<Outcome> {
+  // Every banner gets one outcome, and nothing else does.
+  claim if succeeds {
+    result.map(outcome => Int(outcome.banner)) == banners(scene.page)
+  }
+
   // Every banner is timed to the very end, by the scene's own rule.
   claim if succeeds {
     every outcome in result {
@@ -20,32 +56,59 @@ pub fn run<E>(scene: Scene, observe: fn(Event?, [Measurement]) fails E) -> List<
     }
   }
 
-  var page = copy scene.page, outcomes = List<Outcome>()
-  for banner, element in page.elements {
-    if not element.is_banner { continue }
-    outcomes.push(Outcome { banner, stopwatch: Stopwatch(scene.rule), ledger: Ledger() })
+  claim if succeeds {
+    every outcome in result {
+      outcome.has_true_history(scene, scene.end_ms)
+        and outcome.has_true_totals(scene, scene.end_ms)
+        and every culprit: Culprit { outcome.has_true_charge(scene, scene.end_ms, culprit) }
+    }
   }
 
+  var page = copy scene.page, outcomes = start(scene)
   stacking = Stacking(page)  // No event changes it.
   var measurements = measure(page, stacking, outcomes)
   observe(none, measurements)
-  for event in scene.events {
-    invariant every outcome in outcomes { outcome.stopwatch.rule == scene.rule }
-    invariant stacking.fits(page)
+  for at, event in scene.events {
+    invariant page == scene.page_after(at) and stacking.fits(page)
+    invariant outcomes.map(outcome => Int(outcome.banner)) == banners(scene.page)
+    invariant are_views(measurements, page, outcomes)
+    invariant every outcome in outcomes { outcome.is_true(scene, time_after(scene, at)) }
 
+    spec before = outcomes
     hold(edit outcomes, measurements, event.at_ms)
+    proof all_stay_true(scene, at, measurements, before, outcomes)
     proof stacking.survives(page, event.element, event.change)
     page.apply(event.element, event.change)
     measurements = measure(page, stacking, outcomes)
     observe(event, measurements)
   }
 
+  spec before = outcomes
   hold(edit outcomes, measurements, scene.end_ms)
+  proof all_stay_true(scene, scene.events.size, measurements, before, outcomes)
+  outcomes
+}
+
+pub spec fn banners(page: Page) -> [Int] {
+  range_list(0, page.elements.size).filter(id => page.elements.get(id)?.is_banner == true)
+}
+
+fn start(scene: Scene) -> List<Outcome> {
+  claim result.map(outcome => Int(outcome.banner)) == banners(scene.page)
+  claim every outcome in result { outcome.is_true(scene, 0) }
+
+  var outcomes = List<Outcome>()
+  for banner, element in scene.page.elements {
+    if not element.is_banner { continue }
+    outcomes.push(Outcome { banner, stopwatch: Stopwatch(scene.rule), ledger: Ledger() })
+  }
+
   outcomes
 }
 
 fn measure(page: Page, stacking: Stacking, outcomes: [Outcome]) -> List<Measurement> {
   proved require stacking.fits(page)
+  claim are_views(result, page, outcomes)
 
   now = Frame(page, stacking)
   outcomes.map(outcome => Measurement { banner: outcome.banner, view: now.view(outcome.banner) })
@@ -53,10 +116,8 @@ fn measure(page: Page, stacking: Stacking, outcomes: [Outcome]) -> List<Measurem
 
 // Lets time pass while nothing changes.
 fn hold(edit outcomes: List<Outcome>, measurements: [Measurement], until: Ms) {
-  claim outcomes.size == (old outcomes).size
-  claim every at, outcome in outcomes {
-    outcome.stopwatch.now == until and outcome.stopwatch.rule == (old outcomes)[at].stopwatch.rule
-  }
+  require measurements.size == outcomes.size
+  claim have_held(outcomes, old outcomes, measurements, until)
 
   for at, edit outcome in outcomes {
     view = measurements[at].view

@@ -17,6 +17,20 @@ pub type Scene {
   }
   claim every i in 1..@events.size { @events[i - 1].at_ms <= @events[i].at_ms }
 
+// The page after its first `count` events.
+pub spec fn Scene.page_after(self, count: Int) -> Page {
+  claim result.elements.size == @page.elements.size
+  decreases count
+
+  event = @events.get(count - 1) else return @page
+  @page_after(count - 1).after(event.element, event.change)
+}
+
+// The page that's on screen during a millisecond: what all the events up to then have left.
+pub spec fn Scene.page_at(self, ms: Int) -> Page {
+  @page_after(@events.count(event => event.at_ms <= ms))
+}
+
 // `place` is a path in the JSON, such as events[2], or a line and a column.
 pub data Mistake { place: Text, reason: Text }
 
