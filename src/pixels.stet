@@ -1,8 +1,8 @@
 // What becomes of each of a banner's pixels on a page. This is the definition that the claims hold
 // the program to, and none of it runs.
 import ./frame { Culprit }
-import ./page { Page, viewport }
-import ./stacking { is_in_higher_branch, is_painted_after }
+import ./page { Id, Page, viewport }
+import ./stacking { is_in_higher_branch, is_inside, is_painted_after }
 
 // The columns and rows of the screen that an element takes up, before anything hides it.
 pub spec fn columns(page: Page, id: Int) -> [Int] {
@@ -81,4 +81,44 @@ pub spec fn blamed_pixels(page: Page, banner: Int, culprit: Culprit) -> Int {
   rows(page, banner).sum(y => {
     columns(page, banner).count(x => is_to_blame(page, culprit, banner, x, y))
   })
+}
+
+pub spec fn hides_any(page: Page, culprit: Culprit, banner: Int) -> Bool {
+  any y in rows(page, banner), x in columns(page, banner) { hides(page, culprit, banner, x, y) }
+}
+
+// The rest are checks on the definition itself: harms that it must never allow.
+
+pub proof fn only_what_hides_is_blamed(page: Page, culprit: Culprit, banner: Int) {
+  claim blamed_pixels(page, banner, culprit) == 0 or hides_any(page, culprit, banner)
+
+  if not hides_any(page, culprit, banner) {
+    prove every y in rows(page, banner) {
+      columns(page, banner).count(x => is_to_blame(page, culprit, banner, x, y)) == 0
+    }
+  }
+}
+
+pub proof fn nothing_off_screen_is_visible(page: Page, banner: Int, x: Int, y: Int) {
+  require banner > viewport and is_visible(page, banner, x, y)
+  claim 0 <= x < page.elements[viewport].width and 0 <= y < page.elements[viewport].height
+
+  the_viewport_clips_all(page, banner)
+  prove not hides(page, Culprit { element: viewport, effect: :clip }, banner, x, y)
+}
+
+proof fn the_viewport_clips_all(page: Page, id: Int) {
+  require id > viewport
+  claim is_clipped_by(page, id, viewport)
+  decreases id
+
+  if page.clipper_of(id) != viewport { the_viewport_clips_all(page, page.clipper_of(id)) }
+}
+
+// A banner is never covered by itself, by its own contents or by what it's inside.
+pub proof fn no_relative_covers(page: Page, id: Id, banner: Int, x: Int, y: Int) {
+  require is_inside(page, id, banner) or is_inside(page, banner, id)
+  claim not hides(page, Culprit { element: id, effect: :cover }, banner, x, y)
+
+  stacking.relatives_share_a_branch(page, id, banner)
 }

@@ -41,6 +41,10 @@ pub spec fn blamed_at(scene: Scene, ms: Int, banner: Int, culprit: Culprit) -> I
   blamed_pixels(scene.page_at(ms), banner, culprit)
 }
 
+pub spec fn ever_hid(scene: Scene, banner: Int, culprit: Culprit) -> Bool {
+  any ms in 0..scene.end_ms { pixels.hides_any(scene.page_at(ms), culprit, banner) }
+}
+
 // Returns an outcome for each banner, in the page's order. `observe` is given the measurements at
 // the start, with no event, and then after each event.
 pub fn run<E>(scene: Scene, observe: fn(Event?, [Measurement]) fails E) -> List<Outcome> {
@@ -61,6 +65,21 @@ pub fn run<E>(scene: Scene, observe: fn(Event?, [Measurement]) fails E) -> List<
       outcome.has_true_history(scene, scene.end_ms)
         and outcome.has_true_totals(scene, scene.end_ms)
         and every culprit: Culprit { outcome.has_true_charge(scene, scene.end_ms, culprit) }
+    }
+  }
+
+  // No showing has a millisecond in which too little of the banner could be seen.
+  claim if succeeds {
+    every outcome in result, showing in outcome.stopwatch.showings, ms in showing.from..showing.to {
+      visible_pixels(scene.page_at(ms), outcome.banner) * 10_000
+        > all_pixels(scene.page_at(ms), outcome.banner) * scene.rule.above_percent.units
+    }
+  }
+
+  // Nothing is named as a culprit unless there was a time when it hid one of the banner's pixels.
+  claim if succeeds {
+    every outcome in result {
+      every culprit, _ in outcome.ledger.charges { ever_hid(scene, outcome.banner, culprit) }
     }
   }
 
@@ -86,6 +105,12 @@ pub fn run<E>(scene: Scene, observe: fn(Event?, [Measurement]) fails E) -> List<
   spec before = outcomes
   hold(edit outcomes, measurements, scene.end_ms)
   proof all_stay_true(scene, scene.events.size, measurements, before, outcomes)
+  prove every outcome in outcomes {
+    every culprit, _ in outcome.ledger.charges { ever_hid(scene, outcome.banner, culprit) }
+  } by {
+    the_charged_hid_something(scene, outcome)
+  }
+
   outcomes
 }
 

@@ -199,12 +199,16 @@ pub proof fn Stacking.survives(self, page: Page, id: Id, change: Change) {
   }
 }
 
-pub proof fn is_not_painted_after_itself(page: Page, id: Int) {
-  claim not is_painted_after(page, id, id)
+pub proof fn relatives_share_a_branch(page: Page, one: Int, other: Int) {
+  require is_inside(page, one, other) or is_inside(page, other, one)
+  claim not is_in_higher_branch(page, one, other)
 
   prove every a in 1..page.elements.size, b in 1..page.elements.size {
-    if is_higher_sibling(page, a, b) { not (is_inside(page, id, a) and is_inside(page, id, b)) }
+    if is_higher_sibling(page, a, b) { not (is_inside(page, one, a) and is_inside(page, other, b)) }
   } by {
-    siblings_share_nothing(page, a, b, id)
+    contents_are_inside_too(page, one, other, b)
+    contents_are_inside_too(page, other, one, a)
+    siblings_share_nothing(page, a, b, one)
+    siblings_share_nothing(page, a, b, other)
   }
 }

@@ -153,7 +153,7 @@ proof fn first_to_hide_is_to_blame(
   prove every i in at..suspects.size {
     not is_blamed_before(page, suspects[i].culprit(), suspects[at].culprit())
   } by {
-    stacking.is_not_painted_after_itself(page, suspects[at].element)
+    stacking.relatives_share_a_branch(page, suspects[at].element, suspects[at].element)
   }
 }
 

@@ -146,3 +146,15 @@ proof fn siblings_share_nothing(page: Page, a: Int, b: Int, id: Int) {
 
   if 0 < id < page.elements.size { siblings_share_nothing(page, a, b, page.elements[id].parent) }
 }
+
+proof fn contents_are_inside_too(page: Page, id: Int, middle: Int, outer: Int) {
+  claim if is_inside(page, id, middle) and is_inside(page, middle, outer) {
+    is_inside(page, id, outer)
+  }
+
+  decreases id
+
+  if 0 < id < page.elements.size {
+    contents_are_inside_too(page, page.elements[id].parent, middle, outer)
+  }
+}

@@ -176,3 +176,18 @@ proof fn all_stay_true(
     )
   }
 }
+
+proof fn the_charged_hid_something(scene: Scene, outcome: Outcome) {
+  require outcome.is_true(scene, scene.end_ms)
+  claim every culprit, _ in outcome.ledger.charges { ever_hid(scene, outcome.banner, culprit) } by {
+    prove outcome.has_true_charge(scene, scene.end_ms, culprit)
+    prove any ms in 0..scene.end_ms { blamed_at(scene, ms, outcome.banner, culprit) > 0 }
+    prove every ms in 0..scene.end_ms {
+      if blamed_at(scene, ms, outcome.banner, culprit) > 0 {
+        pixels.hides_any(scene.page_at(ms), culprit, outcome.banner)
+      }
+    } by {
+      pixels.only_what_hides_is_blamed(scene.page_at(ms), culprit, outcome.banner)
+    }
+  }
+}
