@@ -32,6 +32,10 @@ fn read_input(file: cli.FileOrDash?) -> List<u8> {
 }
 
 fn main() -> u8 {
+  // A scene that's refused never gives a report, or the exit code of one.
+  claim before io.with_stdout(_) { scene.read returned _ }
+  claim if scene.read failed _ { result == 1 }
+
   options = cli.read<Options>("bannertime") catch e { return cli.report(e) }
   source = read_input(options.file) catch e { return complain(:unreadable, "{e}") }
   script = scene.read(source) catch e { return complain(:invalid_scene, "{e.place}: {e.reason}") }

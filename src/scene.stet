@@ -16,6 +16,21 @@ pub type Scene {
     event.at_ms <= @end_ms and event.element < @page.elements.size
   }
   claim every i in 1..@events.size { @events[i - 1].at_ms <= @events[i].at_ms }
+  claim every event in @events { event.makes_sense(@page) }
+  claim any element in @page.elements { element.is_banner }
+  claim every i in 0..@page.elements.size, j in i + 1..@page.elements.size {
+    @page.elements[i].name != @page.elements[j].name
+  }
+
+// An event gives a value, only scrolls what clips, and never moves the viewport.
+pub spec fn Event.makes_sense(self, page: Page) -> Bool {
+  target = page.elements.get(@element) else return false
+  match @change {
+    :scroll(x, y) => (x is not none or y is not none) and target.clips
+    :move(x, y) => (x is not none or y is not none) and @element != viewport
+    :resize(width, height) => width is not none or height is not none
+  }
+}
 
 // The page after its first `count` events.
 pub spec fn Scene.page_after(self, count: Int) -> Page {
@@ -77,6 +92,10 @@ pub fn read(source: [u8]) -> Scene {
   ids[page.elements[viewport].name] = viewport
   for at, entry in written.elements {
     invariant every _, id in ids { id < page.elements.size }
+    invariant every listed in page.elements { ids.has(listed.name) }
+    invariant every i in 0..page.elements.size, j in i + 1..page.elements.size {
+      page.elements[i].name != page.elements[j].name
+    }
 
     element = entry.resolve(ids) catch Problem(problem) { fail problem.at("elements[{at}]") }
     ids[entry.name] = page.add(element)

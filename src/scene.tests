@@ -83,6 +83,31 @@ test "a mistake in an event is refused" {
   expect complaint(source(events: events)) == "events[1]: {expected}"
 }
 
+test "an event's value is refused if it's out of range, or isn't one that the event has" {
+  (fields, expected) = each(
+    (`-1, "do": "scroll", "y": 1`, "at_ms: must be 0 to 1000000000000"),
+    (`0, "do": "zoom", "y": 1`, "do: must be scroll, move or resize"),
+    (`0, "do": "scroll", "y": 1.5`, "y: must be a whole number"),
+    (`0, "do": "scroll", "y": 1, "y": 2`, "y: appears twice"),
+    (`0, "do": "resize", "width": -1`, "width: must be 0 to 1000000000"),
+    (
+      `0, "do": "resize", "width": 1, "y": 1`,
+      "y: line 2: the name at column 129 isn't allowed here",
+    ),
+  )
+  expect complaint(source(events: `{"at_ms": ` + fields + "}")) == "events[0].{expected}"
+}
+
+test "a threshold is read exactly, or else refused" {
+  (percent, expected) = each(
+    ("0", "accepted"),
+    ("99.99", "accepted"),
+    ("-0.01", "rule.above_percent: must be at least 0 and less than 100"),
+    ("33.333", "rule.above_percent: must have at most 2 digits after the point"),
+  )
+  expect complaint(source().replace(": 50,", ": {percent},")) == expected
+}
+
 test "a mistake in the scene as a whole is refused" {
   expect complaint(source("")) == `elements: none of them has "banner": true`
   expect complaint(source().replace(": 50,", ": 100,"))
