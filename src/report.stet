@@ -34,8 +34,8 @@ fn showings(stopwatch: Stopwatch) -> Text {
 
   for each in qualifying { text.add("  {interval(each)}\n") }
 
-  short = stopwatch.showings.filter(each => not stopwatch.rule.is_long_enough(each))
-  if short.max_by(each => each.length()) is some(longest) {
+  short = stopwatch.too_short()
+  if showing.longest(short) is some(longest) {
     count = short.size.with_noun("showing was too short:", "showings were too short. The longest:")
     text.add("  {count} {interval(longest)}\n")
   }
@@ -118,10 +118,20 @@ fn duration(ms: Int) -> Text { "{ms.with_commas()} ms" }
 fn share(part: i128, whole: i128) -> Text {
   require 0 <= part <= whole and whole > 0
 
-  tenths = Int((part * 1000).div_round(whole, :half_up) else panic("the whole isn't 0"))
+  tenths = nearest_tenths(part, whole)
   if tenths == 0 and part > 0 { return "<0.1%" }
   if tenths == 1000 and part < whole { return ">99.9%" }
   "{tenths / 10}.{tenths % 10}%"
+}
+
+// A share in tenths of a percent.
+fn nearest_tenths(part: i128, whole: i128) -> Int {
+  require 0 <= part <= whole and whole > 0
+
+  // It's within half a tenth of the exact share, and a half goes up.
+  claim (2 * result - 1) * whole <= 2000 * part < (2 * result + 1) * whole
+
+  Int((part * 1000).div_round(whole, :half_up) else panic("the whole isn't 0"))
 }
 
 expect share(0, 7) == "0.0%" and share(2, 3) == "66.7%" and share(7, 7) == "100.0%"

@@ -100,6 +100,22 @@ pub fn Stopwatch.qualifying(self) -> List<Showing> {
   @showings.filter(showing => @rule.is_long_enough(showing))
 }
 
+pub fn Stopwatch.too_short(self) -> List<Showing> {
+  claim result == @showings.filter(showing => showing.to - showing.from < @rule.for_ms)
+
+  @showings.filter(showing => not @rule.is_long_enough(showing))
+}
+
+// Returns the first of the longest, or none if there are no showings.
+pub fn longest(showings: [Showing]) -> Showing? {
+  claim (result is none) == showings.is_empty()
+  claim if result is some(best) {
+    showings.has(best) and every other in showings { other.to - other.from <= best.to - best.from }
+  }
+
+  showings.max_by(each => each.length())
+}
+
 // If the showing that holds `from` ended before `to`, another would have to begin with no gap.
 proof fn stretch_is_one_showing(stopwatch: Stopwatch, from: Int, to: Int) {
   require 0 <= from < to <= stopwatch.now
