@@ -136,11 +136,6 @@ fn list_losses(suspects: [Suspect], hidden: [Int]) -> List<Loss> {
   var losses = List<Loss>()
   for at, count in hidden {
     invariant every loss in losses, rest in suspects[at..] { loss.culprit != rest.culprit() }
-    invariant every done in 0..at { lost_to(losses, suspects[done].culprit()) == hidden[done] }
-    invariant every culprit: Culprit {
-      lost_to(losses, culprit) == 0
-        or any suspect in suspects[..at] { suspect.culprit() == culprit }
-    }
 
     if count > 0 {
       losses.push(Loss { culprit: suspects[at].culprit(), pixels: count })
@@ -201,7 +196,6 @@ fn Frame.clips_around(self, banner: Id) -> List<Suspect> {
 
   var clips = List<Suspect>(), element = banner
   while element != viewport {
-    invariant element <= banner
     invariant every clip in clips {
       clip.element >= element and clip.obstacle.effect is :clip and is_faithful(@page, banner, clip)
     }

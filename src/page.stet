@@ -155,7 +155,6 @@ pub fn Page.place(self) -> List<Placement> {
   var placements = List<Placement>()
   placements.push(Placement { rect: Rect.at(0, 0, screen.width, screen.height), clipper: viewport })
   for id in 1..@elements.size {
-    invariant placements.size == id
     invariant every done, placement in placements { @is_placed(done, placement) }
 
     placements.push(@place_one(@elements[id], placements))

@@ -91,12 +91,6 @@ pub spec fn hides_any(page: Page, culprit: Culprit, banner: Int) -> Bool {
 
 pub proof fn only_what_hides_is_blamed(page: Page, culprit: Culprit, banner: Int) {
   claim blamed_pixels(page, banner, culprit) == 0 or hides_any(page, culprit, banner)
-
-  if not hides_any(page, culprit, banner) {
-    prove every y in rows(page, banner) {
-      columns(page, banner).count(x => is_to_blame(page, culprit, banner, x, y)) == 0
-    }
-  }
 }
 
 pub proof fn nothing_off_screen_is_visible(page: Page, banner: Int, x: Int, y: Int) {

@@ -123,7 +123,6 @@ fn rank_within_parents(page: Page, counts: [Int], lowest_first: [Id]) -> List<In
   elements = page.elements
   var ranks = List.filled(elements.size, 0), painted = List.filled(elements.size, 1)
   for at, id in lowest_first {
-    invariant ranks.size == counts.size and painted.size == counts.size
     invariant every parent in 0..counts.size {
       painted[parent] >= 1
         and painted[parent]
@@ -184,31 +183,15 @@ pub proof fn Stacking.later_is_over_too(self, page: Page, later: Id, upper: Id, 
     is_in_higher_branch(page, later, lower)
   }
 
-  ranks_give_order(self, page, later, upper)
-  ranks_give_order(self, page, upper, lower)
   ranks_give_order(self, page, later, lower)
 }
 
 pub proof fn Stacking.survives(self, page: Page, id: Id, change: Change) {
   require @fits(page)
   claim @fits(page.after(id, change))
-
-  changed = page.after(id, change)
-  prove every at, element in changed.elements {
-    element.parent == page.elements[at].parent and element.z == page.elements[at].z
-  }
 }
 
 pub proof fn relatives_share_a_branch(page: Page, one: Int, other: Int) {
   require is_inside(page, one, other) or is_inside(page, other, one)
   claim not is_in_higher_branch(page, one, other)
-
-  prove every a in 1..page.elements.size, b in 1..page.elements.size {
-    if is_higher_sibling(page, a, b) { not (is_inside(page, one, a) and is_inside(page, other, b)) }
-  } by {
-    contents_are_inside_too(page, one, other, b)
-    contents_are_inside_too(page, other, one, a)
-    siblings_share_nothing(page, a, b, one)
-    siblings_share_nothing(page, a, b, other)
-  }
 }

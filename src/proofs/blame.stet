@@ -99,8 +99,6 @@ proof fn clear_pixels_are_visible(
 
   prove every y in rect.top..rect.bottom, x in rect.left..rect.right {
     exposure.is_clear(obstacles, x, y) == pixels.is_visible(page, banner, x, y)
-  } by {
-    prove holds(page, banner, x, y)
   }
 }
 
@@ -138,18 +136,6 @@ proof fn first_to_hide_is_to_blame(
     == (suspects[at].obstacle.hides(x, y)
       and every i in 0..at { not suspects[i].obstacle.hides(x, y) })
 
-  prove every suspect in suspects {
-    suspect.obstacle.hides(x, y) == hides(page, suspect.culprit(), banner, x, y)
-  }
-
-  prove every other: Culprit {
-    if hides(page, other, banner, x, y) {
-      any suspect in suspects { suspect.culprit() == other }
-    }
-  } by {
-    prove is_listed_if_hiding(page, banner, suspects, other)
-  }
-
   prove every i in at..suspects.size {
     not is_blamed_before(page, suspects[i].culprit(), suspects[at].culprit())
   } by {
@@ -167,8 +153,6 @@ proof fn others_are_blameless(
   require page.is_placed(banner, placement) and are_suspects(page, banner, suspects)
   claim pixels.blamed_pixels(page, banner, culprit) == 0
     or any suspect in suspects { suspect.culprit() == culprit }
-
-  prove is_listed_if_hiding(page, banner, suspects, culprit)
 
   if is_harmless(page, banner, culprit) {
     prove every y in pixels.rows(page, banner) {

@@ -97,11 +97,7 @@ proof fn one_comes_first(page: Page, a: Int, b: Int, outer: Int) {
 
   if a != outer and b != outer {
     (to_a, to_b) = (branch(page, a, outer), branch(page, b, outer))
-    if to_a == to_b {
-      one_comes_first(page, a, b, to_a)
-    } else {
-      prove is_higher_sibling(page, to_a, to_b) or is_higher_sibling(page, to_b, to_a)
-    }
+    if to_a == to_b { one_comes_first(page, a, b, to_a) }
   }
 }
 
@@ -112,6 +108,7 @@ proof fn higher_branch_ranks_higher(stacking: Stacking, page: Page, upper: Int, 
     stacking.ranks[upper] >= stacking.ranks[lower] + stacking.counts[lower]
   }
 
+  // Each is within its branch's run of ranks, and the higher branch's run comes later.
   prove every a in 1..page.elements.size, b in 1..page.elements.size {
     if is_higher_sibling(page, a, b) and is_inside(page, upper, a) and is_inside(page, lower, b) {
       stacking.ranks[upper] >= stacking.ranks[lower] + stacking.counts[lower]
@@ -131,30 +128,7 @@ proof fn ranks_give_order(stacking: Stacking, page: Page, upper: Int, lower: Int
   claim upper == lower or stacking.ranks[upper] != stacking.ranks[lower]
 
   all_are_inside_the_viewport(page, upper)
-  all_are_inside_the_viewport(page, lower)
   one_comes_first(page, upper, lower, viewport)
-  higher_branch_ranks_higher(stacking, page, upper, lower)
   higher_branch_ranks_higher(stacking, page, lower, upper)
   if is_inside(page, upper, lower) { run_is_inside(stacking, page, upper, lower) }
-  if is_inside(page, lower, upper) { run_is_inside(stacking, page, lower, upper) }
-}
-
-proof fn siblings_share_nothing(page: Page, a: Int, b: Int, id: Int) {
-  require is_higher_sibling(page, a, b)
-  claim not (is_inside(page, id, a) and is_inside(page, id, b))
-  decreases id
-
-  if 0 < id < page.elements.size { siblings_share_nothing(page, a, b, page.elements[id].parent) }
-}
-
-proof fn contents_are_inside_too(page: Page, id: Int, middle: Int, outer: Int) {
-  claim if is_inside(page, id, middle) and is_inside(page, middle, outer) {
-    is_inside(page, id, outer)
-  }
-
-  decreases id
-
-  if 0 < id < page.elements.size {
-    contents_are_inside_too(page, page.elements[id].parent, middle, outer)
-  }
 }

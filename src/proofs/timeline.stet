@@ -56,33 +56,16 @@ spec fn stands(scene: Scene, page: Page, from: Int, to: Int) -> Bool {
   every ms in from..to { scene.page_at(ms) == page }
 }
 
-proof fn events_are_in_order(scene: Scene, earlier: Int, later: Int) {
-  require 0 <= earlier <= later < scene.events.size
-  claim scene.events[earlier].at_ms <= scene.events[later].at_ms
-  decreases later
-
-  if earlier < later { events_are_in_order(scene, earlier, later - 1) }
-}
-
 proof fn page_stands_between_events(scene: Scene, count: Int) {
   require 0 <= count <= scene.events.size
 
   spec next = time_of_next(scene, count)
   claim stands(scene, scene.page_after(count), time_after(scene, count), next)
 
-  prove every at in 0..count { scene.events[at].at_ms <= time_after(scene, count) } by {
-    events_are_in_order(scene, at, count - 1)
-  }
-
-  prove every at in count..scene.events.size { scene.events[at].at_ms >= next } by {
-    events_are_in_order(scene, count, at)
-  }
+  prove every at in count..scene.events.size { scene.events[at].at_ms >= next }
 
   prove every ms in time_after(scene, count)..next {
     scene.events.count(event => event.at_ms <= ms) == count
-  } by {
-    prove scene.events[..count].count(event => event.at_ms <= ms) == count
-    prove scene.events[count..].count(event => event.at_ms <= ms) == 0
   }
 }
 
@@ -180,7 +163,6 @@ proof fn all_stay_true(
 proof fn the_charged_hid_something(scene: Scene, outcome: Outcome) {
   require outcome.is_true(scene, scene.end_ms)
   claim every culprit, _ in outcome.ledger.charges { ever_hid(scene, outcome.banner, culprit) } by {
-    prove outcome.has_true_charge(scene, scene.end_ms, culprit)
     prove any ms in 0..scene.end_ms { blamed_at(scene, ms, outcome.banner, culprit) > 0 }
     prove every ms in 0..scene.end_ms {
       if blamed_at(scene, ms, outcome.banner, culprit) > 0 {
