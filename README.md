@@ -62,20 +62,38 @@ To open or close a pop-up, move it on or off screen, or resize it from or to 0. 
 its children should shrink away with it.
 
 ## What's proved and what's tested
-Proved, for every calculation that finishes:
-- Given a banner's rectangle and a list of covers and clips, the visible area is exactly the number
-  of pixels that none of them hides. Each hidden pixel is counted once, for the first that hides it.
+Proved, for every scene that's been read and every replay that finishes:
+- Every banner gets one outcome, in the order listed, and nothing else gets one.
+- A banner's visible area in each millisecond is the number of its pixels that nothing hides, on the
+  page as the events up to then have left it. That covers what each event changes and leaves alone,
+  where elements land, what clips them and their stacking order.
+- A culprit's pixel-ms are exactly those that it was first to blame for, and its `for` and `at most`
+  are exact too. Nothing is charged unless it really hid one of the banner's pixels.
 - Visible and hidden pixels add up to the banner's area at each moment, and the visible and charged
-  pixel-ms add up to the total.
-- Given what was visible in each millisecond, a qualifying showing is above the threshold all the
-  way through, and lasts the required time. Every such stretch is found, whole, and only once.
+  pixel-ms add up to the total. So no pixel is subtracted twice.
+- A qualifying showing is above the threshold all the way through, and lasts the required time.
+  Every such stretch is found, whole, and only once.
+- Nothing off screen counts as visible, and a banner is never covered by its own contents or by what
+  it's inside.
+- A scene that's accepted has a banner and unique names. Its events are in order and within
+  `end_ms`, each gives a value, and none moves the viewport or scrolls what doesn't clip. A scene
+  that's refused gives exit code 1, and no report.
+- Two of the report's calculations: rounding a share to the nearest tenth of a percent, and picking
+  the longest of the showings that were too short.
+
+The proofs begin at the scene that the reader returns, and end at the numbers that the report is
+given. They hold the program to the definitions in [src/pixels.stet](src/pixels.stet) and the spec
+functions that it uses, and can't show that those are what a browser does.
 
 Only tested:
-- Where elements land, their stacking order, which of them are listed as a banner's covers and
-  clips, and that each measurement is credited to the right time. On generated scenes, these are
-  compared with a separate model that looks at every pixel in every millisecond.
-- The `for` and `at most` columns, by the same model.
-- Reading a scene, refusing mistakes, and the report's wording and percentages.
+- All that's printed, including `--events`: which number goes where, the wording, the order of the
+  lines and how ties go. On small generated scenes, the whole output is compared with a separate
+  model that looks at every pixel in every millisecond. `<0.1%` and `>99.9%` have examples.
+- That a valid scene is accepted, and that its JSON becomes the right page and events, by the same
+  comparison and by examples.
+- The other mistakes, such as an unknown field or a blank name, the messages, and the other exit
+  codes, by examples.
+- That a replay finishes without a panic, on damaged input and on the largest sizes and times.
 
 Overflow and indexes are checked as the program runs.
 
