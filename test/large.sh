@@ -22,7 +22,7 @@ replay() {
       '"$4"'
       print "]}"
     }' > scene.json
-  "$PROGRAM" scene.json > out
+  (ulimit -t 20; "$PROGRAM" scene.json > out) || { echo "the replay failed or took too long"; exit 1; }
 }
 
 expect_line() {
@@ -55,6 +55,18 @@ replay 3000 1000 '
   }
 ' ''
 expect_line '^  visible +81.0% +7,290,000,000$'
+
+# A lattice of 5,000 bars, which leaves over six million pieces.
+replay 25000 1000 '
+  element("ad", 0, 0, 25000, 25000, banner)
+  for (i = 0; i < 2500; i++) {
+    element("row" i, 0, i * 10, 25000, 1, "")
+    element("column" i, i * 10, 0, 1, 25000, "")
+  }
+' ''
+expect_line '^  visible +81.0% +506,250,000,000$'
+expect_line '^  covered by column2499 +<0.1% +25,000,000 '
+expect_line '^  covered by row0 +<0.1% +22,500,000 '
 
 # The largest banner for the longest time, with one pixel covered.
 replay 1000000000 1000000000000 '
