@@ -93,11 +93,18 @@ Only tested:
   comparison and by examples.
 - The other mistakes, such as an unknown field or a blank name, the messages, and the other exit
   codes, by examples.
-- That a replay finishes without a panic, on damaged input and on the largest sizes and times.
+- That a replay finishes without a panic, on damaged input and on the largest sizes and times, and
+  that a banner under 100,000 covers is measured in a few seconds.
 
 Overflow and indexes are checked as the program runs.
 
 ## Speed
-20,000 scrolls past 5,000 elements, 200 of them banners, take about a second. The slow case is a
-banner that thousands of covers cut into a mesh: 600 crossing bars take 0.05 s to measure once, and
-4,000 take about 40 s.
+20,000 scrolls past 5,000 elements, 200 of them banners, take about a second. The whole page is
+measured again after every event, so multiply these times by the number of events:
+
+| Scene | One measurement |
+|-|-|
+| a banner under 500 scattered covers | 0.3 ms |
+| a banner under 32,000 scattered covers | 0.06 s |
+| a banner under 4,000 crossing bars | 0.6 s, and four times that for twice as many |
+| 8,000 banners, each inside or on top of the last | up to 0.5 s, and four times that for twice as many |

@@ -39,4 +39,9 @@ test "agrees with looking at each pixel" (target: Shape, others: List<(Effect, S
 
   obstacles = others.map(((effect, shape)) => Obstacle { effect, rect: shape.rect() })
   expect measure(target.rect(), obstacles) == expected
+
+  // Small limits make even these banners be counted in halves, down to single pixels.
+  for most_pieces in 0..4 {
+    expect measure(target.rect(), obstacles, most_pieces) == expected
+  }
 }

@@ -97,3 +97,24 @@ proof fn taken_is_the_drop(banner: Rect, obstacles: [Obstacle], at: Int) {
     == clear_pixels(banner, obstacles[..at]) - clear_pixels(banner, obstacles[..at + 1])
   claim pixels_taken(banner, obstacles[..at], obstacles[at]) >= 0
 }
+
+proof fn counts_add_up(banner: Rect, obstacles: [Obstacle], exposure: Exposure) {
+  require exposure.is_of(banner, obstacles)
+  claim exposure.visible + exposure.hidden.sum() == banner.exact_area()
+  claim exposure.visible >= 0 and every pixels in exposure.hidden { pixels >= 0 }
+
+  first_counts_add_up(banner, obstacles, exposure, obstacles.size)
+}
+
+proof fn first_counts_add_up(banner: Rect, obstacles: [Obstacle], exposure: Exposure, end: Int) {
+  require exposure.is_of(banner, obstacles) and 0 <= end <= obstacles.size
+  claim clear_pixels(banner, obstacles[..end]) + exposure.hidden[..end].sum() == banner.exact_area()
+  decreases end
+
+  if end == 0 {
+    areas_count_pixels(banner, obstacles[..0], [banner])
+  } else {
+    first_counts_add_up(banner, obstacles, exposure, end - 1)
+    taken_is_the_drop(banner, obstacles, end - 1)
+  }
+}
