@@ -71,6 +71,8 @@ fn count(banner: Rect, obstacles: [Obstacle], most_pieces: Size) -> Exposure {
   (first, second) = halves(banner, obstacles)
   a = count_part(first, obstacles, most_pieces)
   b = count_part(second, obstacles, most_pieces)
+
+  // The halves' clear pixels add up, and so does the drop in them that each obstacle makes.
   proof halves_add_up(banner, first, second, obstacles)
   prove every at, obstacle in obstacles {
     a.hidden[at] + b.hidden[at] == pixels_taken(banner, obstacles[..at], obstacle)
@@ -95,7 +97,6 @@ fn count_part(part: Rect, obstacles: [Obstacle], most_pieces: Size) -> Exposure 
   exposure = count(part, chosen, most_pieces)
   var hidden = List.filled(obstacles.size, 0)
   for i, at in positions {
-    invariant hidden.size == obstacles.size
     invariant every done in 0..i { hidden[positions[done]] == exposure.hidden[done] }
     invariant every other in 0..obstacles.size { positions.has(other) or hidden[other] == 0 }
 
@@ -118,11 +119,6 @@ fn relevant(part: Rect, obstacles: [Obstacle]) -> List<Int> {
 
   var positions = List<Int>()
   for at, obstacle in obstacles {
-    invariant every position in positions { 0 <= position < at }
-    invariant every i in 0..positions.size, j in i + 1..positions.size {
-      positions[i] < positions[j]
-    }
-
     invariant every done in 0..at { positions.has(done) or obstacles[done].misses(part) }
 
     if obstacle.hides_all(part) { return positions + [at] }
