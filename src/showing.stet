@@ -16,6 +16,9 @@ pub data Sight { visible: Int, area: Int }
 pub fn Rule.is_above(self, sight: Sight) -> Bool {
   claim result == (sight.visible * 100 * 100 > sight.area * @above_percent.units)
 
+  // The threshold is a percentage, however many places it's kept to.
+  claim if @above_percent == 50 { result == (2 * sight.visible > sight.area) }
+
   // A banner that nobody can see never counts, and one that's wholly visible always does.
   claim if sight.visible == 0 and sight.area >= 0 { not result }
   claim if sight.visible == sight.area > 0 { result }
