@@ -81,6 +81,8 @@ Proved, for every scene that's been read and every replay that finishes:
 - Two of the report's calculations: rounding a share to the nearest tenth of a percent, and picking
   the longest of the showings that were too short.
 
+It's also proved that laying out a page and measuring its banners can't go on forever.
+
 The proofs begin at the scene that the reader returns, and end at the numbers that the report is
 given. They hold the program to the definitions in [src/pixels.stet](src/pixels.stet) and the spec
 functions that it uses, and can't show that those are what a browser does.

@@ -134,6 +134,7 @@ fn start(scene: Scene) -> List<Outcome> {
 fn measure(page: Page, stacking: Stacking, outcomes: [Outcome]) -> List<Measurement> {
   proved require stacking.fits(page)
   claim are_views(result, page, outcomes)
+  claim terminates
 
   now = Frame(page, stacking)
   outcomes.map(outcome => Measurement { banner: outcome.banner, view: now.view(outcome.banner) })
