@@ -23,7 +23,8 @@ A pixel-ms is one pixel for one millisecond. A hidden pixel is charged once: as 
 to the outermost element that clips it, or else to the topmost one that covers it.
 
 It exits with 0 after a report, whether or not anything qualified, with 1 for a mistake in the
-scene, with 2 for a wrong option or a file that can't be read, and with 3 if output was lost.
+scene, with 2 for a wrong option or a file that can't be read, and with 3 if the report
+couldn't be written. If its reader stops early, as `head` does, it exits with 141.
 
 ## Writing a scene
 A scene is a JSON object. Pixels and milliseconds are whole numbers, up to a billion and a trillion.
@@ -59,7 +60,11 @@ things end up, and not distances. One that's left out stays as it was.
 | `resize` | `width`, `height` | its new size |
 
 To open or close a pop-up, move it on or off screen, or resize it from or to 0. Give it `clips` if
-its children should shrink away with it.
+its children should shrink away with it. Make only the pop-up itself `fixed`, since a fixed child
+stays put when its parent moves or shrinks. Make it a child of the viewport too, since no `z` lifts
+it out of its parent's place in the order, and it can't hide a banner that it's inside.
+
+To hide a sticky element, resize it to 0. If it's moved up, it just sticks again.
 
 ## What's proved and what's tested
 Proved, for every scene that's been read and every replay that finishes:

@@ -118,6 +118,39 @@ test "a banner with no area, or a replay with no time, never shows" with scenari
   })
 }
 
+// A banner, and then elements that are each 10 pixels square, with the given fields.
+fn with_others(others: [Str], event: Str) -> Text {
+  listed = others.map(fields => ", \{{fields}, \"width\": 10, \"height\": 10}").join("")
+  one_banner(10, "\{\"at_ms\": 6, {event}}", 20).replace("true}]", "true}{listed}]")
+}
+
+test "README.md's ways to close a pop-up or a header work, and those it warns of don't"
+    with scenarios {
+  popup = `"name": "top", "fixed": true, "clips": true`
+  child = `"name": "form", "parent": "top"`
+  fixed_child = `"name": "form", "parent": "top", "fixed": true`
+  header = `"name": "top", "sticky_top": 0`
+  shrink = `"do": "resize", "element": "top", "height": 0`
+  move_up = `"do": "move", "element": "top", "y": -10`
+  (input, is_closed) = each(
+    (with_others([popup, child], shrink), true),
+    (with_others([popup, child], move_up), true),
+    (with_others([popup, fixed_child], shrink), false),
+    (with_others([popup, fixed_child], move_up), false),
+    (with_others([header], shrink), true),
+    (with_others([header], move_up), false),
+  )
+  verdict = if is_closed {
+    "1 qualifying showing, 14 ms in all"
+  } else {
+    "never above the threshold"
+  }
+
+  with_tool(() => {
+    expect run_command("", input: input).stdout.lines()[3] == "ad: {verdict}"
+  })
+}
+
 test "a failure prints its reason, and no report" with scenarios {
   with_tool(() => {
     expect run_command("", input: one_banner(10, scrolls([(21, 0)]), 20))
