@@ -8,6 +8,17 @@
   So a header isn't charged for what a pop-up above it hides too.
 - **Does a cover that comes and goes within one millisecond interrupt a showing?** No. Of several
   events at the same time, only the page that the last one leaves is ever on screen.
+- **Can a pop-up hide the banner that it's inside?** No, even if it's `fixed` and fills the screen:
+  the banner reads 100% visible. The alternative is that a fixed child isn't part of its banner.
+- **Can a pop-up's `z` lift it out of its parent?** No. A fixed pop-up with `z` 9999, in a wrapper
+  that's listed before a banner, is under that banner and is charged nothing. In a browser it would
+  be on top, unless the wrapper had a z-index of its own.
+- **Is a header charged for what its children hide?** No. If a menu fills the header, the report
+  names only the menu. The alternative is to add charges up by the outermost element.
+- **Does a sticky header stick to the screen from inside a wrapper that clips?** No, it sticks to
+  the wrapper, and scrolls away with it. The alternative is the nearest element that ever scrolls.
+- **May two names look alike?** Yes. `ad` and `ad ` are different elements, and a name may be an
+  invisible character that isn't a space, so the report can have rows that look the same or unnamed.
 
 ## Rules that must always hold
 1. A pixel hidden by several things is subtracted only once.
