@@ -1,42 +1,43 @@
 # Notes
 
 ## Open questions about the spec
-- **Is exactly the threshold enough?** SPEC.md says "above", so it isn't: half of a banner doesn't
-  pass a 50% rule. Advertising standards usually say "at least".
-- **Who is charged for a pixel that several things hide?** Only one of them: the viewport if the
-  pixel is off screen, or else the outermost element that clips it, or else the topmost one over it.
-  So a header isn't charged for what a pop-up above it hides too.
-- **Does a cover that comes and goes within one millisecond interrupt a showing?** No. Of several
-  events at the same time, only the page that the last one leaves is ever on screen.
-- **Can a pop-up hide the banner that it's inside?** No, even if it's `fixed` and fills the screen:
-  the banner reads 100% visible. The alternative is that a fixed child isn't part of its banner.
-- **Can a pop-up's `z` lift it out of its parent?** No. A fixed pop-up with `z` 9999, in a wrapper
-  that's listed before a banner, is under that banner and is charged nothing. In a browser it would
-  be on top, unless the wrapper had a z-index of its own.
-- **Is a header charged for what its children hide?** No. If a menu fills the header, the report
-  names only the menu. The alternative is to add charges up by the outermost element.
-- **Does a sticky header stick to the screen from inside a wrapper that clips?** No, it sticks to
-  the wrapper, and scrolls away with it. The alternative is the nearest element that ever scrolls.
-- **May two names look alike?** Yes. `ad` and `ad ` are different elements, and a name may be an
-  invisible character that isn't a space, so the report can have rows that look the same or unnamed.
+None.
 
 ## Rules that must always hold
 1. A pixel hidden by several things is subtracted only once.
 2. Visible and hidden pixels always add up to the banner's area.
-3. A hidden pixel is charged to something that really hid it.
+3. A hidden pixel is charged once, to something that really hid it.
 4. A showing qualifies only if it stays above the threshold for the whole required time.
 5. No showing that lasted long enough is missed, cut short or counted twice.
 6. A scene with a mistake in it is refused, and never gives a report.
+7. A fixed element inside a banner hides it wherever it really lies over it.
+8. A banner is never covered by its other contents, or by anything that it's inside.
+9. Rising never moves an element, changes what clips it, or takes it out of an element that holds it.
 
 ## Other rules
+- Exactly the threshold isn't enough: half of a banner doesn't pass a 50% rule.
+- A hidden pixel is charged as off screen, or else to the outermost element that clips it, or else
+  to the topmost cover. So a header isn't charged for what a pop-up above it hides too.
+- A cover that comes and goes within one millisecond interrupts nothing. Of several events at the
+  same time, only the page that the last one leaves is ever on screen.
+- A fixed element at any depth inside a banner, with all that's inside it, isn't part of that banner.
+  It covers the banner whatever its `z`, and even where the banner's other contents are on top of it.
+- An element whose `z` is above 0 is stacked, with its contents, as a child of the nearest element
+  around it that holds it. Any other stays with its parent, even if it's fixed.
+- The viewport holds its contents, and so does an element that gives any `z`, or is fixed or sticky.
+  Any other banner holds all but a fixed element. The rest are plain wrappers, even if they clip.
+- A sticky element sticks to the nearest thing that clips it, as in a browser. So inside a wrapper
+  that clips, it scrolls away with the wrapper.
+- Names are compared exactly, and may look alike. `ad` and `ad ` are different elements, and a name
+  may be an invisible character that isn't a space.
 - Events take effect at once, with no animation. Those at the same time apply in the order listed.
 - `--events` lists a state that lasts no time, but it adds nothing to the showings or the charges.
 - A showing that's still going at `end_ms` ends there, and qualifies only if it's long enough by then.
 - The threshold is a share of the banner's current size. A banner with no area is never above it.
 - A scroll isn't limited to the size of the contents, and may be negative.
-- A cover is charged by its own name, so a header's logo is charged apart from the header.
-- A banner covers other banners as any element does, unless it's transparent or inside them.
-- A fixed element keeps its parent's place in the stacking order.
+- A cover is charged by its own name, and so are a header's children. If a menu fills the header,
+  the report names only the menu.
+- A banner rises, and covers other banners, as any element does.
 - A sticky element whose parent clips, as the viewport does, is never pushed off.
 - Banners are reported in the order listed, and charges from the largest down. Of equal charges,
   the one that began first is listed first, and then they go in the order of blame.
