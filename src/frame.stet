@@ -4,7 +4,7 @@ import ./page { Id, Page, Placement, viewport }
 import ./pixels { hides, holds, is_blamed_before, is_clipped_by, is_drawn_at }
 import ./rect { Rect }
 import ./showing { Sight }
-import ./stacking { Stacking, is_in_higher_branch, is_painted_after }
+import ./stacking { Stacking, is_painted_after }
 
 part proofs/blame
 
@@ -163,17 +163,11 @@ fn Frame.suspects(self, banner: Id) -> List<Suspect> {
       is_listed_if_hiding(@page, banner, suspects, done.culprit())
     }
 
-    if not @stacking.is_over(cover.element, banner) {
-      prove every rest in @covers[at..] {
-        not is_in_higher_branch(@page, rest.element, banner)
-      } by {
-        @stacking.later_is_over_too(@page, cover.element, rest.element, banner)
-      }
-
+    if @stacking.is_over(cover.element, banner) {
+      if rect.overlap(cover.obstacle.rect) is not none { suspects.push(cover) }
+    } else if not @stacking.is_after(cover.element, banner) {
       break
     }
-
-    if rect.overlap(cover.obstacle.rect) is not none { suspects.push(cover) }
   }
 
   suspects

@@ -49,3 +49,55 @@ test "only the unclipped part of a cover hides anything" {
   page.apply(drawer, :resize(0, none))
   expect describe(page, banner) == "100 of 100"
 }
+
+fn add_banner(edit page: Page, parent: Id = viewport) -> Id {
+  page.add(Element { ..block("banner", 0, 0, 10, 10), parent, is_banner: true })
+}
+
+test "a fixed element deep in a banner covers it, whatever its z and whatever is on top of it" {
+  var page = Page(100, 100)
+  banner = add_banner(edit page)
+  row = page.add(Element { ..block("row", 0, 0, 1, 1), parent: banner, clips: true })
+  _ = page.add(Element {
+    ..block("terms", 0, 0, 3, 50),
+    parent: row,
+    z: each(-1, 0, 1),
+    anchor: :fixed,
+  })
+
+  _ = page.add(Element { ..block("photo", 0, 0, 10, 10), parent: banner, z: each(-5, 5) })
+  expect describe(page, banner) == "70 of 100, 30 cover terms"
+}
+
+test "a fixed element's contents cover the banner around it, where they aren't clipped" {
+  var page = Page(100, 100)
+  banner = add_banner(edit page)
+  dialog = page.add(Element {
+    ..block("dialog", 0, 0, 4, 10),
+    parent: banner,
+    anchor: :fixed,
+    clips: true,
+    is_transparent: true,
+  })
+
+  expect describe(page, banner) == "100 of 100"
+
+  _ = page.add(Element { ..block("form", 0, 0, 50, 5), parent: dialog })
+  expect describe(page, banner) == "80 of 100, 20 cover form"
+}
+
+test "a fixed banner keeps its own contents, and covers the banner that it's inside" {
+  var page = Page(100, 100)
+  outer = add_banner(edit page)
+  inner = page.add(Element {
+    ..block("inner", 0, 0, 5, 10),
+    parent: outer,
+    anchor: :fixed,
+    is_banner: true,
+  })
+
+  _ = page.add(Element { ..block("terms", 0, 0, 1, 10), parent: inner, anchor: :fixed })
+  _ = page.add(Element { ..block("logo", 0, 0, 5, 2), parent: inner })
+  expect describe(page, inner) == "40 of 50, 10 cover terms"
+  expect describe(page, outer) == "50 of 100, 10 cover logo, 8 cover terms, 32 cover inner"
+}

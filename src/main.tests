@@ -183,3 +183,38 @@ test "a reader that goes away ends the tool with 141" with scenarios {
     expect process.wait_for_exit(1m) == 141
   })
 }
+
+// Two seconds on a screen of 1,000 by 600, where a banner has to be above 50% for one of them.
+fn shop_page(elements: Str, events: Str = "") -> Text {
+  """
+    \{"viewport": \{"width": 1000, "height": 600}, "rule": \{"above_percent": 50, "for_ms": 1000},
+     "elements": [{elements}], "events": [{events}], "end_ms": 2000}
+    """
+}
+
+test "a fixed dialog inside a banner interrupts its showing" with scenarios {
+  elements = """
+    \{"name": "sale", "x": 100, "y": 100, "width": 800, "height": 200, "banner": true},
+    \{"name": "photo", "width": 400, "height": 200, "parent": "sale"},
+    \{"name": "terms", "width": 0, "height": 0, "parent": "sale", "fixed": true}
+    """
+  events = """
+    \{"at_ms": 600, "do": "resize", "element": "terms", "width": 1000, "height": 600},
+    \{"at_ms": 1400, "do": "resize", "element": "terms", "width": 0, "height": 0}
+    """
+  expected = """
+    Replayed 2 events over 2,000 ms.
+    A showing qualifies if it stays above 50% visible for 1,000 ms.
+
+    sale: no qualifying showing
+      2 showings were too short. The longest: 0 to 600 ms (600 ms)
+                         share     pixel-ms     for     at most
+      visible            60.0%  192,000,000
+      covered by terms   40.0%  128,000,000  800 ms  160,000 px
+      total             100.0%  320,000,000
+
+    """
+  with_tool(() => {
+    expect run_command("", input: shop_page(elements, events)) == CommandResult { stdout: expected }
+  })
+}

@@ -189,17 +189,22 @@ fn fate(parts: [Part], order: [Int], banner: Int, x: Int, y: Int) -> Text {
     if not holds(parts, id, x, y) { return "clip {name_of(id)}" }
   }
 
-  var seen = 0
-  for id in order {
-    is_opaque = id == banner or not parts[id].transparent
-    if is_opaque
+  // Of what's painted later, the banner's own parts neither hide it nor uncover it.
+  var seen = banner
+  for id in order[(order.find(banner) else panic("all are painted"))..] {
+    if not is_part(parts, id, banner)
+        and not parts[id].transparent
         and holds(parts, id, x, y)
         and clippers(parts, id).all(c => holds(parts, c, x, y)) {
       seen = id
     }
   }
 
-  if painting_order(parts, banner).has(seen) { "visible" } else { "cover {name_of(seen)}" }
+  if seen == banner { "visible" } else { "cover {name_of(seen)}" }
+}
+
+fn is_part(parts: [Part], id: Int, banner: Int) -> Bool {
+  id == banner or (id != 0 and not parts[id].fixed and is_part(parts, parts[id].parent, banner))
 }
 
 // Counts a banner's pixels by their fate, such as "visible", "clip viewport" or "cover e3".

@@ -2,7 +2,7 @@
 // the program to, and none of it runs.
 import ./frame { Culprit }
 import ./page { Id, Page, viewport }
-import ./stacking { is_in_higher_branch, is_inside, is_painted_after }
+import ./stacking { is_fixed_inside, is_inside, is_painted_after, lies_over }
 
 // The columns and rows of the screen that an element takes up, before anything hides it.
 pub spec fn columns(page: Page, id: Int) -> [Int] {
@@ -43,7 +43,7 @@ pub spec fn hides(page: Page, culprit: Culprit, banner: Int, x: Int, y: Int) -> 
     :clip => is_clipped_by(page, banner, id) and not holds(page, id, x, y)
     :cover => page.elements.get(id) is some(element)
       and not element.is_transparent
-      and is_in_higher_branch(page, id, banner)
+      and lies_over(page, id, banner)
       and is_drawn_at(page, id, x, y)
   }
 }
@@ -109,9 +109,10 @@ proof fn the_viewport_clips_all(page: Page, id: Int) {
   if page.clipper_of(id) != viewport { the_viewport_clips_all(page, page.clipper_of(id)) }
 }
 
-// A banner is never covered by itself, by its own contents or by what it's inside.
+// A banner is never covered by itself, by what it's inside, or by contents that aren't fixed.
 pub proof fn no_relative_covers(page: Page, id: Id, banner: Int, x: Int, y: Int) {
-  require is_inside(page, id, banner) or is_inside(page, banner, id)
+  require is_inside(page, banner, id)
+    or (is_inside(page, id, banner) and not is_fixed_inside(page, id, banner))
   claim not hides(page, Culprit { element: id, effect: :cover }, banner, x, y)
 
   stacking.relatives_share_a_branch(page, id, banner)

@@ -12,6 +12,16 @@ pub spec fn is_inside(page: Page, id: Int, outer: Int) -> Bool {
   id == outer or (0 < id < page.elements.size and is_inside(page, page.elements[id].parent, outer))
 }
 
+// Whether an element is a fixed one at any depth inside the banner, or is among its contents.
+pub spec fn is_fixed_inside(page: Page, id: Int, banner: Int) -> Bool {
+  any fixed in banner + 1..page.elements.size {
+    fixed > viewport
+      and page.elements[fixed].anchor is :fixed
+      and is_inside(page, fixed, banner)
+      and is_inside(page, id, fixed)
+  }
+}
+
 pub spec fn is_higher_sibling(page: Page, upper: Int, lower: Int) -> Bool {
   if not (0 < upper < page.elements.size and 0 < lower < page.elements.size) { return false }
   (a, b) = (page.elements[upper], page.elements[lower])
@@ -29,10 +39,16 @@ pub spec fn is_painted_after(page: Page, upper: Int, lower: Int) -> Bool {
   is_in_higher_branch(page, upper, lower) or (upper != lower and is_inside(page, upper, lower))
 }
 
+// Whether an element covers a banner wherever the two overlap.
+pub spec fn lies_over(page: Page, id: Int, banner: Int) -> Bool {
+  is_in_higher_branch(page, id, banner) or is_fixed_inside(page, id, banner)
+}
+
 pub type Stacking {
   pub readonly topmost_first: List<Id>,
   ranks: List<Int>,   // how many elements are painted before each one
   counts: List<Int>,  // how many elements each is made of, itself included
+  layers: List<Id>,   // the nearest fixed element that each is inside or is, or else the viewport
 }
 
 // Whether this is the page's order. An element and its contents take up a run of ranks, which is
@@ -78,7 +94,22 @@ pub fn Stacking.new(page: Page) -> Stacking {
     ranks[id] += ranks[page.elements[id].parent]
   }
 
-  Stacking { topmost_first: ids.sorted_by(id => -ranks[id]), ranks, counts }
+  Stacking {
+    topmost_first: ids.sorted_by(id => -ranks[id]),
+    ranks,
+    counts,
+    layers: find_layers(page),
+  }
+}
+
+fn find_layers(page: Page) -> List<Id> {
+  var layers: List<Id> = [viewport]
+  for id in 1..page.elements.size {
+    element = page.elements[id]
+    layers.push(if element.anchor is :fixed { id } else { layers[element.parent] })
+  }
+
+  layers
 }
 
 // Returns how many elements each is made of, itself included.
@@ -151,16 +182,25 @@ fn rank_within_parents(page: Page, counts: [Int], lowest_first: [Id]) -> List<In
   ranks
 }
 
-// Whether `upper` is painted after `lower` and all that's inside it. So an element's own contents
-// aren't over it: they're part of it.
-pub fn Stacking.is_over(self, upper: Id, lower: Id) -> Bool {
+pub fn Stacking.is_after(self, upper: Id, lower: Id) -> Bool {
   claim every page: Page {
-    if @fits(page) { result == is_in_higher_branch(page, upper, lower) }
+    if @fits(page) { result == is_painted_after(page, upper, lower) }
   } by {
     ranks_give_order(self, page, upper, lower)
   }
 
-  @ranks[upper] >= @ranks[lower] + @counts[lower]
+  @ranks[upper] > @ranks[lower]
+}
+
+// Whether an element is painted after a banner, and isn't part of it. A banner's parts are those of
+// its contents that are in its own layer.
+pub fn Stacking.is_over(self, id: Id, banner: Id) -> Bool {
+  claim every page: Page {
+    if @fits(page) { result == lies_over(page, id, banner) }
+  }
+
+  @ranks[id] >= @ranks[banner] + @counts[banner]
+    or (@is_after(id, banner) and @layers[id] != @layers[banner])
 }
 
 pub proof fn Stacking.lists_all_from_the_top(self, page: Page) {
