@@ -42,7 +42,8 @@ pub type Frame {
   pub readonly page: ProofOnly<Page>,
   stacking: read Stacking,
   pub readonly placements: List<Placement>,
-  covers: List<Suspect>,  // what's on screen of each opaque element, topmost first
+  covers: List<Suspect>,   // what's on screen of each opaque element, topmost first
+  layer_ends: List<Size>,  // for each cover, the position of the next one in another layer
 }
   claim @stacking.fits(@page)
   claim @placements.size == @page.elements.size
@@ -88,7 +89,18 @@ pub fn Frame.new(page: Page, stacking: Stacking) -> Frame {
     }
   }
 
-  Frame { page: proof_only(page), stacking, placements, covers }
+  layer_ends = find_layer_ends(stacking, covers)
+  Frame { page: proof_only(page), stacking, placements, covers, layer_ends }
+}
+
+fn find_layer_ends(stacking: Stacking, covers: [Suspect]) -> List<Size> {
+  var ends = List.filled(covers.size, Size(covers.size))
+  for at in reverse 1..covers.size {
+    is_same = stacking.layers[covers[at - 1].element] == stacking.layers[covers[at].element]
+    ends[at - 1] = if is_same { ends[at] } else { at }
+  }
+
+  ends
 }
 
 pub fn Frame.view(self, banner: Id) -> View {
@@ -154,7 +166,8 @@ fn Frame.suspects(self, banner: Id) -> List<Suspect> {
   var suspects = @clips_around(banner)
   spec clips = suspects
   rect = @placements[banner].rect
-  for at, cover in @covers {
+  var at = 0
+  while at < @covers.size {
     invariant every suspect in suspects { is_faithful(@page, banner, suspect) }
     invariant is_in_order(@page, suspects)
     invariant every suspect in suspects, rest in @covers[at..] { precedes(@page, suspect, rest) }
@@ -163,9 +176,15 @@ fn Frame.suspects(self, banner: Id) -> List<Suspect> {
       is_listed_if_hiding(@page, banner, suspects, done.culprit())
     }
 
+    cover = @covers[at]
     if @stacking.is_over(cover.element, banner) {
       if rect.overlap(cover.obstacle.rect) is not none { suspects.push(cover) }
-    } else if not @stacking.is_after(cover.element, banner) {
+      at += 1
+    } else if @stacking.is_after(cover.element, banner) {
+      // This is part of the banner, and there may be a fixed element under it. Passing the parts
+      // one at a time would make nested banners cost the square of their number.
+      at = @layer_ends[at]
+    } else {
       break
     }
   }

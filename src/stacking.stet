@@ -46,9 +46,9 @@ pub spec fn lies_over(page: Page, id: Int, banner: Int) -> Bool {
 
 pub type Stacking {
   pub readonly topmost_first: List<Id>,
-  ranks: List<Int>,   // how many elements are painted before each one
-  counts: List<Int>,  // how many elements each is made of, itself included
-  layers: List<Id>,   // the nearest fixed element that each is inside or is, or else the viewport
+  pub readonly layers: List<Id>,  // the nearest fixed element at or around each, or the viewport
+  ranks: List<Int>,               // how many elements are painted before each one
+  counts: List<Int>,              // how many elements each is made of, itself included
 }
 
 // Whether this is the page's order. An element and its contents take up a run of ranks, which is

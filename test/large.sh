@@ -46,6 +46,16 @@ replay 200000 1000 '
 expect_line '^ad: never above the threshold$'
 expect_line '^  visible +50.0% +100,000,000$'
 
+# 100,000 banners, one inside another, all in a fixed panel and over a fixed strip that's inside the
+# innermost. Looking through each banner's contents for the strip would take minutes.
+replay 1000 1000 '
+  element("ad0", 0, 0, 100, 100, banner ", \"fixed\": true")
+  for (i = 1; i <= 100000; i++) element("ad" i, 0, 0, 100, 100, banner ", \"parent\": \"ad" (i - 1) "\"")
+  element("strip", 0, 0, 100, 10, ", \"fixed\": true, \"z\": -1, \"parent\": \"ad100000\"")
+  for (i = 0; i < 100000; i++) element("dot" i, 0, 0, 1, 1, ", \"parent\": \"ad100000\"")
+' 'for (i = 0; i < 3; i++) event(i, i)'
+[ "$(grep -cE '^  covered by strip +10.0% ' out)" = 100001 ] || { echo "the strip missed a banner"; exit 1; }
+
 # A lattice of 600 bars, which cuts what is left of the banner into 90,000 pieces.
 replay 3000 1000 '
   element("ad", 0, 0, 3000, 3000, banner)
