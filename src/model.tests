@@ -10,7 +10,7 @@ pub data Part {
   height: Int,
   scroll_x: Int = 0,
   scroll_y: Int = 0,
-  z: Int = 0,
+  z: Int? = none,
   fixed: Bool = false,
   sticky_top: Int? = none,
   clips: Bool = false,
@@ -41,7 +41,7 @@ pub fn World.new(seed: u64) -> World {
       y: rng.below(7) - 2,
       width: rng.below(9),
       height: rng.below(9),
-      z: rng.below(3) - 1,
+      z: if rng.below(2) == 0 { none } else { rng.below(4) - 1 },
       fixed: anchor == 0,
       sticky_top: if anchor == 1 { rng.below(4) - 1 } else { none },
       clips: rng.below(3) == 0,
@@ -101,9 +101,10 @@ pub fn World.json(self) -> Text {
   for id, p in @parts {
     if id == 0 { continue }
     sticky: Text = if p.sticky_top is some(top) { "{top}" } else { "null" }
+    z: Text = if p.z is some(given) { "'z': {given}," } else { "" }
     elements.push("""
       \{'name': '{name_of(id)}', 'parent': '{name_of(p.parent)}', 'x': {p.x}, 'y': {p.y},
-      'width': {p.width}, 'height': {p.height}, 'z': {p.z}, 'fixed': {p.fixed}, 'clips': {p.clips},
+      'width': {p.width}, 'height': {p.height}, {z} 'fixed': {p.fixed}, 'clips': {p.clips},
       'sticky_top': {sticky}, 'transparent': {p.transparent}, 'banner': {p.banner}}
       """)
   }
@@ -171,11 +172,25 @@ fn holds(parts: [Part], id: Int, x: Int, y: Int) -> Bool {
   0 <= x - left < parts[id].width and 0 <= y - top < parts[id].height
 }
 
+fn stacked_as_child_of(parts: [Part], id: Int) -> Int {
+  var around = parts[id].parent
+  if (parts[id].z else 0) <= 0 { return around }
+  loop {
+    outer = parts[around]
+    if around == 0 or outer.z is not none or outer.fixed or outer.sticky_top is not none {
+      return around
+    }
+
+    if outer.banner and not parts[id].fixed { return around }
+    around = outer.parent
+  }
+}
+
 fn painting_order(parts: [Part], id: Int) -> List<Int> {
   var order: List<Int> = [id]
-  for z in -1..=1 {
+  for z in -1..=2 {
     for child in 1..parts.size {
-      if parts[child].parent == id and parts[child].z == z {
+      if stacked_as_child_of(parts, child) == id and (parts[child].z else 0) == z {
         order.append(painting_order(parts, child))
       }
     }

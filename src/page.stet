@@ -25,7 +25,7 @@ pub data Element {
   height: Length,
   scroll_x: Offset = 0,
   scroll_y: Offset = 0,
-  z: Int = 0,
+  z: Int? = none,
   anchor: Anchor = :scrolling,
   clips: Bool = false,
   is_transparent: Bool = false,

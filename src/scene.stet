@@ -63,20 +63,23 @@ type Name = Text
   where not it.is_blank() and not it.chars.any(c => c.is_unsafe_to_print()),
     "can't be blank or have control characters"
 
-data ElementJson is Json {
+data ElementJson {
   name: Name,
   parent: Name = "viewport",
   x: Offset = 0,
   y: Offset = 0,
   width: Length,
   height: Length,
-  z: Int = 0,
+  z: Int?,
   fixed: Bool = false,
-  sticky_top: Offset?,
+  sticky_top: Offset??,
   clips: Bool = false,
   transparent: Bool = false,
   banner: Bool = false,
 }
+
+// `z` may be left out, but only `sticky_top` may be null.
+ElementJson is Json { null_is_none = false }
 
 type EventJson = scroll(PointJson) | move(PointJson) | resize(SizeJson)
 
@@ -120,7 +123,7 @@ pub fn read(source: [u8]) -> Scene {
 fn ElementJson.resolve(self, ids: Map<Text, Id>) -> Element {
   if ids.has(@name) { fail Problem.name_taken(@name) }
   parent = ids.get(@parent) else fail Problem.unknown_parent(@parent)
-  anchor: Anchor = match (@fixed, @sticky_top) {
+  anchor: Anchor = match (@fixed, @sticky_top else none) {
     (false, none) => :scrolling
     (false, some(top)) => :sticky(top)
     (true, none) => :fixed

@@ -45,6 +45,12 @@ test "every field reaches the scene" {
   ]
 }
 
+test "a z of 0 differs from none, but a null sticky_top doesn't" {
+  element = read(source(banner.replace("}", `, "z": 0, "sticky_top": null}`))).page.elements[1]
+  expect element == Element { ..read(source()).page.elements[1], z: 0 }
+  expect read(source()).page.elements[1].z is none
+}
+
 test "a mistake in an element is refused" {
   (fields, expected) = each(
     (`"name": "sale"`, `elements[1]: the name "sale" is already taken`),
@@ -57,6 +63,7 @@ test "a mistake in an element is refused" {
     (`"name": "a\nb"`, "elements[1].name: can't be blank or have control characters"),
     (`"name": " "`, "elements[1].name: can't be blank or have control characters"),
     (`"name": "a", "x": 1000000001`, "elements[1].x: must be -1000000000 to 1000000000"),
+    (`"name": "a", "z": null`, "elements[1].z: is null"),
     (
       `"name": "a", "clip": true`,
       "elements[1].clip: line 2: clip isn't allowed here. Did you mean clips?",

@@ -1,5 +1,6 @@
 // The order in which a page's elements are painted. A parent is painted first, and then its
-// children by their z, each with all that's inside it. A tie goes by the order of the page.
+// children by their z, each with all that's inside it. A tie goes by the order of the page. An
+// element whose z is above 0 rises out of plain wrappers, and counts as a child of what holds it.
 import ./page { Change, Id, Page, viewport }
 
 part proofs/painting_order
@@ -22,21 +23,62 @@ pub spec fn is_fixed_inside(page: Page, id: Int, banner: Int) -> Bool {
   }
 }
 
-pub spec fn is_higher_sibling(page: Page, upper: Int, lower: Int) -> Bool {
-  if not (0 < upper < page.elements.size and 0 < lower < page.elements.size) { return false }
-  (a, b) = (page.elements[upper], page.elements[lower])
-  a.parent == b.parent and (a.z > b.z or (a.z == b.z and upper > lower))
+// Whether an element keeps all its contents in its own place in the order.
+pub spec fn holds_all(page: Page, id: Int) -> Bool {
+  element = page.elements.get(id) else return false
+  id == viewport or element.z is not none or element.anchor is :fixed | :sticky(_)
 }
 
-// Whether two elements are in different branches of the page, and `upper` is in the higher one.
+// The nearest element, from `outer` outward, that a rising element can't leave.
+pub spec fn holder(page: Page, outer: Int, is_fixed: Bool) -> Int {
+  claim result == viewport or 0 < result <= outer < page.elements.size
+  decreases outer
+
+  if not 0 < outer < page.elements.size { return viewport }
+  if holds_all(page, outer) or (page.elements[outer].is_banner and not is_fixed) { return outer }
+  holder(page, page.elements[outer].parent, is_fixed)
+}
+
+// The element that this one is stacked as a child of.
+pub spec fn stacking_parent(page: Page, id: Int) -> Int {
+  claim result == viewport or 0 < result < id < page.elements.size
+
+  if not 0 < id < page.elements.size { return viewport }
+  element = page.elements[id]
+  if element.z is some(z) and z > 0 {
+    holder(page, element.parent, element.anchor is :fixed)
+  } else {
+    element.parent
+  }
+}
+
+// Whether an element is `outer` itself, or is painted as part of it.
+pub spec fn is_stacked_in(page: Page, id: Int, outer: Int) -> Bool {
+  claim if result { outer <= id }
+  decreases id
+
+  id == outer
+    or (0 < id < page.elements.size and is_stacked_in(page, stacking_parent(page, id), outer))
+}
+
+pub spec fn is_higher_sibling(page: Page, upper: Int, lower: Int) -> Bool {
+  if not (0 < upper < page.elements.size and 0 < lower < page.elements.size) { return false }
+  (a, b) = (page.elements[upper].z else 0, page.elements[lower].z else 0)
+  stacking_parent(page, upper) == stacking_parent(page, lower)
+    and (a > b or (a == b and upper > lower))
+}
+
+// Whether two elements are in different branches of the stack, and `upper` is in the higher one.
 pub spec fn is_in_higher_branch(page: Page, upper: Int, lower: Int) -> Bool {
   any a in 1..page.elements.size, b in 1..page.elements.size {
-    is_higher_sibling(page, a, b) and is_inside(page, upper, a) and is_inside(page, lower, b)
+    is_higher_sibling(page, a, b)
+      and is_stacked_in(page, upper, a)
+      and is_stacked_in(page, lower, b)
   }
 }
 
 pub spec fn is_painted_after(page: Page, upper: Int, lower: Int) -> Bool {
-  is_in_higher_branch(page, upper, lower) or (upper != lower and is_inside(page, upper, lower))
+  is_in_higher_branch(page, upper, lower) or (upper != lower and is_stacked_in(page, upper, lower))
 }
 
 // Whether an element covers a banner wherever the two overlap.
@@ -48,11 +90,11 @@ pub type Stacking {
   pub readonly topmost_first: List<Id>,
   pub readonly layers: List<Id>,  // the nearest fixed element at or around each, or the viewport
   ranks: List<Int>,               // how many elements are painted before each one
-  counts: List<Int>,              // how many elements each is made of, itself included
+  counts: List<Int>,              // how many elements are stacked in each, itself included
 }
 
-// Whether this is the page's order. An element and its contents take up a run of ranks, which is
-// inside its parent's run, and comes after those of its lower siblings.
+// Whether this is the page's order. An element and what's stacked in it take up a run of ranks,
+// which is inside its stacking parent's run, and comes after those of its lower siblings.
 pub spec fn Stacking.fits(self, page: Page) -> Bool {
   opaque
 
@@ -61,7 +103,7 @@ pub spec fn Stacking.fits(self, page: Page) -> Bool {
     and @counts.size == size
     and (every count in @counts { count >= 1 })
     and (every id in 1..size {
-      parent = page.elements[id].parent
+      parent = stacking_parent(page, id)
       @ranks[parent] < @ranks[id] and @ranks[id] + @counts[id] <= @ranks[parent] + @counts[parent]
     })
     and (every a in 1..size, b in 1..size {
@@ -79,19 +121,19 @@ pub fn Stacking.new(page: Page) -> Stacking {
   claim result.fits(page)
 
   ids = List.filled_by(page.elements.size, id => Id(id))
-  counts = count_contents(page)
-  within_parent = rank_within_parents(page, counts, ids.sorted_by(id => page.elements[id].z))
+  parents = find_stacking_parents(page)
+  counts = count_contents(page, parents)
+  lowest_first = ids.sorted_by(id => page.elements[id].z else 0)
+  within_parent = rank_within_parents(page, parents, counts, lowest_first)
 
   var ranks = copy within_parent
   for id in 1..page.elements.size {
     invariant ranks.size == within_parent.size
-    invariant every done in 1..id {
-      ranks[done] == ranks[page.elements[done].parent] + within_parent[done]
-    }
+    invariant every done in 1..id { ranks[done] == ranks[parents[done]] + within_parent[done] }
 
     invariant every rest in id..ranks.size { ranks[rest] == within_parent[rest] }
 
-    ranks[id] += ranks[page.elements[id].parent]
+    ranks[id] += ranks[parents[id]]
   }
 
   Stacking {
@@ -112,8 +154,37 @@ fn find_layers(page: Page) -> List<Id> {
   layers
 }
 
-// Returns how many elements each is made of, itself included.
-fn count_contents(page: Page) -> List<Int> {
+// Returns the element that each is stacked as a child of.
+fn find_stacking_parents(page: Page) -> List<Id> {
+  claim are_stacking_parents(page, result)
+
+  // For each element, how far a child of it can rise, and how far a fixed one can.
+  var holders: List<Id> = [viewport], holders_of_fixed: List<Id> = [viewport]
+  var parents: List<Id> = [viewport]
+  for id in 1..page.elements.size {
+    element = page.elements[id]
+    (nearest, nearest_for_fixed) = (holders[element.parent], holders_of_fixed[element.parent])
+    parents.push(
+      if (element.z else 0) <= 0 {
+        element.parent
+      } else if element.anchor is :fixed {
+        nearest_for_fixed
+      } else {
+        nearest
+      }
+    )
+
+    is_open = element.z is none and element.anchor is :scrolling
+    holders.push(if is_open and not element.is_banner { nearest } else { id })
+    holders_of_fixed.push(if is_open { nearest_for_fixed } else { id })
+  }
+
+  parents
+}
+
+// Returns how many elements are stacked in each, itself included.
+fn count_contents(page: Page, parents: [Id]) -> List<Int> {
+  proved require are_stacking_parents(page, parents)
   claim are_counts(page, result)
 
   elements = page.elements
@@ -126,7 +197,7 @@ fn count_contents(page: Page) -> List<Int> {
     }
 
     spec before = counts
-    counts[elements[id].parent] += counts[id]
+    counts[parents[id]] += counts[id]
     prove every parent in 0..elements.size {
       range_list(id, elements.size).sum(child => weight(page, counts, parent, child))
         == weight(page, before, parent, id)
@@ -140,11 +211,12 @@ fn count_contents(page: Page) -> List<Int> {
 }
 
 // Ranks each child within its parent, after the parent itself and the lower siblings.
-fn rank_within_parents(page: Page, counts: [Int], lowest_first: [Id]) -> List<Int> {
+fn rank_within_parents(page: Page, parents: [Id], counts: [Int], lowest_first: [Id]) -> List<Int> {
+  proved require are_stacking_parents(page, parents)
   proved require are_counts(page, counts) and is_by_z(page, lowest_first)
   claim result.size == counts.size
   claim every id in 1..counts.size {
-    result[id] >= 1 and result[id] + counts[id] <= counts[page.elements[id].parent]
+    result[id] >= 1 and result[id] + counts[id] <= counts[parents[id]]
   }
 
   claim every a in 1..counts.size, b in 1..counts.size {
@@ -162,7 +234,7 @@ fn rank_within_parents(page: Page, counts: [Int], lowest_first: [Id]) -> List<In
 
     invariant every done in lowest_first[..at] {
       done == viewport
-        or (ranks[done] >= 1 and ranks[done] + counts[done] <= painted[elements[done].parent])
+        or (ranks[done] >= 1 and ranks[done] + counts[done] <= painted[parents[done]])
     }
 
     invariant every i in 0..at, j in 0..at {
@@ -171,8 +243,8 @@ fn rank_within_parents(page: Page, counts: [Int], lowest_first: [Id]) -> List<In
     }
 
     if id == viewport { continue }
-    ranks[id] = painted[elements[id].parent]
-    painted[elements[id].parent] += counts[id]
+    ranks[id] = painted[parents[id]]
+    painted[parents[id]] += counts[id]
   }
 
   prove every parent in 0..counts.size { painted[parent] == counts[parent] } by {

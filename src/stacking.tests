@@ -1,6 +1,6 @@
-import ./page { Element }
+import ./page { Anchor, Element }
 
-fn Page.add_layer(edit self, parent: Id, z: Int) -> Id {
+fn Page.add_layer(edit self, parent: Id, z: Int?) -> Id {
   @add(Element { name: "layer", parent, z, width: 1, height: 1 })
 }
 
@@ -13,7 +13,7 @@ test "a higher z is on top, and a tie goes to the later one" {
   expect Stacking(page).topmost_first == [high, second, first, low, viewport]
 }
 
-test "a child stays with its parent, whatever its z" {
+test "a child stays with a parent that gives a z, whatever its own" {
   var page = Page(1, 1)
   main = page.add_layer(viewport, 0)
   header = page.add_layer(viewport, 1)
@@ -25,4 +25,50 @@ test "a child stays with its parent, whatever its z" {
   expect stacking.is_over(header, badge) and stacking.is_over(logo, main)
   expect not stacking.is_over(badge, main) and not stacking.is_over(main, badge)
   expect not stacking.is_over(main, main)
+}
+
+const wrapper = Element { name: "wrapper", width: 1, height: 1 }
+
+test "what holds a high z, and what lets it rise" {
+  (outer, holds_scrolling, holds_fixed) = each(
+    (wrapper, false, false),
+    (Element { ..wrapper, clips: true }, false, false),
+    (Element { ..wrapper, is_banner: true }, true, false),
+    (Element { ..wrapper, is_banner: true, z: 0 }, true, true),
+    (Element { ..wrapper, z: 0 }, true, true),
+    (Element { ..wrapper, z: -1 }, true, true),
+    (Element { ..wrapper, anchor: :fixed }, true, true),
+    (Element { ..wrapper, anchor: :sticky(0) }, true, true),
+  )
+  (anchor, is_held) = each(
+    (Anchor.scrolling, holds_scrolling),
+    (Anchor.sticky(0), holds_scrolling),
+    (Anchor.fixed, holds_fixed),
+  )
+  var page = Page(1, 1)
+  first = page.add(outer)
+  plain = page.add_layer(first, none)
+  popup = page.add(Element { ..wrapper, parent: plain, z: 1, anchor })
+  later = page.add_layer(viewport, none)
+  expect Stacking(page).is_over(popup, later) == not is_held
+}
+
+test "a z that isn't above 0 stays with its parent, even if it's fixed" {
+  var page = Page(1, 1)
+  plain = page.add_layer(viewport, none)
+  z: Int? = each(none, 0, -1)
+  popup =
+    page.add(Element { ..wrapper, parent: plain, z, anchor: each(Anchor.scrolling, Anchor.fixed) })
+  later = page.add_layer(viewport, none)
+  expect Stacking(page).topmost_first == [later, popup, plain, viewport]
+}
+
+test "what rises takes its contents along, and a tie goes by the page and not by the wrappers" {
+  var page = Page(1, 1)
+  left = page.add_layer(viewport, none)
+  right = page.add_layer(viewport, none)
+  cookies = page.add_layer(right, 5)
+  chat = page.add_layer(left, 5)
+  button = page.add_layer(cookies, 99)
+  expect Stacking(page).topmost_first == [chat, button, cookies, right, left, viewport]
 }

@@ -56,6 +56,17 @@ replay 1000 1000 '
 ' 'for (i = 0; i < 3; i++) event(i, i)'
 [ "$(grep -cE '^  covered by strip +10.0% ' out)" = 100001 ] || { echo "the strip missed a banner"; exit 1; }
 
+# 100,000 wrappers, one inside another, each with a pixel that rises out of them all.
+replay 200000 1000 '
+  element("box0", 0, 0, 0, 0, "")
+  for (i = 1; i <= 100000; i++) {
+    element("box" i, 0, 0, 0, 0, ", \"parent\": \"box" (i - 1) "\"")
+    element("dot" i, i, 0, 1, 1, ", \"z\": 1, \"parent\": \"box" i "\"")
+  }
+  element("ad", 0, 0, 200000, 1, banner)
+' ''
+expect_line '^  visible +50.0% +100,000,000$'
+
 # A lattice of 600 bars, which cuts what is left of the banner into 90,000 pieces.
 replay 3000 1000 '
   element("ad", 0, 0, 3000, 3000, banner)

@@ -1,9 +1,14 @@
 // Why comparing two ranks gives the same answer as comparing branches of the page.
 part of stacking
 
+spec fn are_stacking_parents(page: Page, parents: [Id]) -> Bool {
+  parents.size == page.elements.size
+    and every id, parent in parents { parent == stacking_parent(page, id) }
+}
+
 // What an element adds to the count of `parent`.
 spec fn weight(page: Page, counts: [Int], parent: Int, id: Int) -> Int {
-  if 0 < id < page.elements.size and id < counts.size and page.elements[id].parent == parent {
+  if 0 < id < page.elements.size and id < counts.size and stacking_parent(page, id) == parent {
     counts[id]
   } else {
     0
