@@ -218,3 +218,205 @@ test "a fixed dialog inside a banner interrupts its showing" with scenarios {
     expect run_command("", input: shop_page(elements, events)) == CommandResult { stdout: expected }
   })
 }
+
+test "a fixed pop-up rises out of a wrapper that's listed before the banner" with scenarios {
+  elements = """
+    \{"name": "app", "width": 1000, "height": 80, "transparent": true},
+    \{"name": "newsletter", "x": 200, "y": 50, "width": 600, "height": 400, "parent": "app",
+     "z": 9999, "fixed": true},
+    \{"name": "sale", "x": 100, "y": 100, "width": 800, "height": 200, "banner": true}
+    """
+  expected = """
+    Replayed 0 events over 2,000 ms.
+    A showing qualifies if it stays above 50% visible for 1,000 ms.
+
+    sale: never above the threshold
+                              share     pixel-ms       for     at most
+      visible                 25.0%   80,000,000
+      covered by newsletter   75.0%  240,000,000  2,000 ms  120,000 px
+      total                  100.0%  320,000,000
+
+    """
+  with_tool(() => {
+    expect run_command("", input: shop_page(elements)) == CommandResult { stdout: expected }
+  })
+}
+
+test "a wrapper that's fixed, is sticky or gives a z holds its pop-up, and a z of 0 doesn't rise"
+    with scenarios {
+  elements = """
+    \{"name": "zero", "width": 1000, "height": 80, "z": 0, "transparent": true},
+    \{"name": "a", "x": 100, "y": 100, "width": 100, "height": 200, "parent": "zero", "z": 9,
+     "fixed": true},
+    \{"name": "stuck", "width": 1000, "height": 80, "sticky_top": 0, "transparent": true},
+    \{"name": "b", "x": 200, "y": 100, "width": 100, "height": 200, "parent": "stuck", "z": 9},
+    \{"name": "pinned", "width": 1000, "height": 80, "fixed": true, "transparent": true},
+    \{"name": "c", "x": 300, "y": 100, "width": 100, "height": 200, "parent": "pinned", "z": 9},
+    \{"name": "plain", "width": 1000, "height": 80, "transparent": true},
+    \{"name": "d", "x": 400, "y": 100, "width": 100, "height": 200, "parent": "plain", "z": 9},
+    \{"name": "e", "x": 500, "y": 100, "width": 100, "height": 200, "parent": "plain", "z": 0,
+     "fixed": true},
+    \{"name": "sale", "x": 100, "y": 100, "width": 800, "height": 200, "banner": true}
+    """
+  expected = """
+    Replayed 0 events over 2,000 ms.
+    A showing qualifies if it stays above 50% visible for 1,000 ms.
+
+    sale: 1 qualifying showing, 2,000 ms in all
+      0 to 2,000 ms (2,000 ms)
+                     share     pixel-ms       for    at most
+      visible        87.5%  280,000,000
+      covered by d   12.5%   40,000,000  2,000 ms  20,000 px
+      total         100.0%  320,000,000
+
+    """
+  with_tool(() => {
+    expect run_command("", input: shop_page(elements)) == CommandResult { stdout: expected }
+  })
+}
+
+test "a menu that rises is still scrolled and clipped by its real parents" with scenarios {
+  elements = """
+    \{"name": "header", "width": 1000, "height": 250, "clips": true, "transparent": true},
+    \{"name": "nav", "y": 20, "width": 1000, "height": 60, "parent": "header"},
+    \{"name": "menu", "x": 100, "y": 60, "width": 800, "height": 400, "parent": "nav", "z": 10},
+    \{"name": "sale", "x": 100, "y": 100, "width": 800, "height": 200, "banner": true}
+    """
+  events = """
+    \{"at_ms": 500, "do": "scroll", "y": 50},
+    \{"at_ms": 1000, "do": "resize", "element": "header", "height": 150}
+    """
+  expected = """
+    At the start
+      sale: 40,000 of 160,000 px visible (25.0%); 120,000 covered by menu
+
+    At 500 ms, scroll viewport to y 50
+      sale: 40,000 of 160,000 px visible (25.0%); 120,000 covered by menu
+
+    At 1,000 ms, resize header to height 150
+      sale: 120,000 of 160,000 px visible (75.0%); 40,000 covered by menu
+
+    Replayed 2 events over 2,000 ms.
+    A showing qualifies if it stays above 50% visible for 1,000 ms.
+
+    sale: 1 qualifying showing, 1,000 ms in all
+      1,000 to 2,000 ms (1,000 ms)
+                        share     pixel-ms       for     at most
+      visible           50.0%  160,000,000
+      covered by menu   50.0%  160,000,000  2,000 ms  120,000 px
+      total            100.0%  320,000,000
+
+    """
+  with_tool(() => {
+    expect run_command("--events", input: shop_page(elements, events))
+      == CommandResult { stdout: expected }
+  })
+}
+
+test "of the elements that rise, the topmost is charged" with scenarios {
+  elements = """
+    \{"name": "left", "width": 10, "height": 10, "transparent": true},
+    \{"name": "right", "width": 10, "height": 10, "transparent": true},
+    \{"name": "sale", "x": 100, "y": 100, "width": 800, "height": 200, "banner": true},
+    \{"name": "cookies", "x": 100, "y": 100, "width": 300, "height": 200, "parent": "right",
+     "z": 5},
+    \{"name": "chat", "x": 200, "y": 100, "width": 300, "height": 200, "parent": "left", "z": 5},
+    \{"name": "side", "width": 10, "height": 10, "z": 4, "transparent": true},
+    \{"name": "inner", "width": 10, "height": 10, "parent": "side", "transparent": true},
+    \{"name": "survey", "x": 400, "y": 100, "width": 300, "height": 200, "parent": "inner",
+     "z": 99},
+    \{"name": "note", "x": 600, "y": 100, "width": 200, "height": 200, "parent": "side", "z": 1}
+    """
+  expected = """
+    At the start
+      sale: 20,000 of 160,000 px visible (12.5%); 60,000 covered by chat; 20,000 covered by cookies; 40,000 covered by survey; 20,000 covered by note
+
+    Replayed 0 events over 2,000 ms.
+    A showing qualifies if it stays above 50% visible for 1,000 ms.
+
+    sale: never above the threshold
+                           share     pixel-ms       for    at most
+      visible              12.5%   40,000,000
+      covered by chat      37.5%  120,000,000  2,000 ms  60,000 px
+      covered by survey    25.0%   80,000,000  2,000 ms  40,000 px
+      covered by cookies   12.5%   40,000,000  2,000 ms  20,000 px
+      covered by note      12.5%   40,000,000  2,000 ms  20,000 px
+      total               100.0%  320,000,000
+
+    """
+  with_tool(() => {
+    expect run_command("--events", input: shop_page(elements)) == CommandResult { stdout: expected }
+  })
+}
+
+test "a fixed dialog rises out of a banner, and a tip doesn't" with scenarios {
+  elements = """
+    \{"name": "sale", "y": 100, "width": 500, "height": 200, "banner": true},
+    \{"name": "tip", "x": 400, "width": 200, "height": 200, "parent": "sale", "z": 5},
+    \{"name": "dialog", "width": 1000, "height": 600, "parent": "sale", "z": 1, "fixed": true,
+     "transparent": true},
+    \{"name": "form", "x": 300, "y": 100, "width": 400, "height": 100, "parent": "dialog"},
+    \{"name": "boots", "x": 500, "y": 100, "width": 500, "height": 200, "banner": true}
+    """
+  expected = """
+    At the start
+      sale: 80,000 of 100,000 px visible (80.0%); 20,000 covered by form
+      boots: 80,000 of 100,000 px visible (80.0%); 20,000 covered by form
+
+    Replayed 0 events over 2,000 ms.
+    A showing qualifies if it stays above 50% visible for 1,000 ms.
+
+    sale: 1 qualifying showing, 2,000 ms in all
+      0 to 2,000 ms (2,000 ms)
+                        share     pixel-ms       for    at most
+      visible           80.0%  160,000,000
+      covered by form   20.0%   40,000,000  2,000 ms  20,000 px
+      total            100.0%  200,000,000
+
+    boots: 1 qualifying showing, 2,000 ms in all
+      0 to 2,000 ms (2,000 ms)
+                        share     pixel-ms       for    at most
+      visible           80.0%  160,000,000
+      covered by form   20.0%   40,000,000  2,000 ms  20,000 px
+      total            100.0%  200,000,000
+
+    """
+  with_tool(() => {
+    expect run_command("--events", input: shop_page(elements)) == CommandResult { stdout: expected }
+  })
+}
+
+test "a banner rises, and a fixed element with a z below 0 covers the banner that it's in"
+    with scenarios {
+  elements = """
+    \{"name": "main", "width": 1000, "height": 2000},
+    \{"name": "sale", "x": 100, "width": 800, "height": 200, "parent": "main", "z": 3,
+     "banner": true},
+    \{"name": "boots", "x": 100, "y": 400, "width": 800, "height": 200, "parent": "main",
+     "banner": true},
+    \{"name": "ribbon", "y": 550, "width": 1000, "height": 50, "parent": "boots", "z": -1,
+     "fixed": true},
+    \{"name": "top-bar", "width": 1000, "height": 120, "z": 2, "fixed": true}
+    """
+  expected = """
+    Replayed 0 events over 2,000 ms.
+    A showing qualifies if it stays above 50% visible for 1,000 ms.
+
+    sale: 1 qualifying showing, 2,000 ms in all
+      0 to 2,000 ms (2,000 ms)
+                share     pixel-ms  for  at most
+      visible  100.0%  320,000,000
+      total    100.0%  320,000,000
+
+    boots: 1 qualifying showing, 2,000 ms in all
+      0 to 2,000 ms (2,000 ms)
+                          share     pixel-ms       for    at most
+      visible             75.0%  240,000,000
+      covered by ribbon   25.0%   80,000,000  2,000 ms  40,000 px
+      total              100.0%  320,000,000
+
+    """
+  with_tool(() => {
+    expect run_command("", input: shop_page(elements)) == CommandResult { stdout: expected }
+  })
+}
