@@ -4,7 +4,7 @@ import ./page { Id, Page, Placement, viewport }
 import ./pixels { hides, holds, is_blamed_before, is_clipped_by, is_drawn_at }
 import ./rect { Rect }
 import ./showing { Sight }
-import ./stacking { Stacking, is_painted_after }
+import ./stacking { Stacking, is_painted_after, lies_over }
 
 part proofs/blame
 
@@ -49,6 +49,7 @@ pub type Frame {
   claim @placements.size == @page.elements.size
   claim every id, placement in @placements { @page.is_placed(id, placement) }
   claim are_covers(@page, @covers)
+  claim are_layer_ends(@stacking.layers, @covers, @layer_ends)
 
 pub fn Frame.new(page: Page, stacking: Stacking) -> Frame {
   proved require stacking.fits(page)
@@ -94,8 +95,15 @@ pub fn Frame.new(page: Page, stacking: Stacking) -> Frame {
 }
 
 fn find_layer_ends(stacking: Stacking, covers: [Suspect]) -> List<Size> {
+  claim are_layer_ends(stacking.layers, covers, result)
+
   var ends = List.filled(covers.size, Size(covers.size))
   for at in reverse 1..covers.size {
+    invariant ends.size == covers.size
+    invariant every done in max(at - 1, 0)..covers.size {
+      is_run(stacking.layers, covers, done, ends[done])
+    }
+
     is_same = stacking.layers[covers[at - 1].element] == stacking.layers[covers[at].element]
     ends[at - 1] = if is_same { ends[at] } else { at }
   }
@@ -168,6 +176,8 @@ fn Frame.suspects(self, banner: Id) -> List<Suspect> {
   rect = @placements[banner].rect
   var at = 0
   while at < @covers.size {
+    decreases @covers.size - at
+    invariant 0 <= at <= @covers.size
     invariant every suspect in suspects { is_faithful(@page, banner, suspect) }
     invariant is_in_order(@page, suspects)
     invariant every suspect in suspects, rest in @covers[at..] { precedes(@page, suspect, rest) }
@@ -183,8 +193,16 @@ fn Frame.suspects(self, banner: Id) -> List<Suspect> {
     } else if @stacking.is_after(cover.element, banner) {
       // This is part of the banner, and there may be a fixed element under it. Passing the parts
       // one at a time would make nested banners cost the square of their number.
+      prove every i in at..@layer_ends[at] { not lies_over(@page, @covers[i].element, banner) } by {
+        @stacking.later_is_over_too(@page, cover.element, @covers[i].element, banner)
+      }
+
       at = @layer_ends[at]
     } else {
+      prove every rest in @covers[at..] { not lies_over(@page, rest.element, banner) } by {
+        @stacking.later_is_over_too(@page, cover.element, rest.element, banner)
+      }
+
       break
     }
   }

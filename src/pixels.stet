@@ -111,9 +111,10 @@ proof fn the_viewport_clips_all(page: Page, id: Int) {
 
 // A banner is never covered by itself, by what it's inside, or by contents that aren't fixed.
 pub proof fn no_relative_covers(page: Page, id: Id, banner: Int, x: Int, y: Int) {
+  require page.elements.get(banner)?.is_banner == true
   require is_inside(page, banner, id)
     or (is_inside(page, id, banner) and not is_fixed_inside(page, id, banner))
   claim not hides(page, Culprit { element: id, effect: :cover }, banner, x, y)
 
-  stacking.relatives_share_a_branch(page, id, banner)
+  stacking.no_relative_lies_over(page, id, banner)
 }

@@ -3,7 +3,7 @@
 // element whose z is above 0 rises out of plain wrappers, and counts as a child of what holds it.
 import ./page { Change, Id, Page, viewport }
 
-part proofs/painting_order
+part proofs/nesting, proofs/painting_order
 
 // Whether an element is `outer` itself, or is among its contents at any depth.
 pub spec fn is_inside(page: Page, id: Int, outer: Int) -> Bool {
@@ -101,6 +101,7 @@ pub spec fn Stacking.fits(self, page: Page) -> Bool {
   size = page.elements.size
   @ranks.size == size
     and @counts.size == size
+    and are_layers(page, @layers)
     and (every count in @counts { count >= 1 })
     and (every id in 1..size {
       parent = stacking_parent(page, id)
@@ -145,8 +146,12 @@ pub fn Stacking.new(page: Page) -> Stacking {
 }
 
 fn find_layers(page: Page) -> List<Id> {
+  claim are_layers(page, result)
+
   var layers: List<Id> = [viewport]
   for id in 1..page.elements.size {
+    invariant layers.size == id and every done, layer in layers { layer == layer_of(page, done) }
+
     element = page.elements[id]
     layers.push(if element.anchor is :fixed { id } else { layers[element.parent] })
   }
@@ -162,6 +167,13 @@ fn find_stacking_parents(page: Page) -> List<Id> {
   var holders: List<Id> = [viewport], holders_of_fixed: List<Id> = [viewport]
   var parents: List<Id> = [viewport]
   for id in 1..page.elements.size {
+    invariant parents.size == holders.size == holders_of_fixed.size == id
+    invariant every done, parent in parents { parent == stacking_parent(page, done) }
+    invariant every done in 0..id {
+      holders[done] == holder(page, done, false)
+        and holders_of_fixed[done] == holder(page, done, true)
+    }
+
     element = page.elements[id]
     (nearest, nearest_for_fixed) = (holders[element.parent], holders_of_fixed[element.parent])
     parents.push(
@@ -269,6 +281,8 @@ pub fn Stacking.is_after(self, upper: Id, lower: Id) -> Bool {
 pub fn Stacking.is_over(self, id: Id, banner: Id) -> Bool {
   claim every page: Page {
     if @fits(page) { result == lies_over(page, id, banner) }
+  } by {
+    ranks_give_covers(self, page, id, banner)
   }
 
   @ranks[id] >= @ranks[banner] + @counts[banner]
@@ -288,22 +302,89 @@ pub proof fn Stacking.lists_all_from_the_top(self, page: Page) {
   }
 }
 
-// What's painted after something that's over `lower` is over it too.
-pub proof fn Stacking.later_is_over_too(self, page: Page, later: Id, upper: Id, lower: Id) {
-  require @fits(page) and every id in [later, upper, lower] { id < page.elements.size }
-  claim if is_painted_after(page, later, upper) and is_in_higher_branch(page, upper, lower) {
-    is_in_higher_branch(page, later, lower)
+// What's painted after something that's over a banner is painted after the banner. If the two are
+// in one layer, it's over the banner too.
+pub proof fn Stacking.later_is_over_too(self, page: Page, later: Id, upper: Id, banner: Id) {
+  require @fits(page) and every id in [later, upper, banner] { id < page.elements.size }
+  claim if (later == upper or is_painted_after(page, later, upper))
+      and lies_over(page, upper, banner) {
+    is_painted_after(page, later, banner)
+      and (lies_over(page, later, banner) or @layers[later] != @layers[upper])
   }
 
-  ranks_give_order(self, page, later, lower)
+  ranks_give_order(self, page, later, upper)
+  ranks_give_order(self, page, later, banner)
+  ranks_give_covers(self, page, upper, banner)
+  ranks_give_covers(self, page, later, banner)
 }
 
 pub proof fn Stacking.survives(self, page: Page, id: Id, change: Change) {
   require @fits(page)
   claim @fits(page.after(id, change))
+
+  spec after = page.after(id, change)
+  prove every other in 0..page.elements.size {
+    layer_of(after, other) == layer_of(page, other)
+      and stacking_parent(after, other) == stacking_parent(page, other)
+  } by {
+    change_keeps_nesting(page, id, change, other)
+  }
 }
 
-pub proof fn relatives_share_a_branch(page: Page, one: Int, other: Int) {
-  require is_inside(page, one, other) or is_inside(page, other, one)
-  claim not is_in_higher_branch(page, one, other)
+// No two elements are each on top of the other.
+pub proof fn order_goes_one_way(page: Page, upper: Int, lower: Int) {
+  claim if is_in_higher_branch(page, upper, lower) {
+    upper != lower and not is_painted_after(page, lower, upper)
+  }
+
+  prove every a in 1..page.elements.size, b in 1..page.elements.size {
+    if is_higher_sibling(page, a, b)
+        and is_stacked_in(page, upper, a)
+        and is_stacked_in(page, lower, b) {
+      not is_in_higher_branch(page, lower, upper)
+    }
+  } by {
+    lower_branch_is_earlier(page, upper, lower, a, b)
+  }
+
+  if is_stacked_in(page, lower, upper) { relatives_share_a_branch(page, lower, upper) }
+}
+
+// Rising never takes an element out of one that holds it.
+pub proof fn nothing_leaves_its_holder(page: Page, id: Int, outer: Int) {
+  require 0 <= outer < page.elements.size and is_inside(page, id, outer)
+  require holds_all(page, outer)
+    or (page.elements[outer].is_banner and not is_fixed_inside(page, id, outer))
+  claim is_stacked_in(page, id, outer)
+  decreases id
+
+  if id != outer {
+    parent = stacking_parent(page, id)
+    is_fixed = page.elements[id].anchor is :fixed
+    prove is_inside(page, id, id)
+    holder_is_nearest(page, page.elements[id].parent, outer, is_fixed)
+    stacked_is_inside(page, id, parent)
+    prove every fixed in 1..page.elements.size {
+      if is_inside(page, parent, fixed) { is_inside(page, id, fixed) }
+    } by {
+      inside_is_transitive(page, id, parent, fixed)
+    }
+
+    nothing_leaves_its_holder(page, parent, outer)
+  }
+}
+
+pub proof fn no_relative_lies_over(page: Page, id: Int, banner: Int) {
+  require page.elements.get(banner)?.is_banner == true
+  require is_inside(page, banner, id)
+    or (is_inside(page, id, banner) and not is_fixed_inside(page, id, banner))
+  claim not lies_over(page, id, banner)
+
+  order_goes_one_way(page, id, banner)
+  if not is_inside(page, banner, id) {
+    nothing_leaves_its_holder(page, id, banner)
+    relatives_share_a_branch(page, id, banner)
+  } else if id != banner {
+    contents_are_painted_later(page, banner, id)
+  }
 }

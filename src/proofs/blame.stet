@@ -32,6 +32,17 @@ spec fn are_covers(page: Page, covers: [Suspect]) -> Bool {
     }
 }
 
+// Whether the covers from this one up to `end` are all in one layer.
+spec fn is_run(layers: [Id], covers: [Suspect], at: Int, end: Int) -> Bool {
+  0 <= at < end <= covers.size and every i in at..end {
+    layers.get(covers[i].element) == layers.get(covers[at].element)
+  }
+}
+
+spec fn are_layer_ends(layers: [Id], covers: [Suspect], ends: [Size]) -> Bool {
+  ends.size == covers.size and every at, end in ends { is_run(layers, covers, at, end) }
+}
+
 // The obstacle hides just those of the banner's pixels that its element really does.
 spec fn is_faithful(page: Page, banner: Int, suspect: Suspect) -> Bool {
   every x: Int, y: Int {
@@ -139,7 +150,7 @@ proof fn first_to_hide_is_to_blame(
   prove every i in at..suspects.size {
     not is_blamed_before(page, suspects[i].culprit(), suspects[at].culprit())
   } by {
-    stacking.relatives_share_a_branch(page, suspects[at].element, suspects[at].element)
+    stacking.order_goes_one_way(page, suspects[at].element, suspects[at].element)
   }
 }
 

@@ -1,4 +1,4 @@
-// Why comparing two ranks gives the same answer as comparing branches of the page.
+// Why comparing two ranks gives the same answer as comparing branches of the stack.
 part of stacking
 
 spec fn are_stacking_parents(page: Page, parents: [Id]) -> Bool {
@@ -61,42 +61,42 @@ proof fn order_keeps_weights(page: Page, counts: [Int], ids: [Id], parent: Int) 
 
 proof fn run_is_inside(stacking: Stacking, page: Page, id: Int, outer: Int) {
   require stacking.fits(page) and 0 <= id < page.elements.size and 0 <= outer
-  require is_inside(page, id, outer)
+  require is_stacked_in(page, id, outer)
   claim id == outer or stacking.ranks[outer] < stacking.ranks[id]
   claim stacking.ranks[id] + stacking.counts[id] <= stacking.ranks[outer] + stacking.counts[outer]
   decreases id
 
   if id != outer {
-    run_is_inside(stacking, page, page.elements[id].parent, outer)
+    run_is_inside(stacking, page, stacking_parent(page, id), outer)
   }
 }
 
 // The child of `outer` that leads to `id`.
 spec fn branch(page: Page, id: Int, outer: Int) -> Int {
-  claim if id != outer and is_inside(page, id, outer) {
+  claim if id != outer and is_stacked_in(page, id, outer) {
     0 < result < page.elements.size
-      and page.elements[result].parent == outer
-      and is_inside(page, id, result)
+      and stacking_parent(page, result) == outer
+      and is_stacked_in(page, id, result)
   }
 
   decreases id
 
-  if not 0 < id < page.elements.size or page.elements[id].parent == outer { return id }
-  branch(page, page.elements[id].parent, outer)
+  if not 0 < id < page.elements.size or stacking_parent(page, id) == outer { return id }
+  branch(page, stacking_parent(page, id), outer)
 }
 
 proof fn all_are_inside_the_viewport(page: Page, id: Int) {
   require 0 <= id < page.elements.size
-  claim is_inside(page, id, viewport)
+  claim is_stacked_in(page, id, viewport)
   decreases id
 
-  if id > 0 { all_are_inside_the_viewport(page, page.elements[id].parent) }
+  if id > 0 { all_are_inside_the_viewport(page, stacking_parent(page, id)) }
 }
 
 // Walks down from an element that holds both, to where their branches part.
 proof fn one_comes_first(page: Page, a: Int, b: Int, outer: Int) {
   require 0 <= a < page.elements.size and 0 <= b < page.elements.size
-  require is_inside(page, a, outer) and is_inside(page, b, outer)
+  require is_stacked_in(page, a, outer) and is_stacked_in(page, b, outer)
   claim a == b or is_painted_after(page, a, b) or is_painted_after(page, b, a)
   decreases page.elements.size - outer
 
@@ -115,7 +115,9 @@ proof fn higher_branch_ranks_higher(stacking: Stacking, page: Page, upper: Int, 
 
   // Each is within its branch's run of ranks, and the higher branch's run comes later.
   prove every a in 1..page.elements.size, b in 1..page.elements.size {
-    if is_higher_sibling(page, a, b) and is_inside(page, upper, a) and is_inside(page, lower, b) {
+    if is_higher_sibling(page, a, b)
+        and is_stacked_in(page, upper, a)
+        and is_stacked_in(page, lower, b) {
       stacking.ranks[upper] >= stacking.ranks[lower] + stacking.counts[lower]
     }
   } by {
@@ -135,5 +137,85 @@ proof fn ranks_give_order(stacking: Stacking, page: Page, upper: Int, lower: Int
   all_are_inside_the_viewport(page, upper)
   one_comes_first(page, upper, lower, viewport)
   higher_branch_ranks_higher(stacking, page, lower, upper)
-  if is_inside(page, upper, lower) { run_is_inside(stacking, page, upper, lower) }
+  if is_stacked_in(page, upper, lower) { run_is_inside(stacking, page, upper, lower) }
+}
+
+proof fn ranks_give_covers(stacking: Stacking, page: Page, id: Int, banner: Int) {
+  require stacking.fits(page)
+  require 0 <= id < page.elements.size and 0 <= banner < page.elements.size
+  claim lies_over(page, id, banner)
+    == (stacking.ranks[id] >= stacking.ranks[banner] + stacking.counts[banner]
+      or (stacking.ranks[id] > stacking.ranks[banner]
+        and stacking.layers[id] != stacking.layers[banner]))
+
+  ranks_give_order(stacking, page, id, banner)
+  fixed_contents_change_layer(page, id, banner)
+  if is_stacked_in(page, id, banner) { stacked_is_inside(page, id, banner) }
+  if is_inside(page, id, banner) and id != banner { contents_are_painted_later(page, id, banner) }
+}
+
+proof fn siblings_share_nothing(page: Page, id: Int, a: Int, b: Int) {
+  require is_higher_sibling(page, a, b)
+  claim not (is_stacked_in(page, id, a) and is_stacked_in(page, id, b))
+  decreases id
+
+  if 0 < id < page.elements.size {
+    siblings_share_nothing(page, stacking_parent(page, id), a, b)
+  }
+}
+
+proof fn stacked_is_transitive(page: Page, id: Int, middle: Int, outer: Int) {
+  require is_stacked_in(page, id, middle) and is_stacked_in(page, middle, outer)
+  claim is_stacked_in(page, id, outer)
+  decreases id
+
+  if id != middle {
+    stacked_is_transitive(page, stacking_parent(page, id), middle, outer)
+  }
+}
+
+proof fn relatives_share_a_branch(page: Page, id: Int, outer: Int) {
+  require is_stacked_in(page, id, outer)
+  claim not is_in_higher_branch(page, id, outer) and not is_in_higher_branch(page, outer, id)
+
+  prove every a in 1..page.elements.size {
+    if is_stacked_in(page, outer, a) { is_stacked_in(page, id, a) }
+  } by {
+    stacked_is_transitive(page, id, outer, a)
+  }
+
+  prove every a in 1..page.elements.size, b in 1..page.elements.size {
+    if is_higher_sibling(page, a, b) {
+      not (is_stacked_in(page, id, a) and is_stacked_in(page, id, b))
+    }
+  } by {
+    siblings_share_nothing(page, id, a, b)
+  }
+}
+
+// If `upper` is in the higher of two siblings' branches, no other two put `lower` in the higher.
+proof fn lower_branch_is_earlier(page: Page, upper: Int, lower: Int, a: Int, b: Int) {
+  require is_higher_sibling(page, a, b)
+  require is_stacked_in(page, upper, a) and is_stacked_in(page, lower, b)
+  claim not is_in_higher_branch(page, lower, upper)
+  decreases upper + lower
+
+  if upper != a {
+    lower_branch_is_earlier(page, stacking_parent(page, upper), lower, a, b)
+  }
+
+  if lower != b {
+    lower_branch_is_earlier(page, upper, stacking_parent(page, lower), a, b)
+  }
+
+  prove every c in 1..page.elements.size, d in 1..page.elements.size {
+    if is_higher_sibling(page, c, d) {
+      not (is_stacked_in(page, lower, c) and is_stacked_in(page, upper, d))
+    }
+  } by {
+    siblings_share_nothing(page, upper, a, b)
+    siblings_share_nothing(page, lower, a, b)
+    siblings_share_nothing(page, upper, c, d)
+    siblings_share_nothing(page, lower, c, d)
+  }
 }

@@ -1,0 +1,155 @@
+// How the stack, in which some elements have risen, relates to the page's real nesting.
+part of stacking
+
+// The nearest fixed element at or around this one, or else the viewport.
+spec fn layer_of(page: Page, id: Int) -> Int {
+  claim result == viewport
+    or (0 < result < page.elements.size
+      and page.elements[result].anchor is :fixed
+      and is_inside(page, id, result))
+
+  decreases id
+
+  if not 0 < id < page.elements.size { return viewport }
+  if page.elements[id].anchor is :fixed { id } else { layer_of(page, page.elements[id].parent) }
+}
+
+spec fn are_layers(page: Page, layers: [Id]) -> Bool {
+  layers.size == page.elements.size and every id, layer in layers { layer == layer_of(page, id) }
+}
+
+proof fn inside_is_transitive(page: Page, id: Int, middle: Int, outer: Int) {
+  require is_inside(page, id, middle) and is_inside(page, middle, outer)
+  claim is_inside(page, id, outer)
+  decreases id
+
+  if id != middle {
+    inside_is_transitive(page, page.elements[id].parent, middle, outer)
+  }
+}
+
+// Of two elements around the same one, the later is inside the earlier.
+proof fn outers_are_nested(page: Page, id: Int, a: Int, b: Int) {
+  require is_inside(page, id, a) and is_inside(page, id, b) and a >= b
+  claim is_inside(page, a, b)
+  decreases id
+
+  if id != a { outers_are_nested(page, page.elements[id].parent, a, b) }
+}
+
+proof fn layer_is_nearest(page: Page, id: Int, outer: Int) {
+  require 0 <= outer < page.elements.size and is_inside(page, id, outer)
+  claim if outer > viewport and page.elements[outer].anchor is :fixed {
+    layer_of(page, id) >= outer
+  }
+
+  claim layer_of(page, id) > outer or layer_of(page, id) == layer_of(page, outer)
+  decreases id
+
+  if id != outer { layer_is_nearest(page, page.elements[id].parent, outer) }
+}
+
+proof fn fixed_contents_change_layer(page: Page, id: Int, banner: Int) {
+  require 0 <= banner < page.elements.size
+  claim is_fixed_inside(page, id, banner)
+    == (is_inside(page, id, banner) and layer_of(page, id) != layer_of(page, banner))
+
+  prove every fixed in banner + 1..page.elements.size {
+    if page.elements[fixed].anchor is :fixed
+        and is_inside(page, fixed, banner)
+        and is_inside(page, id, fixed) {
+      is_inside(page, id, banner) and layer_of(page, id) > banner
+    }
+  } by {
+    inside_is_transitive(page, id, fixed, banner)
+    layer_is_nearest(page, id, fixed)
+  }
+
+  if is_inside(page, id, banner) and layer_of(page, id) != layer_of(page, banner) {
+    layer_is_nearest(page, id, banner)
+    outers_are_nested(page, id, layer_of(page, id), banner)
+  }
+}
+
+proof fn holder_is_around(page: Page, id: Int, is_fixed: Bool) {
+  require 0 <= id < page.elements.size
+  claim is_inside(page, id, holder(page, id, is_fixed))
+  decreases id
+
+  if id > viewport { holder_is_around(page, page.elements[id].parent, is_fixed) }
+}
+
+proof fn stacked_is_inside(page: Page, id: Int, outer: Int) {
+  require is_stacked_in(page, id, outer)
+  claim is_inside(page, id, outer)
+  decreases id
+
+  if id != outer {
+    holder_is_around(page, page.elements[id].parent, page.elements[id].anchor is :fixed)
+    stacked_is_inside(page, stacking_parent(page, id), outer)
+    inside_is_transitive(page, id, stacking_parent(page, id), outer)
+  }
+}
+
+// What's around an element is either around its holder too, or else has the same holder.
+proof fn holder_is_nearest(page: Page, id: Int, outer: Int, is_fixed: Bool) {
+  require 0 <= id < page.elements.size and is_inside(page, id, outer)
+  claim is_inside(page, holder(page, id, is_fixed), outer)
+    or (holder(page, outer, is_fixed) == holder(page, id, is_fixed)
+      and holder(page, id, is_fixed) < outer)
+  decreases id
+
+  if id != outer {
+    holder_is_nearest(page, page.elements[id].parent, outer, is_fixed)
+  }
+}
+
+// The last wrapper that's left on the way from this one to its holder.
+spec fn last_wrapper(page: Page, id: Int, is_fixed: Bool) -> Int {
+  claim if 0 < id < page.elements.size and holder(page, id, is_fixed) != id {
+    0 < result < page.elements.size
+      and page.elements[result].z is none
+      and stacking_parent(page, result) == holder(page, id, is_fixed)
+      and is_stacked_in(page, id, result)
+  }
+
+  decreases id
+
+  if not 0 < id < page.elements.size { return id }
+  parent = page.elements[id].parent
+  if holder(page, parent, is_fixed) == parent { id } else { last_wrapper(page, parent, is_fixed) }
+}
+
+// An element only rises past wrappers that have no z, so it stays on top of them.
+proof fn contents_are_painted_later(page: Page, id: Int, outer: Int) {
+  require is_inside(page, id, outer) and id != outer
+  claim is_painted_after(page, id, outer)
+  decreases id
+
+  parent = stacking_parent(page, id)
+  is_fixed = page.elements[id].anchor is :fixed
+  holder_is_nearest(page, page.elements[id].parent, outer, is_fixed)
+  if not is_inside(page, parent, outer) {
+    prove is_higher_sibling(page, id, last_wrapper(page, outer, is_fixed))
+    prove is_stacked_in(page, id, id)
+  } else if parent != outer {
+    contents_are_painted_later(page, parent, outer)
+    prove every branch in 1..page.elements.size {
+      if is_stacked_in(page, parent, branch) { is_stacked_in(page, id, branch) }
+    }
+  }
+}
+
+proof fn change_keeps_nesting(page: Page, changed: Id, change: Change, id: Int) {
+  spec after = page.after(changed, change)
+  claim layer_of(after, id) == layer_of(page, id)
+  claim holder(after, id, true) == holder(page, id, true)
+  claim holder(after, id, false) == holder(page, id, false)
+  claim stacking_parent(after, id) == stacking_parent(page, id)
+
+  decreases id
+
+  if 0 < id < page.elements.size {
+    change_keeps_nesting(page, changed, change, page.elements[id].parent)
+  }
+}
