@@ -1,7 +1,7 @@
 // What becomes of each of a banner's pixels on a page. This is the definition that the claims hold
 // the program to, and none of it runs.
 import ./frame { Culprit }
-import ./page { Id, Page, viewport }
+import ./page { Element, Id, Page, viewport }
 import ./stacking { is_fixed_inside, is_inside, is_painted_after, lies_over }
 
 // The columns and rows of the screen that an element takes up, before anything hides it.
@@ -117,4 +117,38 @@ pub proof fn no_relative_covers(page: Page, id: Id, banner: Int, x: Int, y: Int)
   claim not hides(page, Culprit { element: id, effect: :cover }, banner, x, y)
 
   stacking.no_relative_lies_over(page, id, banner)
+}
+
+// Nothing is visible where a fixed element inside the banner, or any of its contents, is drawn.
+pub proof fn a_fixed_element_hides_its_banner(
+  page: Page,
+  id: Id,
+  fixed: Id,
+  banner: Id,
+  x: Int,
+  y: Int,
+) {
+  require fixed != banner and is_inside(page, fixed, banner) and is_inside(page, id, fixed)
+  require page.elements.get(fixed)?.anchor == :fixed
+  require page.elements.get(id)?.is_transparent == false and is_drawn_at(page, id, x, y)
+  claim not is_visible(page, banner, x, y)
+
+  prove hides(page, Culprit { element: id, effect: :cover }, banner, x, y)
+}
+
+// Rising never moves an element or changes what clips it: it makes no difference what any z is.
+pub proof fn no_z_moves_anything(page: Page, other: Page, id: Int) {
+  require other.elements.size == page.elements.size
+  require every at, element in page.elements {
+    other.elements[at] == Element { ..element, z: other.elements[at].z }
+  }
+
+  claim other.left_of(id) == page.left_of(id) and other.top_of(id) == page.top_of(id)
+  claim other.clipper_of(id) == page.clipper_of(id)
+  decreases id
+
+  if 0 < id < page.elements.size {
+    no_z_moves_anything(page, other, page.elements[id].parent)
+    no_z_moves_anything(page, other, page.clipper_of(id))
+  }
 }
