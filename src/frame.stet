@@ -174,37 +174,38 @@ fn Frame.suspects(self, banner: Id) -> List<Suspect> {
   var suspects = @clips_around(banner)
   spec clips = suspects
   rect = @placements[banner].rect
+
+  // First come the covers in higher branches.
   var at = 0
-  while at < @covers.size {
+  for done, cover in @covers {
+    invariant at == done and @has_searched(banner, clips, suspects, at)
+
+    if not @stacking.is_above(cover.element, banner) { break }
+    if rect.overlap(cover.obstacle.rect) is not none { suspects.push(cover) }
+    at += 1
+  }
+
+  // Then come the banner's own contents, of which only those in another layer cover it. The rest
+  // are skipped in runs, or nested banners would cost the square of their number.
+  while at < @covers.size and @stacking.is_after(@covers[at].element, banner) {
     decreases @covers.size - at
-    invariant 0 <= at <= @covers.size
-    invariant every suspect in suspects { is_faithful(@page, banner, suspect) }
-    invariant is_in_order(@page, suspects)
-    invariant every suspect in suspects, rest in @covers[at..] { precedes(@page, suspect, rest) }
-    invariant every clip in clips { suspects.has(clip) }
-    invariant every done in @covers[..at] {
-      is_listed_if_hiding(@page, banner, suspects, done.culprit())
-    }
+    invariant @has_searched(banner, clips, suspects, at)
 
     cover = @covers[at]
     if @stacking.is_over(cover.element, banner) {
       if rect.overlap(cover.obstacle.rect) is not none { suspects.push(cover) }
       at += 1
-    } else if @stacking.is_after(cover.element, banner) {
-      // This is part of the banner, and there may be a fixed element under it. Passing the parts
-      // one at a time would make nested banners cost the square of their number.
+    } else {
       prove every i in at..@layer_ends[at] { not lies_over(@page, @covers[i].element, banner) } by {
         @stacking.later_is_over_too(@page, cover.element, @covers[i].element, banner)
       }
 
       at = @layer_ends[at]
-    } else {
-      prove every rest in @covers[at..] { not lies_over(@page, rest.element, banner) } by {
-        @stacking.later_is_over_too(@page, cover.element, rest.element, banner)
-      }
-
-      break
     }
+  }
+
+  prove every rest in @covers[at..] { not lies_over(@page, rest.element, banner) } by {
+    @stacking.later_is_over_too(@page, @covers[at].element, rest.element, banner)
   }
 
   suspects

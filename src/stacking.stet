@@ -276,6 +276,17 @@ pub fn Stacking.is_after(self, upper: Id, lower: Id) -> Bool {
   @ranks[upper] > @ranks[lower]
 }
 
+// Whether `upper` is painted after `lower` and all that's stacked in it.
+pub fn Stacking.is_above(self, upper: Id, lower: Id) -> Bool {
+  claim every page: Page {
+    if @fits(page) { result == is_in_higher_branch(page, upper, lower) }
+  } by {
+    ranks_give_order(self, page, upper, lower)
+  }
+
+  @ranks[upper] >= @ranks[lower] + @counts[lower]
+}
+
 // Whether an element is painted after a banner, and isn't part of it. A banner's parts are those of
 // its contents that are in its own layer.
 pub fn Stacking.is_over(self, id: Id, banner: Id) -> Bool {
@@ -285,8 +296,7 @@ pub fn Stacking.is_over(self, id: Id, banner: Id) -> Bool {
     ranks_give_covers(self, page, id, banner)
   }
 
-  @ranks[id] >= @ranks[banner] + @counts[banner]
-    or (@is_after(id, banner) and @layers[id] != @layers[banner])
+  @is_above(id, banner) or (@is_after(id, banner) and @layers[id] != @layers[banner])
 }
 
 pub proof fn Stacking.lists_all_from_the_top(self, page: Page) {

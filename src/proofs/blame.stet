@@ -84,6 +84,24 @@ spec fn are_suspects(page: Page, banner: Int, suspects: [Suspect]) -> Bool {
     and is_in_order(page, suspects)
 }
 
+// Whether the suspects are the clips, and then all that may hide the banner of the first covers.
+spec fn Frame.has_searched(
+  self,
+  banner: Int,
+  clips: [Suspect],
+  suspects: [Suspect],
+  count: Int,
+) -> Bool {
+  0 <= count <= @covers.size
+    and (every suspect in suspects { is_faithful(@page, banner, suspect) })
+    and is_in_order(@page, suspects)
+    and (every suspect in suspects, rest in @covers[count..] { precedes(@page, suspect, rest) })
+    and (every clip in clips { suspects.has(clip) })
+    and every done in @covers[..count] {
+      is_listed_if_hiding(@page, banner, suspects, done.culprit())
+    }
+}
+
 // What `exposure.measure` is given for a banner.
 spec fn is_measured(
   page: Page,
