@@ -99,7 +99,6 @@ fn find_layer_ends(stacking: Stacking, covers: [Suspect]) -> List<Size> {
 
   var ends = List.filled(covers.size, Size(covers.size))
   for at in reverse 1..covers.size {
-    invariant ends.size == covers.size
     invariant every done in max(at - 1, 0)..covers.size {
       is_run(stacking.layers, covers, done, ends[done])
     }

@@ -150,8 +150,6 @@ fn find_layers(page: Page) -> List<Id> {
 
   var layers: List<Id> = [viewport]
   for id in 1..page.elements.size {
-    invariant layers.size == id and every done, layer in layers { layer == layer_of(page, done) }
-
     element = page.elements[id]
     layers.push(if element.anchor is :fixed { id } else { layers[element.parent] })
   }
@@ -168,7 +166,6 @@ fn find_stacking_parents(page: Page) -> List<Id> {
   var parents: List<Id> = [viewport]
   for id in 1..page.elements.size {
     invariant parents.size == holders.size == holders_of_fixed.size == id
-    invariant every done, parent in parents { parent == stacking_parent(page, done) }
     invariant every done in 0..id {
       holders[done] == holder(page, done, false)
         and holders_of_fixed[done] == holder(page, done, true)
@@ -325,7 +322,6 @@ pub proof fn Stacking.later_is_over_too(self, page: Page, later: Id, upper: Id, 
   ranks_give_order(self, page, later, upper)
   ranks_give_order(self, page, later, banner)
   ranks_give_covers(self, page, upper, banner)
-  ranks_give_covers(self, page, later, banner)
 }
 
 pub proof fn Stacking.survives(self, page: Page, id: Id, change: Change) {
@@ -336,8 +332,6 @@ pub proof fn Stacking.survives(self, page: Page, id: Id, change: Change) {
   prove every other in 0..page.elements.size {
     layer_of(after, other) == layer_of(page, other)
       and stacking_parent(after, other) == stacking_parent(page, other)
-  } by {
-    change_keeps_nesting(page, id, change, other)
   }
 }
 
@@ -371,7 +365,6 @@ pub proof fn nothing_leaves_its_holder(page: Page, id: Int, outer: Int) {
   if id != outer {
     parent = stacking_parent(page, id)
     is_fixed = page.elements[id].anchor is :fixed
-    prove is_inside(page, id, id)
     holder_is_nearest(page, page.elements[id].parent, outer, is_fixed)
     stacked_is_inside(page, id, parent)
     prove every fixed in 1..page.elements.size {

@@ -28,47 +28,10 @@ proof fn inside_is_transitive(page: Page, id: Int, middle: Int, outer: Int) {
   }
 }
 
-// Of two elements around the same one, the later is inside the earlier.
-proof fn outers_are_nested(page: Page, id: Int, a: Int, b: Int) {
-  require is_inside(page, id, a) and is_inside(page, id, b) and a >= b
-  claim is_inside(page, a, b)
-  decreases id
-
-  if id != a { outers_are_nested(page, page.elements[id].parent, a, b) }
-}
-
-proof fn layer_is_nearest(page: Page, id: Int, outer: Int) {
-  require 0 <= outer < page.elements.size and is_inside(page, id, outer)
-  claim if outer > viewport and page.elements[outer].anchor is :fixed {
-    layer_of(page, id) >= outer
-  }
-
-  claim layer_of(page, id) > outer or layer_of(page, id) == layer_of(page, outer)
-  decreases id
-
-  if id != outer { layer_is_nearest(page, page.elements[id].parent, outer) }
-}
-
 proof fn fixed_contents_change_layer(page: Page, id: Int, banner: Int) {
   require 0 <= banner < page.elements.size
   claim is_fixed_inside(page, id, banner)
     == (is_inside(page, id, banner) and layer_of(page, id) != layer_of(page, banner))
-
-  prove every fixed in banner + 1..page.elements.size {
-    if page.elements[fixed].anchor is :fixed
-        and is_inside(page, fixed, banner)
-        and is_inside(page, id, fixed) {
-      is_inside(page, id, banner) and layer_of(page, id) > banner
-    }
-  } by {
-    inside_is_transitive(page, id, fixed, banner)
-    layer_is_nearest(page, id, fixed)
-  }
-
-  if is_inside(page, id, banner) and layer_of(page, id) != layer_of(page, banner) {
-    layer_is_nearest(page, id, banner)
-    outers_are_nested(page, id, layer_of(page, id), banner)
-  }
 }
 
 proof fn holder_is_around(page: Page, id: Int, is_fixed: Bool) {
@@ -131,25 +94,7 @@ proof fn contents_are_painted_later(page: Page, id: Int, outer: Int) {
   holder_is_nearest(page, page.elements[id].parent, outer, is_fixed)
   if not is_inside(page, parent, outer) {
     prove is_higher_sibling(page, id, last_wrapper(page, outer, is_fixed))
-    prove is_stacked_in(page, id, id)
   } else if parent != outer {
     contents_are_painted_later(page, parent, outer)
-    prove every branch in 1..page.elements.size {
-      if is_stacked_in(page, parent, branch) { is_stacked_in(page, id, branch) }
-    }
-  }
-}
-
-proof fn change_keeps_nesting(page: Page, changed: Id, change: Change, id: Int) {
-  spec after = page.after(changed, change)
-  claim layer_of(after, id) == layer_of(page, id)
-  claim holder(after, id, true) == holder(page, id, true)
-  claim holder(after, id, false) == holder(page, id, false)
-  claim stacking_parent(after, id) == stacking_parent(page, id)
-
-  decreases id
-
-  if 0 < id < page.elements.size {
-    change_keeps_nesting(page, changed, change, page.elements[id].parent)
   }
 }

@@ -164,33 +164,9 @@ proof fn siblings_share_nothing(page: Page, id: Int, a: Int, b: Int) {
   }
 }
 
-proof fn stacked_is_transitive(page: Page, id: Int, middle: Int, outer: Int) {
-  require is_stacked_in(page, id, middle) and is_stacked_in(page, middle, outer)
-  claim is_stacked_in(page, id, outer)
-  decreases id
-
-  if id != middle {
-    stacked_is_transitive(page, stacking_parent(page, id), middle, outer)
-  }
-}
-
 proof fn relatives_share_a_branch(page: Page, id: Int, outer: Int) {
   require is_stacked_in(page, id, outer)
   claim not is_in_higher_branch(page, id, outer) and not is_in_higher_branch(page, outer, id)
-
-  prove every a in 1..page.elements.size {
-    if is_stacked_in(page, outer, a) { is_stacked_in(page, id, a) }
-  } by {
-    stacked_is_transitive(page, id, outer, a)
-  }
-
-  prove every a in 1..page.elements.size, b in 1..page.elements.size {
-    if is_higher_sibling(page, a, b) {
-      not (is_stacked_in(page, id, a) and is_stacked_in(page, id, b))
-    }
-  } by {
-    siblings_share_nothing(page, id, a, b)
-  }
 }
 
 // If `upper` is in the higher of two siblings' branches, no other two put `lower` in the higher.
@@ -214,8 +190,5 @@ proof fn lower_branch_is_earlier(page: Page, upper: Int, lower: Int, a: Int, b: 
     }
   } by {
     siblings_share_nothing(page, upper, a, b)
-    siblings_share_nothing(page, lower, a, b)
-    siblings_share_nothing(page, upper, c, d)
-    siblings_share_nothing(page, lower, c, d)
   }
 }
