@@ -41,10 +41,10 @@ An element needs a unique `name`, a `width` and a `height`. The rest may be left
 
 | Field | Meaning |
 |-|-|
-| `banner` | `true` to measure it. Its own children are part of it, and don't hide it |
+| `banner` | `true` to measure it. Its contents are part of it and don't hide it, apart from [fixed ones](#what-covers-a-banner) |
 | `parent` | the name of the element that it's inside, or else `viewport` |
 | `x`, `y` | its top left corner, from its parent's. Both are 0 by default |
-| `z` | its order among its siblings, 0 by default. A higher one is on top, and in a tie the later one is. Children are over their parent, and never rise above what covers it |
+| `z` | its place in the stacking order. A higher one is on top, and one above 0 [rises out of plain wrappers](#what-covers-a-banner). Giving 0 isn't the same as leaving it out |
 | `clips` | `true` to cut off whatever of its contents is outside it. Only such an element can scroll |
 | `transparent` | `true` if it hides nothing under it, as with a wrapper. Its children still can |
 | `fixed` | `true` to place it from the viewport's corner. No scroll moves it, and only the viewport clips it |
@@ -61,25 +61,48 @@ things end up, and not distances. One that's left out stays as it was.
 
 To open or close a pop-up, move it on or off screen, or resize it from or to 0. Give it `clips` if
 its children should shrink away with it. Make only the pop-up itself `fixed`, since a fixed child
-stays put when its parent moves or shrinks. Make it a child of the viewport too, since no `z` lifts
-it out of its parent's place in the order, and it can't hide a banner that it's inside.
+stays put when its parent moves or shrinks.
 
 To hide a sticky element, resize it to 0. If it's moved up, it just sticks again.
+
+## What covers a banner
+Children are over their parent. Among siblings the higher `z` is on top, with its contents. A missing
+`z` counts as 0, and in a tie the one that's later in `elements` is on top. A banner is covered by
+what's on top of it, apart from its own parts.
+
+**A fixed element isn't part of a banner.** At any depth inside one, it and all that's inside it
+cover the banner wherever they overlap it, whatever its `z`, and even where the banner's other
+contents are on top of it. Like any cover, each is charged by its own name, hides nothing if it's
+transparent, and hides only where it isn't clipped. The banner's other contents are part of it.
+
+**A `z` above 0 rises out of plain wrappers.** The element is stacked, with its contents, as though
+it were a child of the nearest element around it that holds it. These hold their contents:
+- the viewport
+- an element that gives a `z`, even 0 or less
+- an element that's fixed or sticky
+- a banner, except that a fixed element can rise out of a banner that's none of the above
+
+Any other element is a plain wrapper, even if it clips. A banner rises like any other element. One
+with no `z`, or a `z` of 0 or less, stays with its parent even if it's fixed, so give a pop-up a `z`
+above 0. Rising changes only what's on top, and so who is charged. The element is still placed,
+scrolled, clipped and stuck by its real parents.
 
 ## What's proved and what's tested
 Proved, for every scene that's been read and every replay that finishes:
 - Every banner gets one outcome, in the order listed, and nothing else gets one.
 - A banner's visible area in each millisecond is the number of its pixels that nothing hides, on the
   page as the events up to then have left it. That covers what each event changes and leaves alone,
-  where elements land, what clips them and their stacking order.
+  where elements land, what clips them, and both rules about what covers a banner.
 - A culprit's pixel-ms are exactly those that it was first to blame for, and its `for` and `at most`
   are exact too. Nothing is charged unless it really hid one of the banner's pixels.
 - Visible and hidden pixels add up to the banner's area at each moment, and the visible and charged
   pixel-ms add up to the total. So no pixel is subtracted twice.
 - A qualifying showing is above the threshold all the way through, and lasts the required time.
   Every such stretch is found, whole, and only once.
-- Nothing off screen counts as visible, and a banner is never covered by its own contents or by what
-  it's inside.
+- Nothing off screen counts as visible. Nor does a pixel where a fixed element inside the banner, or
+  any of that element's contents, is opaque and isn't clipped.
+- A banner is never covered by its other contents, or by what it's inside.
+- No `z` moves an element or changes what clips it, and nothing rises out of an element that holds it.
 - A scene that's accepted has a banner and unique names. Its events are in order and within
   `end_ms`, each gives a value, and none moves the viewport or scrolls what doesn't clip. A scene
   that's refused gives exit code 1, and no report.
@@ -101,7 +124,7 @@ Only tested:
 - The other mistakes, such as an unknown field or a blank name, the messages, and the other exit
   codes, by examples.
 - That a replay finishes without a panic, on damaged input and on the largest sizes and times, and
-  that a banner under 100,000 covers is measured in a few seconds.
+  that a banner under 100,000 covers, or a page nested 100,000 deep, is measured in a few seconds.
 
 Overflow and indexes are checked as the program runs.
 
