@@ -82,10 +82,10 @@ it were a child of the nearest element around it that holds it. These hold their
 - an element that's fixed or sticky
 - a banner, except that a fixed element can rise out of a banner that's none of the above
 
-Any other element is a plain wrapper, even if it clips. A banner rises like any other element. One
-with no `z`, or a `z` of 0 or less, stays with its parent even if it's fixed, so give a pop-up a `z`
-above 0. Rising changes only what's on top, and so who is charged. The element is still placed,
-scrolled, clipped and stuck by its real parents.
+Any other element is a plain wrapper, even if it clips. A banner rises like any other element.
+An element with no `z`, or a `z` of 0 or less, stays with its parent even if it's fixed, so give a
+pop-up a `z` above 0. Rising changes only what's on top, and so who is charged. The element is still
+placed, scrolled, clipped and stuck by its real parents.
 
 ## What's proved and what's tested
 Proved, for every scene that's been read and every replay that finishes:
