@@ -13,6 +13,10 @@ None.
 7. A fixed element inside a banner hides it wherever it really lies over it.
 8. A banner is never covered by its other contents, or by anything that it's inside.
 9. Rising never moves an element, changes what clips it, or takes it out of an element that holds it.
+10. A section's figures are exactly what a plain run would give if its suspects, and all inside them,
+    were marked transparent. Trying one suspect never affects another's section, or the usual report.
+11. Going without something never loses a banner a visible pixel or a qualifying millisecond, and
+    going without all of the suspects gains at least as much as any one.
 
 ## Other rules
 - Exactly the threshold isn't enough: half of a banner doesn't pass a 50% rule.
@@ -48,3 +52,8 @@ None.
 - These are mistakes too: an unknown field, no banner, an element named `viewport`, a name that's
   blank or has control characters, an element that's both fixed and sticky, a move of the viewport,
   and an event that has no values or comes after `end_ms`. Only the first mistake is reported.
+- A suspect that's inside another suspect still gets its own section, and counts as one of the two
+  that `Without all of these:` needs. That section is always last, and may read `no change`.
+- `--suspects` also picks an element that's transparent, is a banner or is never on screen.
+- `--without` takes the next argument as a name, even if it starts with a dash.
+- Of several unknown names, only the first on the command line is reported.
