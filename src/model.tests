@@ -145,6 +145,26 @@ pub fn World.after(self, count: Int) -> List<Part> {
   parts
 }
 
+fn is_within(parts: [Part], id: Int, outer: Int) -> Bool {
+  id == outer or (id != 0 and is_within(parts, parts[id].parent, outer))
+}
+
+// The scene as a designer would edit it, to mark the suspects and their contents as transparent.
+pub fn World.without(self, suspects: [Int]) -> World {
+  var parts = copy @parts
+  for id, edit part in parts {
+    if suspects.any(suspect => is_within(@parts, id, suspect)) { part.transparent = true }
+  }
+
+  World { ..self, parts }
+}
+
+// Any of the elements, in any order, and perhaps more than once.
+pub fn World.pick_suspects(self, seed: u64) -> List<Int> {
+  var rng = random.new(seed)
+  List.filled_by(rng.below(5), _ => 1 + rng.below(@parts.size - 1))
+}
+
 // Everything that clips an element, outermost first.
 fn clippers(parts: [Part], id: Int) -> List<Int> {
   if id == 0 { return [] }

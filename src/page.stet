@@ -89,6 +89,20 @@ pub fn Page.apply(edit self, id: Id, change: Change) {
   }
 }
 
+// Returns the same page, except that the suspects and all that's inside them are transparent.
+pub fn Page.without(self, suspects: [Id]) -> Page {
+  var is_gone = List.filled(@elements.size, false)
+  for suspect in suspects { is_gone[suspect] = true }
+
+  var elements = List<Element>()
+  for id, element in @elements {
+    if id != viewport and is_gone[element.parent] { is_gone[id] = true }
+    elements.push(Element { ..element, is_transparent: element.is_transparent or is_gone[id] })
+  }
+
+  Page { elements }
+}
+
 // The nearest element that clips this one.
 pub spec fn Page.clipper_of(self, id: Int) -> Id {
   claim result == viewport or result < id < @elements.size

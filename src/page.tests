@@ -64,3 +64,18 @@ test "a sticky element scrolls, sticks, and then leaves with its parent" {
   expect page.corner(heading) == (0, expected)
   expect page.corner(header) == (0, if scroll == 0 { 30 } else { 0 })
 }
+
+test "going without an element reaches contents that are fixed or have risen, and nothing else" {
+  var page = Page(800, 600)
+  wrapper = page.add(square(100))
+  panel = page.add(Element { ..square(100), parent: wrapper, clips: true })
+  _ = page.add(Element { ..square(10), parent: wrapper })
+  popup = page.add(Element { ..square(10), parent: panel, anchor: :fixed })
+  menu = page.add(Element { ..square(10), parent: panel, z: 5 })
+  form = page.add(Element { ..square(10), parent: popup, is_banner: true })
+
+  var expected = copy page.elements
+  for id in [panel, popup, menu, form] { expected[id].is_transparent = true }
+  expect page.without([panel]).elements == expected
+  expect page.without([]) == page
+}

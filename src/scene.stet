@@ -46,6 +46,11 @@ pub spec fn Scene.page_at(self, ms: Int) -> Page {
   @page_after(@events.count(event => event.at_ms <= ms))
 }
 
+// Returns the same scene, except that the suspects and all that's inside them hide nothing.
+pub fn Scene.without(self, suspects: [Id]) -> Scene {
+  Scene { page: @page.without(suspects), rule: @rule, events: @events, end_ms: @end_ms }
+}
+
 // `place` is a path in the JSON, such as events[2], or a line and a column.
 pub data Mistake { place: Text, reason: Text }
 

@@ -1,3 +1,5 @@
+import ./model { World }
+
 const banner = `{"name": "sale", "width": 10, "height": 20, "banner": true}`
 
 fn source(elements: Str = banner, events: Str = "") -> Text {
@@ -121,4 +123,14 @@ test "a mistake in the scene as a whole is refused" {
     == "rule.above_percent: must be at least 0 and less than 100"
   expect complaint("[]") == "the scene: must be an object"
   expect complaint("\{\n\"end") == "line 2, column 5: must be JSON, but ends too soon"
+}
+
+test "a scene without suspects is the one in which they're marked transparent" (
+  seed: u64,
+  choice: u64,
+) {
+  world = World(seed)
+  suspects = world.pick_suspects(choice)
+  expect read(world.json()).without(suspects.map(id => Id(id)))
+    == read(world.without(suspects).json())
 }
