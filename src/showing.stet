@@ -103,6 +103,8 @@ pub fn Stopwatch.qualifying(self) -> List<Showing> {
   @showings.filter(showing => @rule.is_long_enough(showing))
 }
 
+pub fn Stopwatch.qualifying_ms(self) -> Int { @qualifying().sum(showing => Int(showing.length())) }
+
 pub fn Stopwatch.too_short(self) -> List<Showing> {
   claim result == @showings.filter(showing => showing.to - showing.from < @rule.for_ms)
 
