@@ -1,4 +1,4 @@
-// bannertime [--events] [SCENE]
+// bannertime [--events] [--without NAME]... [SCENE]
 //
 // Reads a scene, replays it and prints the report. Only this module uses ports.
 import cli
@@ -7,18 +7,23 @@ import system
 import ./replay
 import ./report
 import ./scene
+import ./suspects
+import ./trial
 
 // Replays a scene of page rectangles, and reports how long each banner showed and what hid it.
 data Options {
   file: cli.FileOrDash?,  // a JSON file, or else standard input
   events: Bool,           // first list what was visible after every event
+  // say what the banners would gain if this element and its contents hid nothing
+  without: List<cli.AnyText>,
 }
 
-Options is cli.Cli { file as "SCENE" }
+Options is cli.Cli { file as "SCENE", without as "--without NAME" }
 
 table Trouble   | exit_code: u8 {
   invalid_scene | 1
   unreadable    | 2
+  unknown_name  | 2
   output_lost   | 3
 }
 
@@ -39,12 +44,19 @@ fn main() -> u8 {
   options = cli.read<Options>("bannertime") catch e { return cli.report(e) }
   source = read_input(options.file) catch e { return complain(:unreadable, "{e}") }
   script = scene.read(source) catch e { return complain(:invalid_scene, "{e.place}: {e.reason}") }
+  names = options.without.map(name => system.raw_name_bytes(name.text()))
+  chosen = suspects.choose(script.page, names) catch e {
+    name = system.decode_file_name(e.name)
+    return complain(:unknown_name, "--without: \"{name}\" isn't one of the scene's elements")
+  }
+
   io.with_stdout(print => {
     outcomes = replay.run(script, (event, measurements) => {
       if options.events { print(report.step(script.page, event, measurements)) }
     })
 
     print(report.summary(script, outcomes))
+    print(report.sections(script.page, trial.investigate(script, outcomes, chosen)))
   }) catch e {
     return complain(:output_lost, "the report is incomplete: {e}")
   }

@@ -184,11 +184,11 @@ test "a reader that goes away ends the tool with 141" with scenarios {
   })
 }
 
-// Two seconds on a screen of 1,000 by 600, where a banner has to be above 50% for one of them.
-fn shop_page(elements: Str, events: Str = "") -> Text {
+// A screen of 1,000 by 600, where a banner has to be above 50% for a second.
+fn shop_page(elements: Str, events: Str = "", end_ms: Int = 2000) -> Text {
   """
     \{"viewport": \{"width": 1000, "height": 600}, "rule": \{"above_percent": 50, "for_ms": 1000},
-     "elements": [{elements}], "events": [{events}], "end_ms": 2000}
+     "elements": [{elements}], "events": [{events}], "end_ms": {end_ms}}
     """
 }
 
@@ -418,5 +418,158 @@ test "a banner rises, and a fixed element with a z below 0 covers the banner tha
     """
   with_tool(() => {
     expect run_command("", input: shop_page(elements)) == CommandResult { stdout: expected }
+  })
+}
+
+test "two covers of the same pixels gain nothing apart, and much together" with scenarios {
+  elements = """
+    \{"name": "sale", "x": 100, "y": 100, "width": 400, "height": 200, "banner": true},
+    \{"name": "under", "width": 1000, "height": 600, "fixed": true, "z": 1},
+    \{"name": "over", "width": 1000, "height": 600, "fixed": true, "z": 2}
+    """
+  expected = """
+    Replayed 0 events over 2,000 ms.
+    A showing qualifies if it stays above 50% visible for 1,000 ms.
+
+    sale: never above the threshold
+                        share     pixel-ms       for    at most
+      visible            0.0%            0
+      covered by over  100.0%  160,000,000  2,000 ms  80,000 px
+      total            100.0%  160,000,000
+
+    Without under: no change
+
+    Without over: no change
+
+    Without all of these: 1 banner rescued, 2,000 ms gained
+      sale: 100.0% visible (was 0.0%), 2,000 ms qualifying (was 0 ms), rescued
+        0 to 2,000 ms (2,000 ms)
+
+    """
+  with_tool(() => {
+    expect run_command("--without over --without under", input: shop_page(elements))
+      == CommandResult { stdout: expected }
+  })
+}
+
+test "a name given twice counts once, and showings that join are listed whole" with scenarios {
+  elements = """
+    \{"name": "sale", "x": 100, "y": 100, "width": 400, "height": 200, "banner": true},
+    \{"name": "pop-up", "x": 100, "y": 100, "width": 0, "height": 200, "fixed": true, "z": 1}
+    """
+  events = """
+    \{"at_ms": 1000, "do": "resize", "element": "pop-up", "width": 400},
+    \{"at_ms": 1500, "do": "resize", "element": "pop-up", "width": 0},
+    \{"at_ms": 3000, "do": "scroll", "y": 400},
+    \{"at_ms": 3500, "do": "scroll", "y": 0}
+    """
+  expected = """
+    At the start
+      sale: 80,000 of 80,000 px visible (100.0%)
+
+    At 1,000 ms, resize pop-up to width 400
+      sale: 0 of 80,000 px visible (0.0%); 80,000 covered by pop-up
+
+    At 1,500 ms, resize pop-up to width 0
+      sale: 80,000 of 80,000 px visible (100.0%)
+
+    At 3,000 ms, scroll viewport to y 400
+      sale: 0 of 80,000 px visible (0.0%); 80,000 off screen
+
+    At 3,500 ms, scroll viewport to y 0
+      sale: 80,000 of 80,000 px visible (100.0%)
+
+    Replayed 4 events over 5,000 ms.
+    A showing qualifies if it stays above 50% visible for 1,000 ms.
+
+    sale: 3 qualifying showings, 4,000 ms in all
+      0 to 1,000 ms (1,000 ms)
+      1,500 to 3,000 ms (1,500 ms)
+      3,500 to 5,000 ms (1,500 ms)
+                          share     pixel-ms     for    at most
+      visible             80.0%  320,000,000
+      covered by pop-up   10.0%   40,000,000  500 ms  80,000 px
+      off screen          10.0%   40,000,000  500 ms  80,000 px
+      total              100.0%  400,000,000
+
+    Without pop-up: 0 banners rescued, 500 ms gained
+      sale: 90.0% visible (was 80.0%), 4,500 ms qualifying (was 4,000 ms)
+        0 to 3,000 ms (3,000 ms)
+
+    """
+  with_tool(() => {
+    expect run_command(
+      "--events --without pop-up --without pop-up",
+      input: shop_page(elements, events, end_ms: 5000),
+    ) == CommandResult { stdout: expected }
+  })
+}
+
+test "a suspect still clips, and may be a banner or hold one" with scenarios {
+  elements = """
+    \{"name": "carousel", "width": 300, "height": 200, "clips": true},
+    \{"name": "boots", "width": 400, "height": 200, "parent": "carousel", "banner": true},
+    \{"name": "arrow", "width": 50, "height": 200, "parent": "carousel", "z": 5},
+    \{"name": "terms", "x": 50, "width": 100, "height": 200, "parent": "boots", "fixed": true}
+    """
+  expected = """
+    Replayed 0 events over 2,000 ms.
+    A showing qualifies if it stays above 50% visible for 1,000 ms.
+
+    boots: never above the threshold
+                            share     pixel-ms       for    at most
+      visible               37.5%   60,000,000
+      clipped by carousel   25.0%   40,000,000  2,000 ms  20,000 px
+      covered by terms      25.0%   40,000,000  2,000 ms  20,000 px
+      covered by arrow      12.5%   20,000,000  2,000 ms  10,000 px
+      total                100.0%  160,000,000
+
+    Without carousel: 1 banner rescued, 2,000 ms gained
+      boots: 75.0% visible (was 37.5%), 2,000 ms qualifying (was 0 ms), rescued
+        0 to 2,000 ms (2,000 ms)
+
+    Without boots: 1 banner rescued, 2,000 ms gained
+      boots: 62.5% visible (was 37.5%), 2,000 ms qualifying (was 0 ms), rescued
+        0 to 2,000 ms (2,000 ms)
+
+    Without all of these: 1 banner rescued, 2,000 ms gained
+      boots: 75.0% visible (was 37.5%), 2,000 ms qualifying (was 0 ms), rescued
+        0 to 2,000 ms (2,000 ms)
+
+    """
+  with_tool(() => {
+    expect run_command("--without boots --without carousel", input: shop_page(elements))
+      == CommandResult { stdout: expected }
+  })
+}
+
+const badged_sale = """
+  \{"name": "sale", "x": 100, "y": 100, "width": 400, "height": 200, "banner": true},
+  \{"name": "badge", "x": 100, "y": 100, "width": 100, "height": 100}
+  """
+
+test "an unknown suspect is refused, but only after a mistake in the scene" with scenarios {
+  (options, name) = each(
+    ("--events --without badge --without headr", "headr"),
+    ("--without viewport", "viewport"),
+    ("--without Badge --without also-unknown", "Badge"),
+    ("--without ''", ""),
+  )
+  message = "bannertime: --without: \"{name}\" isn't one of the scene's elements\n"
+  with_tool(() => {
+    expect run_command(options, input: shop_page(badged_sale))
+      == CommandResult { exit_code: 2, stderr: message }
+    expect run_command(options, input: one_banner(10, scrolls([(21, 0)]), 20))
+      == CommandResult { exit_code: 1, stderr: "bannertime: events[0]: it's later than end_ms\n" }
+  })
+}
+
+test "any name that an element can have can be a suspect's" with scenarios {
+  name = each("-badge", "--events", "badge ", "a,b=c", "größe")
+  input = shop_page(badged_sale.replace("badge", name))
+  with_tool(() => {
+    expect run_command("--without '{name}'", input: input).stdout.contains(
+      "\nWithout {name}: 0 banners rescued, 0 ms gained\n  sale: 100.0% visible (was 87.5%)"
+    )
   })
 }

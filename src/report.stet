@@ -6,6 +6,7 @@ import ./page { Page, viewport }
 import ./replay { Measurement, Outcome }
 import ./scene { Event, Scene }
 import ./showing { Showing, Stopwatch }
+import ./trial { Findings, Gain, Trial }
 
 pub fn summary(scene: Scene, outcomes: [Outcome]) -> Text {
   percent = scene.rule.above_percent.text().without_trailing_zeros()
@@ -68,6 +69,38 @@ fn charges(page: Page, ledger: Ledger) -> Text {
   rows.push(["total", share(ledger.total, ledger.total), ledger.total.text().with_commas()])
   aligned = unicode.format_table(rows, [:left, :right, :right, :right, :right])
   aligned.lines().map(line => "  {line}\n").join("")
+}
+
+// The sections that follow the summary, and say what the banners would gain without the suspects.
+pub fn sections(page: Page, findings: Findings) -> Text {
+  var text = ""
+  for solo in findings.alone {
+    text.add("\nWithout {page.elements[solo.suspect].name}: {gains(page, solo.trial)}")
+  }
+
+  if findings.together is some(all) { text.add("\nWithout all of these: {gains(page, all)}") }
+  text
+}
+
+fn gains(page: Page, tried: Trial) -> Text {
+  if tried.gains.is_empty() { return "no change\n" }
+
+  rescued = tried.rescued().with_noun("banner", "banners")
+  var text = "{rescued} rescued, {tried.ms_gained().text().with_commas()} ms gained\n"
+  for gain in tried.gains {
+    text.add("  {page.elements[gain.banner].name}: {comparison(gain)}\n")
+    for each in gain.new_showings { text.add("    {interval(each)}\n") }
+  }
+
+  text
+}
+
+fn comparison(gain: Gain) -> Text {
+  (now, was) = (gain.now, gain.was)
+  var text = "{share(now.visible, gain.total)} visible (was {share(was.visible, gain.total)}), "
+  text.add("{duration(now.qualifying_ms)} qualifying (was {duration(was.qualifying_ms)})")
+  if gain.is_rescued() { text.add(", rescued") }
+  text
 }
 
 // What could be seen of each banner after an event, or at the start if there's none.

@@ -31,8 +31,24 @@ pub fn Trial.pixel_ms_gained(self) -> i128 {
   @gains.sum(gain => gain.now.visible - gain.was.visible)
 }
 
-// `real` is what replaying the scene as it stands gave.
-pub fn run(scene: Scene, real: [Outcome], suspects: [Id]) -> Trial {
+pub data Solo { suspect: Id, trial: Trial }
+
+// Lower is better.
+fn Solo.rank(self) -> (Int, i128, i128, Id) {
+  (-@trial.rescued(), -@trial.ms_gained(), -@trial.pixel_ms_gained(), @suspect)
+}
+
+// `alone` has the best first, and there's no `together` unless there are several suspects.
+pub data Findings { alone: List<Solo>, together: Trial? }
+
+// Tries each suspect alone, and then all of them. `real` is what the scene gave as it stands.
+pub fn investigate(scene: Scene, real: [Outcome], suspects: [Id]) -> Findings {
+  var alone = suspects.map(suspect => Solo { suspect, trial: run(scene, real, [suspect]) })
+  alone.sort_by(solo => solo.rank())
+  Findings { alone, together: if suspects.size >= 2 { run(scene, real, suspects) } else { none } }
+}
+
+fn run(scene: Scene, real: [Outcome], suspects: [Id]) -> Trial {
   outcomes = replay.run(scene.without(suspects), (_, _) => {})
   var gains = List<Gain>()
   for at, outcome in outcomes {
