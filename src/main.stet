@@ -1,4 +1,4 @@
-// bannertime [--events] [--without NAME]... [SCENE]
+// bannertime [--events] [--without NAME]... [--suspects] [SCENE]
 //
 // Reads a scene, replays it and prints the report. Only this module uses ports.
 import cli
@@ -16,6 +16,8 @@ data Options {
   events: Bool,           // first list what was visible after every event
   // say what the banners would gain if this element and its contents hid nothing
   without: List<cli.AnyText>,
+  // do that for each fixed or sticky element that isn't inside another
+  suspects: Bool,
 }
 
 Options is cli.Cli { file as "SCENE", without as "--without NAME" }
@@ -45,7 +47,7 @@ fn main() -> u8 {
   source = read_input(options.file) catch e { return complain(:unreadable, "{e}") }
   script = scene.read(source) catch e { return complain(:invalid_scene, "{e.place}: {e.reason}") }
   names = options.without.map(name => system.raw_name_bytes(name.text()))
-  chosen = suspects.choose(script.page, names) catch e {
+  chosen = suspects.choose(script.page, names, options.suspects) catch e {
     name = system.decode_file_name(e.name)
     return complain(:unknown_name, "--without: \"{name}\" isn't one of the scene's elements")
   }
@@ -56,7 +58,9 @@ fn main() -> u8 {
     })
 
     print(report.summary(script, outcomes))
-    print(report.sections(script.page, trial.investigate(script, outcomes, chosen)))
+    if options.suspects or not names.is_empty() {
+      print(report.sections(script.page, trial.investigate(script, outcomes, chosen)))
+    }
   }) catch e {
     return complain(:output_lost, "the report is incomplete: {e}")
   }

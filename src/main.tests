@@ -573,3 +573,164 @@ test "any name that an element can have can be a suspect's" with scenarios {
     )
   })
 }
+
+test "--suspects ranks a shop's header and pop-ups by what they cost" with scenarios {
+  elements = """
+    \{"name": "header", "width": 1000, "height": 120, "sticky_top": 0, "z": 10},
+    \{"name": "logo", "x": 10, "y": 10, "width": 200, "height": 60, "parent": "header"},
+    \{"name": "menu", "y": 80, "width": 1000, "height": 40, "parent": "header"},
+    \{"name": "main", "y": 120, "width": 1000, "height": 3000, "transparent": true},
+    \{"name": "hero", "x": 100, "y": 20, "width": 800, "height": 250, "parent": "main",
+     "banner": true},
+    \{"name": "boots", "x": 100, "y": 380, "width": 800, "height": 160, "parent": "main",
+     "banner": true},
+    \{"name": "coats", "x": 100, "y": 900, "width": 800, "height": 200, "parent": "main",
+     "banner": true},
+    \{"name": "cookies", "y": 480, "width": 1000, "height": 120, "fixed": true, "z": 50},
+    \{"name": "newsletter", "width": 0, "height": 0, "fixed": true, "z": 100, "clips": true,
+     "transparent": true},
+    \{"name": "backdrop", "width": 1000, "height": 600, "parent": "newsletter"},
+    \{"name": "dialog", "x": 300, "y": 150, "width": 400, "height": 300, "parent": "newsletter"},
+    \{"name": "chat", "x": 920, "y": 520, "width": 60, "height": 60, "fixed": true, "z": 60}
+    """
+  events = """
+    \{"at_ms": 800, "do": "resize", "element": "newsletter", "width": 1000, "height": 600},
+    \{"at_ms": 4000, "do": "resize", "element": "newsletter", "width": 0, "height": 0},
+    \{"at_ms": 4500, "do": "scroll", "y": 160},
+    \{"at_ms": 5200, "do": "scroll", "y": 520},
+    \{"at_ms": 7000, "do": "scroll", "y": 1000}
+    """
+  expected = """
+    Replayed 5 events over 9,000 ms.
+    A showing qualifies if it stays above 50% visible for 1,000 ms.
+
+    hero: no qualifying showing
+      2 showings were too short. The longest: 0 to 800 ms (800 ms)
+                            share       pixel-ms       for     at most
+      visible               17.9%    321,600,000
+      off screen            42.8%    771,200,000  4,500 ms  200,000 px
+      covered by backdrop   18.5%    332,800,000  3,200 ms  104,000 px
+      covered by dialog     17.1%    307,200,000  3,200 ms   96,000 px
+      covered by header      2.2%     40,180,000    700 ms   57,400 px
+      covered by menu        1.2%     22,400,000    700 ms   32,000 px
+      covered by logo        0.3%      4,620,000    700 ms    6,600 px
+      total                100.0%  1,800,000,000
+
+    boots: no qualifying showing
+      1 showing was too short: 4,500 to 5,200 ms (700 ms)
+                            share       pixel-ms       for     at most
+      visible                9.3%    107,200,000
+      off screen            43.5%    500,800,000  8,300 ms  128,000 px
+      covered by backdrop   22.2%    256,000,000  3,200 ms   80,000 px
+      covered by cookies    10.0%    115,200,000  2,000 ms   80,000 px
+      covered by header      9.0%    103,320,000  1,800 ms   57,400 px
+      covered by menu        5.0%     57,600,000  1,800 ms   32,000 px
+      covered by logo        1.0%     11,880,000  1,800 ms    6,600 px
+      total                100.0%  1,152,000,000
+
+    coats: never above the threshold
+                           share       pixel-ms       for     at most
+      visible              11.1%    160,000,000
+      off screen           67.8%    976,000,000  7,000 ms  160,000 px
+      covered by cookies   10.0%    144,000,000  1,800 ms   80,000 px
+      covered by header     5.9%     85,000,000  2,000 ms   42,500 px
+      covered by menu       4.4%     64,000,000  2,000 ms   32,000 px
+      covered by logo       0.8%     11,000,000  2,000 ms    5,500 px
+      total               100.0%  1,440,000,000
+
+    Without header: 3 banners rescued, 5,700 ms gained
+      hero: 21.6% visible (was 17.9%), 1,200 ms qualifying (was 0 ms), rescued
+        4,000 to 5,200 ms (1,200 ms)
+      boots: 24.3% visible (was 9.3%), 2,500 ms qualifying (was 0 ms), rescued
+        4,500 to 7,000 ms (2,500 ms)
+      coats: 22.2% visible (was 11.1%), 2,000 ms qualifying (was 0 ms), rescued
+        7,000 to 9,000 ms (2,000 ms)
+
+    Without newsletter: 1 banner rescued, 4,500 ms gained
+      hero: 53.4% visible (was 17.9%), 4,500 ms qualifying (was 0 ms), rescued
+        0 to 4,500 ms (4,500 ms)
+
+    Without cookies: 1 banner rescued, 1,200 ms gained
+      boots: 19.3% visible (was 9.3%), 1,200 ms qualifying (was 0 ms), rescued
+        4,000 to 5,200 ms (1,200 ms)
+      coats: 21.1% visible (was 11.1%), 0 ms qualifying (was 0 ms)
+
+    Without chat: no change
+
+    Without all of these: 3 banners rescued, 14,200 ms gained
+      hero: 57.2% visible (was 17.9%), 5,200 ms qualifying (was 0 ms), rescued
+        0 to 5,200 ms (5,200 ms)
+      boots: 56.5% visible (was 9.3%), 7,000 ms qualifying (was 0 ms), rescued
+        0 to 7,000 ms (7,000 ms)
+      coats: 32.2% visible (was 11.1%), 2,000 ms qualifying (was 0 ms), rescued
+        7,000 to 9,000 ms (2,000 ms)
+
+    """
+  with_tool(() => {
+    expect run_command("--suspects", input: shop_page(elements, events, end_ms: 9000))
+      == CommandResult { stdout: expected }
+  })
+}
+
+test "both options add up, and a gain too small to read is still listed" with scenarios {
+  elements = """
+    \{"name": "sale", "width": 1000, "height": 500, "banner": true},
+    \{"name": "dot", "width": 1, "height": 1, "fixed": true, "z": 1},
+    \{"name": "bar", "y": 400, "width": 1000, "height": 100, "fixed": true, "z": 1},
+    \{"name": "tabs", "width": 1000, "height": 20, "parent": "bar", "sticky_top": 0},
+    \{"name": "badge", "x": 900, "width": 100, "height": 100}
+    """
+  expected = """
+    Replayed 0 events over 2,000 ms.
+    A showing qualifies if it stays above 50% visible for 1,000 ms.
+
+    sale: 1 qualifying showing, 2,000 ms in all
+      0 to 2,000 ms (2,000 ms)
+                         share       pixel-ms       for    at most
+      visible            78.0%    779,998,000
+      covered by bar     16.0%    160,000,000  2,000 ms  80,000 px
+      covered by tabs     4.0%     40,000,000  2,000 ms  20,000 px
+      covered by badge    2.0%     20,000,000  2,000 ms  10,000 px
+      covered by dot     <0.1%          2,000  2,000 ms       1 px
+      total             100.0%  1,000,000,000
+
+    Without bar: 0 banners rescued, 0 ms gained
+      sale: 98.0% visible (was 78.0%), 2,000 ms qualifying (was 2,000 ms)
+
+    Without badge: 0 banners rescued, 0 ms gained
+      sale: 80.0% visible (was 78.0%), 2,000 ms qualifying (was 2,000 ms)
+
+    Without dot: 0 banners rescued, 0 ms gained
+      sale: 78.0% visible (was 78.0%), 2,000 ms qualifying (was 2,000 ms)
+
+    Without all of these: 0 banners rescued, 0 ms gained
+      sale: 100.0% visible (was 78.0%), 2,000 ms qualifying (was 2,000 ms)
+
+    """
+  with_tool(() => {
+    expect run_command("--suspects --without badge --without bar", input: shop_page(elements))
+      == CommandResult { stdout: expected }
+  })
+}
+
+test "--suspects says so if it finds none, unless one was named" with scenarios {
+  summary = """
+    Replayed 0 events over 2,000 ms.
+    A showing qualifies if it stays above 50% visible for 1,000 ms.
+
+    sale: 1 qualifying showing, 2,000 ms in all
+      0 to 2,000 ms (2,000 ms)
+                         share     pixel-ms       for    at most
+      visible            87.5%  140,000,000
+      covered by badge   12.5%   20,000,000  2,000 ms  10,000 px
+      total             100.0%  160,000,000
+
+    """
+  input = shop_page(badged_sale)
+  with_tool(() => {
+    expect run_command("--suspects", input: input)
+      == CommandResult { stdout: summary + "\nNo suspects.\n" }
+    expect run_command("--suspects --without sale", input: input)
+      == CommandResult { stdout: summary + "\nWithout sale: no change\n" }
+  })
+}

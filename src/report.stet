@@ -73,6 +73,8 @@ fn charges(page: Page, ledger: Ledger) -> Text {
 
 // The sections that follow the summary, and say what the banners would gain without the suspects.
 pub fn sections(page: Page, findings: Findings) -> Text {
+  if findings.alone.is_empty() { return "\nNo suspects.\n" }
+
   var text = ""
   for solo in findings.alone {
     text.add("\nWithout {page.elements[solo.suspect].name}: {gains(page, solo.trial)}")
