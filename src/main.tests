@@ -43,6 +43,22 @@ test "all that's printed agrees with the model" (seed: u64) with scenarios {
   })
 }
 
+test "the sections agree with the model, and leave the rest as it was" (seed: u64, choice: u64)
+    with scenarios {
+  world = World(seed)
+  named = world.pick_suspects(choice)
+  naming = named.map(id => "--without {model.name_of(id)}").join(" ")
+  usual = model_report.report(world)
+  with_tool(() => {
+    after_named: Text = if named.is_empty() { "" } else { model_report.sections(world, named) }
+    expect run_command(naming, input: world.json()) == CommandResult { stdout: usual + after_named }
+
+    after_all = model_report.sections(world, named + world.outermost_pinned())
+    expect run_command("--events --suspects {naming}", input: world.json())
+      == CommandResult { stdout: model_report.listing(world) + usual + after_all }
+  })
+}
+
 test "--events lists every event, even one that's undone at once, before the report"
     with scenarios {
   events = """
@@ -732,5 +748,38 @@ test "--suspects says so if it finds none, unless one was named" with scenarios 
       == CommandResult { stdout: summary + "\nNo suspects.\n" }
     expect run_command("--suspects --without sale", input: input)
       == CommandResult { stdout: summary + "\nWithout sale: no change\n" }
+  })
+}
+
+test "sections go by banners rescued, then time, then pixels, and then the scene's order"
+    with scenarios {
+  // Each cover wins by one measure, and loses by all the later ones.
+  elements = """
+    \{"name": "tiny", "width": 10, "height": 10, "banner": true},
+    \{"name": "small", "x": 100, "width": 100, "height": 100, "banner": true},
+    \{"name": "large", "y": 200, "width": 1000, "height": 400, "banner": true},
+    \{"name": "tie-b", "y": 200, "width": 10, "height": 10},
+    \{"name": "tie-a", "y": 300, "width": 10, "height": 10},
+    \{"name": "pixels", "x": 500, "y": 200, "width": 400, "height": 400},
+    \{"name": "time", "x": 100, "width": 0, "height": 100},
+    \{"name": "rescue", "width": 10, "height": 10}
+    """
+  events = """
+    \{"at_ms": 1000, "do": "resize", "element": "time", "width": 100},
+    \{"at_ms": 1500, "do": "move", "element": "tiny", "y": -10}
+    """
+  ranked: List<Text> = ["rescue", "time", "pixels", "tie-b", "tie-a"]
+  options = each(ranked, ranked.reversed()).map(name => "--without {name}")
+  with_tool(() => {
+    printed =
+      run_command(options.join(" "), input: shop_page(elements, events, end_ms: 5000)).stdout
+    expect printed.lines().filter(line => line.starts_with("Without")) == [
+      "Without rescue: 1 banner rescued, 1,500 ms gained",
+      "Without time: 0 banners rescued, 4,000 ms gained",
+      "Without pixels: 0 banners rescued, 0 ms gained",
+      "Without tie-b: 0 banners rescued, 0 ms gained",
+      "Without tie-a: 0 banners rescued, 0 ms gained",
+      "Without all of these: 1 banner rescued, 5,500 ms gained",
+    ]
   })
 }

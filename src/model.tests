@@ -159,6 +159,14 @@ pub fn World.without(self, suspects: [Int]) -> World {
   World { ..self, parts }
 }
 
+// What --suspects adds.
+pub fn World.outermost_pinned(self) -> List<Int> {
+  pinned = List
+    .filled_by(@parts.size, id => Int(id))
+    .filter(id => @parts[id].fixed or @parts[id].sticky_top is not none)
+  pinned.filter(id => pinned.all(outer => outer == id or not is_within(@parts, id, outer)))
+}
+
 // Any of the elements, in any order, and perhaps more than once.
 pub fn World.pick_suspects(self, seed: u64) -> List<Int> {
   var rng = random.new(seed)

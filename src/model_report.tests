@@ -105,6 +105,67 @@ fn charges(world: World, banner: Int, film: [Map<Text, Int>]) -> Text {
   lined_up(rows)
 }
 
+data Section { rescued: Int = 0, ms: Int = 0, pixel_ms: Int = 0, text: Text = "" }
+
+// What follows the report. The suspects may be in any order, and repeated.
+pub fn sections(world: World, suspects: [Int]) -> Text {
+  var left = List<Section>()
+  for id in 1..world.parts.size {
+    if suspects.has(id) { left.push(section(world, name_of(id), [id])) }
+  }
+
+  if left.is_empty() { return "\nNo suspects.\n" }
+
+  last: Text = if left.size > 1 { section(world, "all of these", suspects).text } else { "" }
+  var text = ""
+  while not left.is_empty() {
+    var best = 0
+    for at, other in left {
+      if beats(other, left[best]) { best = at }
+    }
+
+    text.add(left.remove(best).text)
+  }
+
+  text + last
+}
+
+fn beats(a: Section, b: Section) -> Bool {
+  if a.rescued != b.rescued { return a.rescued > b.rescued }
+  if a.ms != b.ms { return a.ms > b.ms }
+  a.pixel_ms > b.pixel_ms
+}
+
+fn section(world: World, title: Str, suspects: [Int]) -> Section {
+  var sum = Section {}, lines = ""
+  for banner in world.banners() {
+    (real, tried) = (world.film(banner), world.without(suspects).film(banner))
+    (had, has) = (world.qualifying(real), world.qualifying(tried))
+    (had_ms, has_ms) = (had.sum(((from, to)) => to - from), has.sum(((from, to)) => to - from))
+    is_rescued = had.is_empty() and not has.is_empty()
+    if is_rescued { sum.rescued += 1 }
+    sum.ms += has_ms - had_ms
+    sum.pixel_ms += tried.sum(visible) - real.sum(visible)
+    if tried.sum(visible) == real.sum(visible) { continue }
+
+    lines.add("  {name_of(banner)}: {percent(tried.sum(visible), tried.sum(area))} visible ")
+    lines.add("(was {percent(real.sum(visible), real.sum(area))}), {has_ms} ms qualifying ")
+    lines.add("(was {had_ms} ms){if is_rescued { ", rescued" } else { "" }}\n")
+    for (from, to) in has {
+      if not had.has((from, to)) { lines.add("    {from} to {to} ms ({to - from} ms)\n") }
+    }
+  }
+
+  banners = "{sum.rescued} banner{if sum.rescued == 1 { "" } else { "s" }}"
+  verdict: Text = if lines.is_empty() {
+    "no change"
+  } else {
+    "{banners} rescued, {sum.ms} ms gained"
+  }
+
+  Section { ..sum, text: "\nWithout {title}: {verdict}\n{lines}" }
+}
+
 fn lined_up(rows: [[Text; 5]]) -> Text {
   var text = ""
   for row in rows {
