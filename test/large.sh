@@ -22,7 +22,12 @@ replay() {
       '"$4"'
       print "]}"
     }' > scene.json
-  (ulimit -t 20; "$PROGRAM" scene.json > out) || { echo "the replay failed or took too long"; exit 1; }
+  run_with
+}
+
+# Runs the latest scene, with any options.
+run_with() {
+  (ulimit -t 20; "$PROGRAM" "$@" scene.json > out) || { echo "the replay failed or took too long"; exit 1; }
 }
 
 expect_line() {
@@ -36,6 +41,8 @@ replay 1000 320000 '
   for (i = 0; i < 5000; i++) element("tile" i, i % 5 * 200, int(i / 5) * 100, 200, 100, i % 25 ? "" : banner)
 ' 'for (i = 0; i < 20000; i++) event(i * 16, i * 5)'
 expect_line '^tile2500: 1 qualifying showing, 2,864 ms in all$'
+run_with --suspects  # Without the header, it stays until a scroll of 50,045.
+expect_line '^  tile2500: .* 3,184 ms qualifying \(was 2,864 ms\)$'
 
 # 100,000 clips, one inside another, each a pixel narrower.
 replay 200000 1000 '
@@ -55,6 +62,9 @@ replay 1000 1000 '
   for (i = 0; i < 100000; i++) element("dot" i, 0, 0, 1, 1, ", \"parent\": \"ad100000\"")
 ' 'for (i = 0; i < 3; i++) event(i, i)'
 [ "$(grep -cE '^  covered by strip +10.0% ' out)" = 100001 ] || { echo "the strip missed a banner"; exit 1; }
+run_with --suspects  # The strip is 100,000 deep in the panel, so the panel is the only suspect.
+[ "$(grep -c '^Without' out)" = 1 ] || { echo "the strip was a suspect"; exit 1; }
+[ "$(grep -cF ': 100.0% visible (was 90.0%)' out)" = 100001 ] || { echo "a banner didn't gain"; exit 1; }
 
 # 100,000 wrappers, one inside another, each with a pixel that rises out of them all.
 replay 200000 1000 '
@@ -96,3 +106,26 @@ replay 1000000000 1000000000000 '
 ' ''
 expect_line '^  visible +>99.9% +999,999,999,999,999,999,000,000,000,000$'
 expect_line '^  covered by speck +<0.1% +1,000,000,000,000 '
+run_with --without speck
+expect_line '^  ad: 100.0% visible \(was >99.9%\), 1,000,000,000,000 ms qualifying '
+
+# 1,000 such banners, under two covers of nearly half each. The later is a column wider, so it's ranked first.
+replay 1000000000 1000000000000 '
+  element("ad0", 0, 0, 1000000000, 1000000000, banner)
+  for (i = 1; i < 1000; i++) element("ad" i, 0, 0, 1000000000, 1000000000, banner ", \"parent\": \"ad" (i - 1) "\"")
+  element("left", 0, 0, 499999998, 1000000000, ", \"fixed\": true")
+  element("right", 500000001, 0, 499999999, 1000000000, ", \"fixed\": true")
+' ''
+run_with --suspects
+[ "$(grep '^Without' out | cut -d: -f1 | tr '\n' ,)" = 'Without right,Without left,Without all of these,' ] ||
+  { echo "the sections are out of order"; exit 1; }
+expect_line '^Without left: 1,000 banners rescued, 1,000,000,000,000,000 ms gained$'
+
+# 200,000 showings, which all stay as they were. Looking for each among the others would take minutes.
+replay 1000 400000000 '
+  element("ad", 0, 0, 100, 100, banner)
+  element("speck", 0, 0, 1, 1, "")
+' 'for (i = 0; i < 400000; i++) event(i * 1000, i % 2 * 100)'
+run_with --without speck
+[ "$(tail -n 1 out)" = '  ad: 50.0% visible (was 50.0%), 200,000,000 ms qualifying (was 200,000,000 ms)' ] ||
+  { echo "the section ends with: $(tail -n 1 out)"; exit 1; }
