@@ -43,6 +43,10 @@ fn main() -> u8 {
   claim before io.with_stdout(_) { scene.read returned _ }
   claim if scene.read failed _ { result == 1 }
 
+  // Nor does an unknown suspect.
+  claim before io.with_stdout(_) { suspects.choose returned _ }
+  claim if suspects.choose failed _ { result == 2 }
+
   options = cli.read<Options>("bannertime") catch e { return cli.report(e) }
   source = read_input(options.file) catch e { return complain(:unreadable, "{e}") }
   script = scene.read(source) catch e { return complain(:invalid_scene, "{e.place}: {e.reason}") }

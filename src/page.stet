@@ -1,5 +1,6 @@
 // A page's nested elements, the changes that can be made to them, and where each lands on screen.
 import ./rect { Rect }
+import ./stacking { is_inside }
 
 // In pixels. The limits let any area fit in an Int.
 pub type Offset = Int where -1_000_000_000 <= it <= 1_000_000_000
@@ -89,13 +90,45 @@ pub fn Page.apply(edit self, id: Id, change: Change) {
   }
 }
 
-// Returns the same page, except that the suspects and all that's inside them are transparent.
+// Whether this is the same page, except that the suspects and all inside them are transparent.
+pub spec fn Page.is_without(self, page: Page, suspects: [Id]) -> Bool {
+  @elements.size == page.elements.size and every id, element in page.elements {
+    is_gone = any suspect in suspects { is_inside(page, id, suspect) }
+    @elements[id] == Element { ..element, is_transparent: element.is_transparent or is_gone }
+  }
+}
+
 pub fn Page.without(self, suspects: [Id]) -> Page {
+  claim result.is_without(self, suspects)
+
   var is_gone = List.filled(@elements.size, false)
-  for suspect in suspects { is_gone[suspect] = true }
+  for at, suspect in suspects {
+    invariant is_gone.size == @elements.size
+    invariant every id, flag in is_gone {
+      flag == any done in suspects[..at] { done == id }
+    }
+
+    is_gone[suspect] = true
+  }
 
   var elements = List<Element>()
   for id, element in @elements {
+    invariant elements.size == id and is_gone.size == @elements.size
+    invariant every rest in id..is_gone.size {
+      is_gone[rest] == any suspect in suspects { suspect == rest }
+    }
+
+    invariant every done in 0..id {
+      is_gone[done] == any suspect in suspects { is_inside(self, done, suspect) }
+    }
+
+    invariant every done in 0..id {
+      elements[done] == Element {
+        ..@elements[done],
+        is_transparent: @elements[done].is_transparent or is_gone[done],
+      }
+    }
+
     if id != viewport and is_gone[element.parent] { is_gone[id] = true }
     elements.push(Element { ..element, is_transparent: element.is_transparent or is_gone[id] })
   }

@@ -46,8 +46,17 @@ pub spec fn Scene.page_at(self, ms: Int) -> Page {
   @page_after(@events.count(event => event.at_ms <= ms))
 }
 
-// Returns the same scene, except that the suspects and all that's inside them hide nothing.
+// Whether this is the same scene, except that the suspects and all inside them are transparent.
+pub spec fn Scene.is_without(self, scene: Scene, suspects: [Id]) -> Bool {
+  @page.is_without(scene.page, suspects)
+    and @rule == scene.rule
+    and @events == scene.events
+    and @end_ms == scene.end_ms
+}
+
 pub fn Scene.without(self, suspects: [Id]) -> Scene {
+  claim result.is_without(self, suspects)
+
   Scene { page: @page.without(suspects), rule: @rule, events: @events, end_ms: @end_ms }
 }
 
