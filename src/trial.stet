@@ -3,6 +3,7 @@ import ./page { Id }
 import ./replay { Outcome }
 import ./scene { Scene }
 import ./showing { Showing }
+import ./transparency
 
 // How a banner fared in one replay. `visible` is in pixel-ms.
 pub data Score { visible: i128, qualifying_ms: Int }

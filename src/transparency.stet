@@ -1,0 +1,166 @@
+// Making elements transparent never hides a pixel. None of this runs.
+import ./frame { Culprit }
+import ./page { Change, Element, Id, Page }
+import ./pixels { all_pixels, hides, is_clipped_by, is_drawn_at, is_visible, visible_pixels }
+import ./scene { Scene }
+import ./stacking { holder, is_inside, is_stacked_in, lies_over, stacking_parent }
+
+// Whether the pages are the same, except that more of `clear` may be transparent.
+pub spec fn is_clearer_page(clear: Page, page: Page) -> Bool {
+  clear.elements.size == page.elements.size and every id, element in page.elements {
+    is_transparent = element.is_transparent or clear.elements[id].is_transparent
+    clear.elements[id] == Element { ..element, is_transparent }
+  }
+}
+
+pub spec fn is_clearer(clear: Scene, scene: Scene) -> Bool {
+  is_clearer_page(clear.page, scene.page)
+    and clear.rule == scene.rule
+    and clear.events == scene.events
+    and clear.end_ms == scene.end_ms
+}
+
+// Whether a banner has the same area in both scenes at this time, and no less of it in `clear`.
+pub spec fn shows_as_much(clear: Scene, scene: Scene, banner: Int, ms: Int) -> Bool {
+  all_pixels(clear.page_at(ms), banner) == all_pixels(scene.page_at(ms), banner)
+    and visible_pixels(clear.page_at(ms), banner) >= visible_pixels(scene.page_at(ms), banner)
+}
+
+// Nothing moves, and every pixel that was visible still is.
+pub proof fn no_pixel_is_lost(clear: Scene, scene: Scene, banner: Int, ms: Int) {
+  require is_clearer(clear, scene)
+  claim shows_as_much(clear, scene, banner, ms)
+  claim every x: Int, y: Int {
+    if is_visible(scene.page_at(ms), banner, x, y) { is_visible(clear.page_at(ms), banner, x, y) }
+  } by {
+    pixel_stays_visible(clear.page_at(ms), scene.page_at(ms), banner, x, y)
+  }
+
+  events_keep_it_clearer(clear, scene, scene.events.count(event => event.at_ms <= ms))
+  count_never_falls(clear.page_at(ms), scene.page_at(ms), banner)
+}
+
+proof fn events_keep_it_clearer(clear: Scene, scene: Scene, count: Int) {
+  require is_clearer(clear, scene)
+  claim is_clearer_page(clear.page_after(count), scene.page_after(count))
+  decreases count
+
+  if scene.events.get(count - 1) is some(event) {
+    events_keep_it_clearer(clear, scene, count - 1)
+    change_keeps_it_clearer(
+      clear.page_after(count - 1),
+      scene.page_after(count - 1),
+      event.element,
+      event.change,
+    )
+  }
+}
+
+proof fn change_keeps_it_clearer(clear: Page, page: Page, id: Id, change: Change) {
+  require is_clearer_page(clear, page)
+  claim is_clearer_page(clear.after(id, change), page.after(id, change))
+}
+
+proof fn count_never_falls(clear: Page, page: Page, banner: Int) {
+  require is_clearer_page(clear, page)
+  claim all_pixels(clear, banner) == all_pixels(page, banner)
+  claim visible_pixels(clear, banner) >= visible_pixels(page, banner)
+
+  nothing_moves(clear, page, banner)
+  spec columns = pixels.columns(page, banner)
+  prove pixels.columns(clear, banner) == columns
+    and pixels.rows(clear, banner) == pixels.rows(page, banner)
+  prove every y in pixels.rows(page, banner) {
+    columns.count(x => is_visible(clear, banner, x, y))
+      >= columns.count(x => is_visible(page, banner, x, y))
+  } by {
+    prove every x in columns {
+      if is_visible(page, banner, x, y) { is_visible(clear, banner, x, y) }
+    } by {
+      pixel_stays_visible(clear, page, banner, x, y)
+    }
+  }
+}
+
+proof fn pixel_stays_visible(clear: Page, page: Page, banner: Int, x: Int, y: Int) {
+  require is_clearer_page(clear, page)
+  claim if is_visible(page, banner, x, y) { is_visible(clear, banner, x, y) }
+
+  prove every culprit: Culprit {
+    if hides(clear, culprit, banner, x, y) { hides(page, culprit, banner, x, y) }
+  } by {
+    nothing_moves(clear, page, culprit.element)
+    same_clips(clear, page, banner, culprit.element)
+    same_drawing(clear, page, culprit.element, x, y)
+    same_covers(clear, page, culprit.element, banner)
+  }
+}
+
+proof fn nothing_moves(clear: Page, page: Page, id: Int) {
+  require is_clearer_page(clear, page)
+  claim clear.left_of(id) == page.left_of(id) and clear.top_of(id) == page.top_of(id)
+  claim clear.clipper_of(id) == page.clipper_of(id)
+  decreases id
+
+  if 0 < id < page.elements.size {
+    nothing_moves(clear, page, page.elements[id].parent)
+    nothing_moves(clear, page, page.clipper_of(id))
+  }
+}
+
+proof fn same_clips(clear: Page, page: Page, id: Int, clipper: Int) {
+  require is_clearer_page(clear, page)
+  claim is_clipped_by(clear, id, clipper) == is_clipped_by(page, id, clipper)
+  decreases id
+
+  nothing_moves(clear, page, id)
+  if id > 0 { same_clips(clear, page, page.clipper_of(id), clipper) }
+}
+
+proof fn same_drawing(clear: Page, page: Page, id: Int, x: Int, y: Int) {
+  require is_clearer_page(clear, page)
+  claim is_drawn_at(clear, id, x, y) == is_drawn_at(page, id, x, y)
+  decreases id
+
+  nothing_moves(clear, page, id)
+  if id > 0 { same_drawing(clear, page, page.clipper_of(id), x, y) }
+}
+
+proof fn same_holder(clear: Page, page: Page, id: Int, is_fixed: Bool) {
+  require is_clearer_page(clear, page)
+  claim holder(clear, id, is_fixed) == holder(page, id, is_fixed)
+  decreases id
+
+  if 0 < id < page.elements.size { same_holder(clear, page, page.elements[id].parent, is_fixed) }
+}
+
+proof fn same_nesting(clear: Page, page: Page, id: Int, outer: Int) {
+  require is_clearer_page(clear, page)
+  claim stacking_parent(clear, id) == stacking_parent(page, id)
+  claim is_inside(clear, id, outer) == is_inside(page, id, outer)
+  claim is_stacked_in(clear, id, outer) == is_stacked_in(page, id, outer)
+  decreases id
+
+  if 0 < id < page.elements.size {
+    same_holder(clear, page, page.elements[id].parent, page.elements[id].anchor is :fixed)
+    same_nesting(clear, page, page.elements[id].parent, outer)
+    same_nesting(clear, page, stacking_parent(page, id), outer)
+  }
+}
+
+proof fn same_covers(clear: Page, page: Page, id: Int, banner: Int) {
+  require is_clearer_page(clear, page)
+  claim if lies_over(clear, id, banner) { lies_over(page, id, banner) }
+
+  prove every other in 1..page.elements.size {
+    stacking_parent(clear, other) == stacking_parent(page, other)
+      and is_stacked_in(clear, id, other) == is_stacked_in(page, id, other)
+      and is_stacked_in(clear, banner, other) == is_stacked_in(page, banner, other)
+      and is_inside(clear, id, other) == is_inside(page, id, other)
+      and is_inside(clear, other, banner) == is_inside(page, other, banner)
+  } by {
+    same_nesting(clear, page, id, other)
+    same_nesting(clear, page, banner, other)
+    same_nesting(clear, page, other, banner)
+  }
+}
