@@ -87,8 +87,8 @@ pub fn sections(page: Page, findings: Findings) -> Text {
 fn gains(page: Page, tried: Trial) -> Text {
   if tried.gains.is_empty() { return "no change\n" }
 
-  rescued = tried.rescued().with_noun("banner", "banners")
-  var text = "{rescued} rescued, {tried.ms_gained().text().with_commas()} ms gained\n"
+  rescued = tried.rescued.with_noun("banner", "banners")
+  var text = "{rescued} rescued, {tried.ms_gained.text().with_commas()} ms gained\n"
   for gain in tried.gains {
     text.add("  {page.elements[gain.banner].name}: {comparison(gain)}\n")
     for each in gain.new_showings { text.add("    {interval(each)}\n") }

@@ -103,7 +103,30 @@ pub fn Stopwatch.qualifying(self) -> List<Showing> {
   @showings.filter(showing => @rule.is_long_enough(showing))
 }
 
-pub fn Stopwatch.qualifying_ms(self) -> Int { @qualifying().sum(showing => Int(showing.length())) }
+pub spec fn Stopwatch.is_enough(self, from: Int, to: Int) -> Bool {
+  0 <= from
+    and to <= @now
+    and to - from >= @rule.for_ms
+    and every ms in from..to { @rule.is_above(@history[ms]) }
+}
+
+// Whether a millisecond is part of a long enough time above the threshold.
+pub spec fn Stopwatch.qualifies_at(self, ms: Int) -> Bool {
+  any from in 0..=ms, to in ms + 1..=@now { @is_enough(from, to) }
+}
+
+pub fn Stopwatch.qualifying_ms(self) -> Int {
+  claim result == range_list(0, @now).count(ms => @qualifies_at(ms))
+
+  qualifying = @qualifying()
+  proof lengths_count_time(qualifying, @now)
+  prove every showing in qualifying { @is_enough(showing.from, showing.to) }
+  prove every ms in 0..@now {
+    @qualifies_at(ms) == any showing in qualifying { showing.has(ms) }
+  }
+
+  qualifying.sum(showing => Int(showing.length()))
+}
 
 pub fn Stopwatch.too_short(self) -> List<Showing> {
   claim result == @showings.filter(showing => showing.to - showing.from < @rule.for_ms)
@@ -121,6 +144,19 @@ pub fn longest(showings: [Showing]) -> Showing? {
   showings.max_by(each => each.length())
 }
 
+// The showings are just the times above the threshold that can't be made any longer.
+pub proof fn Stopwatch.lists_whole_stretches(self, showing: Showing) {
+  claim @showings.has(showing)
+    == (showing.to <= @now
+      and (every ms in showing.from..showing.to { @rule.is_above(@history[ms]) })
+      and (showing.from == 0 or not @rule.is_above(@history[showing.from - 1]))
+      and (showing.to == @now or not @rule.is_above(@history[showing.to])))
+
+  if showing.to <= @now and every ms in showing.from..showing.to { @rule.is_above(@history[ms]) } {
+    stretch_is_one_showing(self, showing.from, showing.to)
+  }
+}
+
 // If the showing that holds `from` ended before `to`, another would have to begin with no gap.
 proof fn stretch_is_one_showing(stopwatch: Stopwatch, from: Int, to: Int) {
   require 0 <= from < to <= stopwatch.now
@@ -129,5 +165,24 @@ proof fn stretch_is_one_showing(stopwatch: Stopwatch, from: Int, to: Int) {
 
   if stopwatch.showings.first_where(showing => showing.has(from)) is some(first) and first.to < to {
     prove stopwatch.rule.is_above(stopwatch.history[first.to])
+  }
+}
+
+proof fn lengths_count_time(showings: [Showing], end: Int) {
+  require end >= 0
+  require every i in 0..showings.size, j in i + 1..showings.size {
+    showings[i].to < showings[j].from
+  }
+
+  claim showings.sum(showing => max(min(showing.to, end) - showing.from, 0))
+    == range_list(0, end).count(ms => any showing in showings { showing.has(ms) })
+  decreases end
+
+  if end > 0 {
+    lengths_count_time(showings, end - 1)
+    prove showings.count(showing => showing.has(end - 1)) <= 1
+    prove showings.sum(showing => max(min(showing.to, end) - showing.from, 0))
+      == showings.sum(showing => max(min(showing.to, end - 1) - showing.from, 0))
+        + showings.count(showing => showing.has(end - 1))
   }
 }

@@ -1,9 +1,11 @@
-// Making elements transparent never hides a pixel. None of this runs.
+// Making elements transparent never costs a banner a pixel or a qualifying millisecond. None of
+// this runs.
 import ./frame { Culprit }
 import ./page { Change, Element, Id, Page }
 import ./pixels { all_pixels, hides, is_clipped_by, is_drawn_at, is_visible, visible_pixels }
 import ./scene { Scene }
 import ./stacking { holder, is_inside, is_stacked_in, lies_over, stacking_parent }
+import ./totals { is_enough, qualifies_at, qualifying_time, visible_pixel_ms }
 
 // Whether the pages are the same, except that more of `clear` may be transparent.
 pub spec fn is_clearer_page(clear: Page, page: Page) -> Bool {
@@ -38,6 +40,25 @@ pub proof fn no_pixel_is_lost(clear: Scene, scene: Scene, banner: Int, ms: Int) 
 
   events_keep_it_clearer(clear, scene, scene.events.count(event => event.at_ms <= ms))
   count_never_falls(clear.page_at(ms), scene.page_at(ms), banner)
+}
+
+// No millisecond that qualified stops doing so.
+pub proof fn no_time_is_lost(clear: Scene, scene: Scene, banner: Int) {
+  require is_clearer(clear, scene)
+  claim every ms in 0..scene.end_ms {
+    if qualifies_at(scene, banner, ms) { qualifies_at(clear, banner, ms) }
+  }
+
+  claim qualifying_time(clear, banner) >= qualifying_time(scene, banner)
+  claim visible_pixel_ms(clear, banner) >= visible_pixel_ms(scene, banner)
+
+  prove every ms in 0..scene.end_ms { shows_as_much(clear, scene, banner, ms) } by {
+    no_pixel_is_lost(clear, scene, banner, ms)
+  }
+
+  prove every from in 0..scene.end_ms, to in 0..=scene.end_ms {
+    if is_enough(scene, banner, from, to) { is_enough(clear, banner, from, to) }
+  }
 }
 
 proof fn events_keep_it_clearer(clear: Scene, scene: Scene, count: Int) {

@@ -1,9 +1,15 @@
 // Replays a scene without some of its elements, and works out what each banner would gain.
 import ./page { Id }
-import ./replay { Outcome }
+import ./pixels { all_pixels }
+import ./replay { Outcome, banners }
 import ./scene { Scene }
 import ./showing { Showing }
-import ./transparency
+import ./totals {
+  is_above_at, is_enough, qualifies, qualifies_at, qualifying_time, visible_pixel_ms,
+}
+import ./transparency { is_clearer, no_time_is_lost }
+
+part proofs/gains
 
 // How a banner fared in one replay. `visible` is in pixel-ms.
 pub data Score { visible: i128, qualifying_ms: Int }
@@ -19,47 +25,154 @@ pub data Gain {
 // Every showing takes some time, so a banner with no qualifying time has no qualifying showing.
 pub fn Gain.is_rescued(self) -> Bool { @was.qualifying_ms == 0 and @now.qualifying_ms > 0 }
 
-// `gains` has just the banners whose visible pixel-ms changed, in the page's order.
-pub data Trial { gains: List<Gain> }
-
-pub fn Trial.rescued(self) -> Int { @gains.count(gain => gain.is_rescued()) }
-
-pub fn Trial.ms_gained(self) -> i128 {
-  @gains.sum(gain => i128(gain.now.qualifying_ms) - gain.was.qualifying_ms)
-}
-
-pub fn Trial.pixel_ms_gained(self) -> i128 {
-  @gains.sum(gain => gain.now.visible - gain.was.visible)
+pub data Trial {
+  edited: ProofOnly<Scene>,
+  gains: List<Gain> = [],  // just the banners whose visible pixel-ms changed, in the page's order
+  rescued: Int = 0,
+  ms_gained: i128 = 0,
+  pixel_ms_gained: i128 = 0,
 }
 
 pub data Solo { suspect: Id, trial: Trial }
 
-// Lower is better.
-fn Solo.rank(self) -> (Int, i128, i128, Id) {
-  (-@trial.rescued(), -@trial.ms_gained(), -@trial.pixel_ms_gained(), @suspect)
-}
-
 // `alone` has the best first, and there's no `together` unless there are several suspects.
 pub data Findings { alone: List<Solo>, together: Trial? }
 
-// Tries each suspect alone, and then all of them. `real` is what the scene gave as it stands.
+pub spec fn Score.is_of(self, scene: Scene, banner: Int) -> Bool {
+  @visible == visible_pixel_ms(scene, banner) and @qualifying_ms == qualifying_time(scene, banner)
+}
+
+pub spec fn Gain.is_between(self, scene: Scene, edited: Scene) -> Bool {
+  @was.is_of(scene, @banner)
+    and @now.is_of(edited, @banner)
+    and @total == range_list(0, scene.end_ms).sum(ms => all_pixels(scene.page_at(ms), @banner))
+    and every showing: Showing {
+      @new_showings.has(showing)
+        == (qualifies(edited, @banner, showing) and not qualifies(scene, @banner, showing))
+    }
+}
+
+// Whether these are the figures that looking at each pixel of both scenes would give.
+pub spec fn Trial.is_between(self, scene: Scene, edited: Scene, ids: [Int]) -> Bool {
+  @gains.map(gain => Int(gain.banner))
+      == ids.filter(id => visible_pixel_ms(edited, id) != visible_pixel_ms(scene, id))
+    and (every gain in @gains { gain.is_between(scene, edited) })
+    and @rescued
+      == ids.count(id => qualifying_time(scene, id) == 0 and qualifying_time(edited, id) > 0)
+    and @ms_gained == ids.sum(id => qualifying_time(edited, id) - qualifying_time(scene, id))
+    and @pixel_ms_gained
+      == ids.sum(id => visible_pixel_ms(edited, id) - visible_pixel_ms(scene, id))
+}
+
+pub spec fn Trial.is_of(self, scene: Scene, suspects: [Id]) -> Bool {
+  opaque
+
+  @edited.is_without(scene, suspects) and @is_between(scene, @edited, banners(scene.page))
+}
+
+pub spec fn Trial.loses_nothing(self) -> Bool {
+  every gain in @gains {
+    gain.now.visible > gain.was.visible and gain.now.qualifying_ms >= gain.was.qualifying_ms
+  }
+}
+
+// It does so in its totals, and for each banner.
+pub spec fn Trial.gains_as_much_as(self, other: Trial) -> Bool {
+  @rescued >= other.rescued
+    and @ms_gained >= other.ms_gained
+    and @pixel_ms_gained >= other.pixel_ms_gained
+    and every banner: Int {
+      qualifying_time(@edited, banner) >= qualifying_time(other.edited, banner)
+        and visible_pixel_ms(@edited, banner) >= visible_pixel_ms(other.edited, banner)
+    }
+}
+
+pub spec fn Solo.may_precede(self, other: Solo) -> Bool {
+  (a, b) = (@trial, other.trial)
+  if a.rescued != b.rescued { return a.rescued > b.rescued }
+  if a.ms_gained != b.ms_gained { return a.ms_gained > b.ms_gained }
+  if a.pixel_ms_gained != b.pixel_ms_gained { return a.pixel_ms_gained > b.pixel_ms_gained }
+  @suspect <= other.suspect
+}
+
+// Whether these are what replaying the scene gives.
+pub spec fn are_outcomes(outcomes: [Outcome], scene: Scene) -> Bool {
+  outcomes.map(outcome => Int(outcome.banner)) == banners(scene.page)
+    and every outcome in outcomes { is_outcome(outcome, scene) }
+}
+
+pub spec fn is_outcome(outcome: Outcome, scene: Scene) -> Bool {
+  outcome.stopwatch.rule == scene.rule
+    and outcome.has_true_history(scene, scene.end_ms)
+    and outcome.has_true_totals(scene, scene.end_ms)
+}
+
+// Tries each suspect alone, and then all of them.
 pub fn investigate(scene: Scene, real: [Outcome], suspects: [Id]) -> Findings {
+  proved require are_outcomes(real, scene)
+
+  // Each suspect gets one trial, which depends on no other, and the best comes first.
+  claim is_permutation(result.alone.map(solo => solo.suspect), suspects)
+  claim every solo in result.alone { solo.trial.is_of(scene, [solo.suspect]) }
+
+  claim every i in 0..result.alone.size, j in i + 1..result.alone.size {
+    result.alone[i].may_precede(result.alone[j])
+  }
+
+  claim (result.together is not none) == (suspects.size >= 2)
+  claim if result.together is some(all) { all.is_of(scene, suspects) }
+
+  // Nothing is ever lost, and all of the suspects gain at least as much as any one.
+  claim every solo in result.alone { solo.trial.loses_nothing() }
+  claim if result.together is some(all) {
+    all.loses_nothing() and every solo in result.alone { all.gains_as_much_as(solo.trial) }
+  }
+
   var alone = suspects.map(suspect => Solo { suspect, trial: run(scene, real, [suspect]) })
-  alone.sort_by(solo => solo.rank())
-  Findings { alone, together: if suspects.size >= 2 { run(scene, real, suspects) } else { none } }
+  alone.sort_by(solo => {
+    (-solo.trial.rescued, -solo.trial.ms_gained, -solo.trial.pixel_ms_gained, solo.suspect)
+  })
+
+  if suspects.size < 2 { return Findings { alone, together: none } }
+
+  together = run(scene, real, suspects)
+  prove every solo in alone { together.gains_as_much_as(solo.trial) } by {
+    more_suspects_gain_more(scene, solo.suspect, suspects, solo.trial, together)
+  }
+
+  Findings { alone, together }
 }
 
 fn run(scene: Scene, real: [Outcome], suspects: [Id]) -> Trial {
-  outcomes = replay.run(scene.without(suspects), (_, _) => {})
-  var gains = List<Gain>()
+  proved require are_outcomes(real, scene)
+  claim result.is_of(scene, suspects)
+  claim result.loses_nothing()
+
+  edited = scene.without(suspects)
+  outcomes = replay.run(edited, (_, _) => {})
+  prove is_clearer(edited, scene)
+  proof same_banners(edited, scene)
+  var trial = Trial { edited: proof_only(edited) }
   for at, outcome in outcomes {
-    if outcome.ledger.visible != real[at].ledger.visible { gains.push(compare(real[at], outcome)) }
+    invariant trial.edited == edited
+    invariant trial.is_between(scene, edited, banners(scene.page)[..at]) and trial.loses_nothing()
+
+    prove outcome.banner == banners(scene.page)[at] == real[at].banner
+    proof no_time_is_lost(edited, scene, outcome.banner)
+    gain = compare(real[at], outcome)
+    proof gain_is_true(scene, edited, real[at], outcome, gain)
+    if gain.is_rescued() { trial.rescued += 1 }
+    trial.ms_gained += gain.now.qualifying_ms - gain.was.qualifying_ms
+    trial.pixel_ms_gained += gain.now.visible - gain.was.visible
+    if gain.now.visible != gain.was.visible { trial.gains.push(gain) }
   }
 
-  Trial { gains }
+  trial
 }
 
 fn compare(real: Outcome, tried: Outcome) -> Gain {
+  claim result.compares(real, tried)
+
   known = Set.of(real.stopwatch.qualifying())
   Gain {
     banner: real.banner,

@@ -42,8 +42,8 @@ test "nothing is lost, and all of the suspects gain at least as much as any one"
       expect gain.now.qualifying_ms >= gain.was.qualifying_ms
     }
 
-    expect together.rescued() >= alone.rescued()
-    expect together.ms_gained() >= alone.ms_gained()
-    expect together.pixel_ms_gained() >= alone.pixel_ms_gained()
+    expect together.rescued >= alone.rescued
+    expect together.ms_gained >= alone.ms_gained
+    expect together.pixel_ms_gained >= alone.pixel_ms_gained
   }
 }
