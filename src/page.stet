@@ -102,14 +102,7 @@ pub fn Page.without(self, suspects: [Id]) -> Page {
   claim result.is_without(self, suspects)
 
   var is_gone = List.filled(@elements.size, false)
-  for at, suspect in suspects {
-    invariant is_gone.size == @elements.size
-    invariant every id, flag in is_gone {
-      flag == any done in suspects[..at] { done == id }
-    }
-
-    is_gone[suspect] = true
-  }
+  for suspect in suspects { is_gone[suspect] = true }
 
   var elements = List<Element>()
   for id, element in @elements {

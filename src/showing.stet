@@ -178,11 +178,5 @@ proof fn lengths_count_time(showings: [Showing], end: Int) {
     == range_list(0, end).count(ms => any showing in showings { showing.has(ms) })
   decreases end
 
-  if end > 0 {
-    lengths_count_time(showings, end - 1)
-    prove showings.count(showing => showing.has(end - 1)) <= 1
-    prove showings.sum(showing => max(min(showing.to, end) - showing.from, 0))
-      == showings.sum(showing => max(min(showing.to, end - 1) - showing.from, 0))
-        + showings.count(showing => showing.has(end - 1))
-  }
+  if end > 0 { lengths_count_time(showings, end - 1) }
 }

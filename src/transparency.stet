@@ -2,9 +2,9 @@
 // this runs.
 import ./frame { Culprit }
 import ./page { Change, Element, Id, Page }
-import ./pixels { all_pixels, hides, is_clipped_by, is_drawn_at, is_visible, visible_pixels }
+import ./pixels { all_pixels, hides, is_drawn_at, is_visible, visible_pixels }
 import ./scene { Scene }
-import ./stacking { holder, is_inside, is_stacked_in, lies_over, stacking_parent }
+import ./stacking { is_inside, is_stacked_in, lies_over, stacking_parent }
 import ./totals { is_enough, qualifies_at, qualifying_time, visible_pixel_ms }
 
 // Whether the pages are the same, except that more of `clear` may be transparent.
@@ -89,8 +89,6 @@ proof fn count_never_falls(clear: Page, page: Page, banner: Int) {
 
   nothing_moves(clear, page, banner)
   spec columns = pixels.columns(page, banner)
-  prove pixels.columns(clear, banner) == columns
-    and pixels.rows(clear, banner) == pixels.rows(page, banner)
   prove every y in pixels.rows(page, banner) {
     columns.count(x => is_visible(clear, banner, x, y))
       >= columns.count(x => is_visible(page, banner, x, y))
@@ -110,8 +108,6 @@ proof fn pixel_stays_visible(clear: Page, page: Page, banner: Int, x: Int, y: In
   prove every culprit: Culprit {
     if hides(clear, culprit, banner, x, y) { hides(page, culprit, banner, x, y) }
   } by {
-    nothing_moves(clear, page, culprit.element)
-    same_clips(clear, page, banner, culprit.element)
     same_drawing(clear, page, culprit.element, x, y)
     same_covers(clear, page, culprit.element, banner)
   }
@@ -129,15 +125,6 @@ proof fn nothing_moves(clear: Page, page: Page, id: Int) {
   }
 }
 
-proof fn same_clips(clear: Page, page: Page, id: Int, clipper: Int) {
-  require is_clearer_page(clear, page)
-  claim is_clipped_by(clear, id, clipper) == is_clipped_by(page, id, clipper)
-  decreases id
-
-  nothing_moves(clear, page, id)
-  if id > 0 { same_clips(clear, page, page.clipper_of(id), clipper) }
-}
-
 proof fn same_drawing(clear: Page, page: Page, id: Int, x: Int, y: Int) {
   require is_clearer_page(clear, page)
   claim is_drawn_at(clear, id, x, y) == is_drawn_at(page, id, x, y)
@@ -145,14 +132,6 @@ proof fn same_drawing(clear: Page, page: Page, id: Int, x: Int, y: Int) {
 
   nothing_moves(clear, page, id)
   if id > 0 { same_drawing(clear, page, page.clipper_of(id), x, y) }
-}
-
-proof fn same_holder(clear: Page, page: Page, id: Int, is_fixed: Bool) {
-  require is_clearer_page(clear, page)
-  claim holder(clear, id, is_fixed) == holder(page, id, is_fixed)
-  decreases id
-
-  if 0 < id < page.elements.size { same_holder(clear, page, page.elements[id].parent, is_fixed) }
 }
 
 proof fn same_nesting(clear: Page, page: Page, id: Int, outer: Int) {
@@ -163,7 +142,6 @@ proof fn same_nesting(clear: Page, page: Page, id: Int, outer: Int) {
   decreases id
 
   if 0 < id < page.elements.size {
-    same_holder(clear, page, page.elements[id].parent, page.elements[id].anchor is :fixed)
     same_nesting(clear, page, page.elements[id].parent, outer)
     same_nesting(clear, page, stacking_parent(page, id), outer)
   }

@@ -150,14 +150,11 @@ fn run(scene: Scene, real: [Outcome], suspects: [Id]) -> Trial {
 
   edited = scene.without(suspects)
   outcomes = replay.run(edited, (_, _) => {})
-  prove is_clearer(edited, scene)
   proof same_banners(edited, scene)
   var trial = Trial { edited: proof_only(edited) }
   for at, outcome in outcomes {
-    invariant trial.edited == edited
     invariant trial.is_between(scene, edited, banners(scene.page)[..at]) and trial.loses_nothing()
 
-    prove outcome.banner == banners(scene.page)[at] == real[at].banner
     proof no_time_is_lost(edited, scene, outcome.banner)
     gain = compare(real[at], outcome)
     proof gain_is_true(scene, edited, real[at], outcome, gain)

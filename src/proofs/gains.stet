@@ -29,13 +29,13 @@ proof fn gain_is_true(scene: Scene, edited: Scene, real: Outcome, tried: Outcome
   claim gain.is_between(scene, edited)
 
   score_is_true(scene, real, gain.was)
-  score_is_true(edited, tried, gain.now)
+  score_is_true(edited, tried, gain.now)  // Each side is an ordinary replay of its own scene.
   prove every showing: Showing {
     has_qualifying(real, showing) == qualifies(scene, real.banner, showing)
       and has_qualifying(tried, showing) == qualifies(edited, real.banner, showing)
   } by {
     showing_is_true(scene, real, showing)
-    showing_is_true(edited, tried, showing)
+    showing_is_true(edited, tried, showing)  // The same goes for the showings.
   }
 }
 
@@ -46,10 +46,6 @@ proof fn showing_is_true(scene: Scene, outcome: Outcome, showing: Showing) {
 
   claim has_qualifying(outcome, showing) == qualifies(scene, outcome.banner, showing)
 
-  prove every ms in 0..scene.end_ms {
-    stopwatch.rule.is_above(stopwatch.history[ms]) == is_above_at(scene, outcome.banner, ms)
-  }
-
   stopwatch.lists_whole_stretches(showing)
 }
 
@@ -59,10 +55,6 @@ proof fn score_is_true(scene: Scene, outcome: Outcome, score: Score) {
   require is_outcome(outcome, scene) and score.sums_up(outcome)
 
   claim score.is_of(scene, outcome.banner)
-
-  prove every ms in 0..scene.end_ms {
-    stopwatch.rule.is_above(stopwatch.history[ms]) == is_above_at(scene, outcome.banner, ms)
-  }
 
   prove every from in 0..scene.end_ms, to in 0..=scene.end_ms {
     stopwatch.is_enough(from, to) == is_enough(scene, outcome.banner, from, to)
