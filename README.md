@@ -3,9 +3,10 @@
 `bannertime` replays timed scrolls, moves and resizes over a page of nested rectangles. For each
 banner, it lists the showings that meet your rule, and charges the hidden area to whatever hid it.
 
-    stet release -o out/bannertime              # builds it
-    out/bannertime examples/shop.json           # or give the scene on standard input
-    out/bannertime --events examples/shop.json  # first lists what was visible after every event
+    stet release -o out/bannertime                # builds it
+    out/bannertime examples/shop.json             # or give the scene on standard input
+    out/bannertime --events examples/shop.json    # first lists what was visible after every event
+    out/bannertime --suspects examples/shop.json  # then says what the header and pop-up cost
 
 Here is one banner from [the report](examples/shop.txt) on [that scene](examples/shop.json):
 
@@ -23,8 +24,46 @@ A pixel-ms is one pixel for one millisecond. A hidden pixel is charged once: as 
 to the outermost element that clips it, or else to the topmost one that covers it.
 
 It exits with 0 after a report, whether or not anything qualified, with 1 for a mistake in the
-scene, with 2 for a wrong option or a file that can't be read, and with 3 if the report
-couldn't be written. If its reader stops early, as `head` does, it exits with 141.
+scene, with 2 for a wrong option, an unknown suspect or a file that can't be read, and with 3 if the
+report couldn't be written. If its reader stops early, as `head` does, it exits with 141.
+
+## Finding what to fix
+The largest charge isn't always worth removing, since another cover may be under it. To see what
+the banners would really gain without an element, make it a suspect:
+- `--without NAME` names one, and may be given any number of times.
+- `--suspects` adds every fixed or sticky element that isn't inside another fixed or sticky one.
+
+The same events are then replayed as though the suspect, and everything inside it, were
+`transparent`. That includes contents that are fixed or have risen. Nothing moves, and they still
+clip, scroll and hold their contents. A banner may be a suspect, or inside one, and is still measured.
+
+The usual report comes first, and `--events` lists only the real replay. Then each suspect is tried
+alone, once however often it's named, and if there are several, they're all tried together. So
+`out/bannertime --suspects --without carousel examples/shop.json` ends with:
+
+    Without newsletter: 0 banners rescued, 2,600 ms gained
+      winter-sale: 63.8% visible (was 45.0%), 4,600 ms qualifying (was 2,000 ms)
+        0 to 4,600 ms (4,600 ms)
+
+    Without header: 0 banners rescued, 0 ms gained
+      winter-sale: 51.7% visible (was 45.0%), 2,000 ms qualifying (was 2,000 ms)
+
+    Without carousel: no change
+
+    Without all of these: 0 banners rescued, 2,600 ms gained
+      winter-sale: 76.7% visible (was 45.0%), 4,600 ms qualifying (was 2,000 ms)
+        0 to 4,600 ms (4,600 ms)
+
+- A banner is listed if its visible pixel-ms changed at all, even where the share reads the same.
+  The carousel changes nothing, since it only clips `boots`, and still does.
+- "Qualifying" is the total length of its qualifying showings. It's "rescued" if it had none and
+  now has one. Under it is each one that the real replay lacks with that same start and end.
+- Suspects are ranked by most banners rescued, then most time gained, then most visible pixel-ms
+  gained, and then their order in `elements`.
+- Two covers of the same pixels may gain nothing apart and much together, so read the last section.
+
+If `--suspects` finds none and none was named, the report ends with `No suspects.` An unknown name,
+or `viewport`, is refused, though a mistake in the scene is reported first.
 
 ## Writing a scene
 A scene is a JSON object. Pixels and milliseconds are whole numbers, up to a billion and a trillion.
@@ -106,19 +145,29 @@ Proved, for every scene that's been read and every replay that finishes:
 - A scene that's accepted has a banner and unique names. Its events are in order and within
   `end_ms`, each gives a value, and none moves the viewport or scrolls what doesn't clip. A scene
   that's refused gives exit code 1, and no report.
+- The suspects are just the named elements and, with `--suspects`, the outermost fixed or sticky
+  ones, each once. An unknown name gives exit code 2 and no report, and no known name is refused.
+- A section's banners, figures and new showings are exactly those of the scene with its own
+  suspects, and all inside them, marked transparent. The sections are ranked as described above.
+- Going without something never loses a banner a visible pixel or a qualifying millisecond. Going
+  without all of the suspects gains at least as much as any one, for each banner and in total.
 - Two of the report's calculations: rounding a share to the nearest tenth of a percent, and picking
   the longest of the showings that were too short.
 
 It's also proved that laying out a page and measuring its banners can't go on forever.
 
 The proofs begin at the scene that the reader returns, and end at the numbers that the report is
-given. They hold the program to the definitions in [src/pixels.stet](src/pixels.stet) and the spec
-functions that it uses, and can't show that those are what a browser does.
+given. They hold the program to the definitions in [src/pixels.stet](src/pixels.stet),
+[src/totals.stet](src/totals.stet) and the spec functions that they use, and can't show that those
+are what a browser does.
 
 Only tested:
-- All that's printed, including `--events`: which number goes where, the wording, the order of the
-  lines and how ties go. On small generated scenes, the whole output is compared with a separate
-  model that looks at every pixel in every millisecond. `<0.1%` and `>99.9%` have examples.
+- All that's printed, including `--events` and the sections: which number goes where, the wording,
+  the order of the lines and how ties go. On small generated scenes, the whole output is compared
+  with a separate model that looks at every pixel in every millisecond. `<0.1%` and `>99.9%` have
+  examples.
+- That the options are read and passed on rightly, and leave the usual report as it was, by the same
+  comparison.
 - That a valid scene is accepted, and that its JSON becomes the right page and events, by the same
   comparison and by examples.
 - The other mistakes, such as an unknown field or a blank name, the messages, and the other exit
@@ -138,3 +187,6 @@ measured again after every event, so multiply these times by the number of event
 | a banner under 32,000 scattered covers | 0.06 s |
 | a banner under 4,000 crossing bars | 0.6 s, and four times that for twice as many |
 | 8,000 banners, each inside or on top of the last | up to 0.5 s, and four times that for twice as many |
+
+Each section is one more replay, so 100 suspects take about 100 times as long. It costs what a plain
+run of the edited scene would, which is more if the suspect was hiding a crowd of other covers.

@@ -11,12 +11,14 @@ import ./suspects
 import ./trial
 
 // Replays a scene of page rectangles, and reports how long each banner showed and what hid it.
+// It can then replay the scene without some suspects, and rank them by what the banners would gain.
+// For example: bannertime --suspects --without carousel shop.json
 data Options {
   file: cli.FileOrDash?,  // a JSON file, or else standard input
   events: Bool,           // first list what was visible after every event
   // say what the banners would gain if this element and its contents hid nothing
   without: List<cli.AnyText>,
-  // do that for each fixed or sticky element that isn't inside another
+  // do the same for each fixed or sticky element that isn't inside another such element
   suspects: Bool,
 }
 

@@ -32,7 +32,7 @@ pub fn choose(page: Page, names: [List<u8>], adds_pinned: Bool) -> List<Id> {
   named = Set.of(names)
   var chosen = List<Id>(), found = Set<List<u8>>()
 
-  // whether each is fixed or sticky, or is inside one that is
+  // For each element so far, whether it's fixed or sticky, or is inside one that is.
   var is_in_pinned: List<Bool> = [false]
   for id in 1..page.elements.size {
     invariant is_in_pinned.size == id

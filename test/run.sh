@@ -22,6 +22,10 @@ examples=$(dirname "$0")/../examples
 expect_exit 0 "$PROGRAM" "$examples/shop.json"
 diff "$examples/shop.txt" out
 
+expect_exit 0 "$PROGRAM" --suspects --without carousel "$examples/shop.json"
+expect_text out 'Without newsletter: 0 banners rescued, 2,600 ms gained'
+expect_text out 'Without carousel: no change'
+
 echo '{}' > empty.json
 expect_exit 1 "$PROGRAM" empty.json
 expect_text err 'viewport: is needed'
@@ -36,3 +40,4 @@ expect_text err 'no such file or folder'
 
 expect_exit 0 "$PROGRAM" --help
 expect_text out usage
+expect_text out 'bannertime --suspects --without carousel shop.json'
