@@ -52,10 +52,9 @@ fn main() -> u8 {
   options = cli.read<Options>("bannertime") catch e { return cli.report(e) }
   source = read_input(options.file) catch e { return complain(:unreadable, "{e}") }
   script = scene.read(source) catch e { return complain(:invalid_scene, "{e.place}: {e.reason}") }
-  names = options.without.map(name => system.raw_name_bytes(name.text()))
+  names = options.without.map(name => name.text())
   chosen = suspects.choose(script.page, names, options.suspects) catch e {
-    name = system.decode_file_name(e.name)
-    return complain(:unknown_name, "--without: \"{name}\" isn't one of the scene's elements")
+    return complain(:unknown_name, "--without: \"{e.name}\" isn't one of the scene's elements")
   }
 
   io.with_stdout(print => {

@@ -2,16 +2,16 @@
 import ./page { Id, Page }
 import ./stacking { is_inside }
 
-// A name that no listed element has. Like any argument, it needn't be valid text.
-pub data Unknown { name: List<u8> }
+// A name that no listed element has.
+pub data Unknown { name: Text }
 
 pub spec fn is_pinned_at(page: Page, id: Int) -> Bool {
   page.elements.get(id) is some(element) and element.anchor is :fixed | :sticky(_)
 }
 
-pub spec fn is_suspect(page: Page, names: [List<u8>], adds_pinned: Bool, id: Int) -> Bool {
+pub spec fn is_suspect(page: Page, names: [Text], adds_pinned: Bool, id: Int) -> Bool {
   if not 0 < id < page.elements.size { return false }
-  (any name in names { name == page.elements[id].name.bytes })
+  (any name in names { name == page.elements[id].name })
     or (adds_pinned and is_pinned_at(page, id) and every outer in 1..id {
       not (is_inside(page, id, outer) and is_pinned_at(page, outer))
     })
@@ -19,9 +19,9 @@ pub spec fn is_suspect(page: Page, names: [List<u8>], adds_pinned: Bool, id: Int
 
 // Returns each suspect once, in the page's order. `adds_pinned` adds every fixed or sticky element
 // that isn't inside another.
-pub fn choose(page: Page, names: [List<u8>], adds_pinned: Bool) -> List<Id> {
+pub fn choose(page: Page, names: [Text], adds_pinned: Bool) -> List<Id> {
   claim succeeds == every name in names {
-    any id in 1..page.elements.size { name == page.elements[id].name.bytes }
+    any id in 1..page.elements.size { name == page.elements[id].name }
   }
 
   claim if succeeds {
@@ -30,7 +30,7 @@ pub fn choose(page: Page, names: [List<u8>], adds_pinned: Bool) -> List<Id> {
   }
 
   named = Set.of(names)
-  var chosen = List<Id>(), found = Set<List<u8>>()
+  var chosen = List<Id>(), found = Set<Text>()
 
   // For each element so far, whether it's fixed or sticky, or is inside one that is.
   var is_in_pinned: List<Bool> = [false]
@@ -42,15 +42,15 @@ pub fn choose(page: Page, names: [List<u8>], adds_pinned: Bool) -> List<Id> {
     }
 
     invariant every name in names {
-      found.has(name) == any done in 1..id { name == page.elements[done].name.bytes }
+      found.has(name) == any done in 1..id { name == page.elements[done].name }
     }
 
     invariant chosen.map(each => Int(each))
       == range_list(1, id).filter(done => is_suspect(page, names, adds_pinned, done))
 
     element = page.elements[id]
-    is_named = named.has(element.name.bytes)
-    if is_named { found.add(element.name.bytes) }
+    is_named = named.has(element.name)
+    if is_named { found.add(element.name) }
 
     is_pinned = element.anchor is :fixed | :sticky(_)
     is_outermost = is_pinned and not is_in_pinned[element.parent]
