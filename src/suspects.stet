@@ -29,6 +29,8 @@ pub fn choose(page: Page, names: [Text], adds_pinned: Bool) -> List<Id> {
       == range_list(1, page.elements.size).filter(id => is_suspect(page, names, adds_pinned, id))
   }
 
+  if names.is_empty() and not adds_pinned { return [] }  // A plain run doesn't pay for the search.
+
   named = Set.of(names)
   var chosen = List<Id>(), found = Set<Text>()
 
