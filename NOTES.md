@@ -1,12 +1,16 @@
 # Notes
 
 ## Open questions about the spec
-None.
+- Should `--group` name a header as the cover of a banner that's inside it? Its ticket makes no
+  exception, but that would break rule 8, so the rule is kept. For that banner alone, the header's
+  parts keep their own names. The same goes where the fixed or sticky element is the banner itself,
+  or is a sticky part of it.
 
 ## Rules that must always hold
 1. A pixel hidden by several things is subtracted only once.
 2. Visible and hidden pixels always add up to the banner's area.
-3. A hidden pixel is charged once, to something that really hid it.
+3. A hidden pixel is charged once, to something that really hid it. With `--group` that may be a
+   group, which goes by its outermost element's name even if that element is transparent.
 4. A showing qualifies only if it stays above the threshold for the whole required time.
 5. No showing that lasted long enough is missed, cut short or counted twice.
 6. A scene with a mistake in it is refused, and never gives a report.
@@ -17,6 +21,8 @@ None.
     were marked transparent. Trying one suspect never affects another's section, or the usual report.
 11. Going without something never loses a banner a visible pixel or a qualifying millisecond, and
     going without all of the suspects gains at least as much as any one.
+12. Grouping never changes a banner's visible pixels, its showings or its total.
+13. A grouped row's pixel-ms are exactly the sum of the rows that it replaces.
 
 ## Other rules
 - Exactly the threshold isn't enough: half of a banner doesn't pass a 50% rule.
@@ -39,8 +45,8 @@ None.
 - A showing that's still going at `end_ms` ends there, and qualifies only if it's long enough by then.
 - The threshold is a share of the banner's current size. A banner with no area is never above it.
 - A scroll isn't limited to the size of the contents, and may be negative.
-- A cover is charged by its own name, and so are a header's children. If a menu fills the header,
-  the report names only the menu.
+- Without `--group`, a cover is charged by its own name, and so are a header's children. If a menu
+  fills the header, the report names only the menu.
 - A banner rises, and covers other banners, as any element does.
 - A sticky element whose parent clips, as the viewport does, is never pushed off.
 - Banners are reported in the order listed, and charges from the largest down. Of equal charges,
