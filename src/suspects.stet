@@ -17,6 +17,37 @@ pub spec fn is_suspect(page: Page, names: [Text], adds_pinned: Bool, id: Int) ->
     })
 }
 
+// The outermost fixed or sticky element at or around this one.
+pub spec fn outermost_pinned(page: Page, id: Int) -> Id? {
+  claim (result is none) == every outer in 1..=id {
+    not (is_inside(page, id, outer) and is_pinned_at(page, outer))
+  }
+
+  claim if result is some(outer) {
+    is_inside(page, id, outer) and is_suspect(page, [], true, outer)
+  }
+
+  decreases id
+
+  if not 0 < id < page.elements.size { return none }
+  around = outermost_pinned(page, page.elements[id].parent)
+  if around is none and is_pinned_at(page, id) { id } else { around }
+}
+
+pub fn find_outermost_pinned(page: Page) -> List<Id?> {
+  claim result.size == page.elements.size
+  claim every id, outer in result { outer == outermost_pinned(page, id) }
+
+  var found: List<Id?> = [none]
+  for id in 1..page.elements.size {
+    element = page.elements[id]
+    around = found[element.parent]
+    found.push(if around is none and element.anchor is :fixed | :sticky(_) { id } else { around })
+  }
+
+  found
+}
+
 // Returns each suspect once, in the page's order. `adds_pinned` adds every fixed or sticky element
 // that isn't inside another.
 pub fn choose(page: Page, names: [Text], adds_pinned: Bool) -> List<Id> {
@@ -32,17 +63,9 @@ pub fn choose(page: Page, names: [Text], adds_pinned: Bool) -> List<Id> {
   if names.is_empty() and not adds_pinned { return [] }  // A plain run doesn't pay for the search.
 
   named = Set.of(names)
+  outermost = find_outermost_pinned(page)
   var chosen = List<Id>(), found = Set<Text>()
-
-  // For each element so far, whether it's fixed or sticky, or is inside one that is.
-  var is_in_pinned: List<Bool> = [false]
   for id in 1..page.elements.size {
-    invariant is_in_pinned.size == id
-    invariant every done in 0..id {
-      is_in_pinned[done]
-        == any outer in 1..=done { is_inside(page, done, outer) and is_pinned_at(page, outer) }
-    }
-
     invariant every name in names {
       found.has(name) == any done in 1..id { name == page.elements[done].name }
     }
@@ -53,11 +76,7 @@ pub fn choose(page: Page, names: [Text], adds_pinned: Bool) -> List<Id> {
     element = page.elements[id]
     is_named = named.has(element.name)
     if is_named { found.add(element.name) }
-
-    is_pinned = element.anchor is :fixed | :sticky(_)
-    is_outermost = is_pinned and not is_in_pinned[element.parent]
-    is_in_pinned.push(is_pinned or is_in_pinned[element.parent])
-    if is_named or (adds_pinned and is_outermost) { chosen.push(id) }
+    if is_named or (adds_pinned and outermost[id] == id) { chosen.push(id) }
   }
 
   for name in names {
