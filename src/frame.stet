@@ -34,6 +34,17 @@ pub spec fn View.is_of(self, page: Page, banner: Int) -> Bool {
     }
 }
 
+// Charges each loss to the culprit that `payer` gives for it. Losses that get the same one are
+// added up, and stand where the first of them did.
+pub fn View.reassign(edit self, payer: fn(Culprit) -> Culprit) {
+  // Most banners are off screen or in the clear, and shouldn't pay for a Map after every event.
+  if @losses.all(loss => payer(loss.culprit) == loss.culprit) { return }
+
+  var owed = Map<Culprit, Int>()
+  for loss in @losses { owed.get_or_insert(payer(loss.culprit), 0) += loss.pixels }
+  @losses = owed.map((culprit, pixels) => Loss { culprit, pixels })
+}
+
 data Suspect { element: Id, obstacle: Obstacle }
 
 fn Suspect.culprit(self) -> Culprit { Culprit { element: @element, effect: @obstacle.effect } }

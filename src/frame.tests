@@ -101,3 +101,21 @@ test "a fixed banner keeps its own contents, and covers the banner that it's ins
   expect describe(page, inner) == "40 of 50, 10 cover terms"
   expect describe(page, outer) == "50 of 100, 10 cover logo, 8 cover terms, 32 cover inner"
 }
+
+test "reassigned losses are added up, and stand where the first of them did" {
+  var page = Page(10, 10)
+  banner = page.add(Element { name: "banner", width: 10, height: 10 })
+  low = page.add(Element { name: "low", width: 10, height: 7 })
+  middle = page.add(Element { name: "middle", width: 10, height: 3 })
+  high = page.add(Element { name: "high", width: 10, height: 1 })
+  stacking = Stacking(page)
+  var view = Frame(page, stacking).view(banner)
+  view.reassign(culprit => if culprit.element == high {
+    Culprit { ..culprit, element: low }
+  } else {
+    culprit
+  })
+
+  expect view.sight == Sight { visible: 30, area: 100 }
+  expect view.losses.map(loss => (loss.culprit.element, loss.pixels)) == [(low, 50), (middle, 20)]
+}
