@@ -1,4 +1,4 @@
-// bannertime [--events] [--without NAME]... [--suspects] [SCENE]
+// bannertime [--events] [--group] [--without NAME]... [--suspects] [SCENE]
 //
 // Reads a scene, replays it and prints the report. Only this module uses ports.
 import cli
@@ -16,6 +16,8 @@ import ./trial
 data Options {
   file: cli.FileOrDash?,  // a JSON file, or else standard input
   events: Bool,           // first list what was visible after every event
+  // charge each outermost fixed or sticky element, with all that's inside it, as one cover
+  group: Bool,
   // say what the banners would gain if this element and its contents hid nothing
   without: List<cli.AnyText>,
   // do the same for each fixed or sticky element that isn't inside another such element
@@ -58,7 +60,7 @@ fn main() -> u8 {
   }
 
   io.with_stdout(print => {
-    outcomes = replay.run(script, (event, measurements) => {
+    outcomes = replay.run(script, options.group, (event, measurements) => {
       if options.events { print(report.step(script.page, event, measurements)) }
     })
 

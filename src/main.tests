@@ -59,6 +59,19 @@ test "the sections agree with the model, and leave the rest as it was" (seed: u6
   })
 }
 
+test "--group agrees with the model, and leaves the sections as they were" (seed: u64)
+    with scenarios {
+  world = World(seed)
+  grouped = World { ..world, grouped: true }
+  expected = model_report.report(grouped)
+  sections = model_report.sections(world, world.outermost_pinned())
+  with_tool(() => {
+    expect run_command("--group", input: world.json()) == CommandResult { stdout: expected }
+    expect run_command("--suspects --group --events", input: world.json())
+      == CommandResult { stdout: model_report.listing(grouped) + expected + sections }
+  })
+}
+
 test "--events lists every event, even one that's undone at once, before the report"
     with scenarios {
   events = """
@@ -188,7 +201,7 @@ test "damaged input gives a report or a refusal, and never a panic or a hang" (
   if new_byte is some(byte) { input[index] = byte } else { input.truncate(index) }
   _ = tasks.isolated(limits: tasks.Limits { cpu: :total(1s), memory: 1 << 28 }, () => {
     script = scene.read(input) catch _ { return 0 }
-    report.summary(script, replay.run(script, (_, _) => {})).size
+    report.summary(script, replay.run(script, is_grouped: false, (_, _) => {})).size
   })
 }
 

@@ -27,6 +27,7 @@ pub data World {
   threshold: Int,  // in hundredths of a percent
   for_ms: Int,
   end_ms: Int,
+  grouped: Bool = false,
 }
 
 // A crowded little page, where ties and shared edges are common.
@@ -270,6 +271,34 @@ pub fn World.banners(self) -> List<Int> {
 pub fn World.order_of_blame(self, banner: Int) -> List<Text> {
   clippers(@parts, banner).map(id => "clip {name_of(id)}")
     + painting_order(@parts, 0).reversed().map(id => "cover {name_of(id)}")
+}
+
+// What hid the banner and how many pixels, in the order of blame. A group stands where its topmost
+// charged part does.
+pub fn World.charged(self, banner: Int, counts: Map<Text, Int>) -> Map<Text, Int> {
+  var charged = Map<Text, Int>()
+  for each in @order_of_blame(banner) {
+    if counts.get(each) is some(pixels) {
+      charged.get_or_insert(@row_for(banner, each), 0) += pixels
+    }
+  }
+
+  charged
+}
+
+fn World.row_for(self, banner: Int, blamed: Str) -> Text {
+  if not @grouped { return blamed }
+  for head in @outermost_pinned() {
+    // A banner is never covered by what it's inside, or by its own parts.
+    if is_within(@parts, banner, head) or is_part(@parts, head, banner) { continue }
+    for id in 1..@parts.size {
+      if blamed == "cover {name_of(id)}" and is_within(@parts, id, head) {
+        return "cover {name_of(head)}"
+      }
+    }
+  }
+
+  blamed
 }
 
 pub fn visible(counts: Map<Text, Int>) -> Int { counts.get("visible") else 0 }

@@ -17,10 +17,7 @@ pub fn listing(world: World) -> Text {
       counts = model.fates(world.after(done), banner)
       text.add("  {name_of(banner)}: {visible(counts)} of {area(counts)} px visible")
       if area(counts) > 0 { text.add(" ({percent(visible(counts), area(counts))})") }
-      for fate in world.order_of_blame(banner) {
-        if counts.get(fate) is some(pixels) { text.add("; {pixels} {wording(fate)}") }
-      }
-
+      for fate, pixels in world.charged(banner, counts) { text.add("; {pixels} {wording(fate)}") }
       text.add("\n")
     }
 
@@ -79,8 +76,8 @@ fn charges(world: World, banner: Int, film: [Map<Text, Int>]) -> Text {
   // Each culprit's pixels in the milliseconds when it hid any, in the order that they first did.
   var culprits = Map<Text, List<Int>>()
   for counts in film {
-    for fate in world.order_of_blame(banner) {
-      if counts.get(fate) is some(pixels) { culprits.get_or_insert(fate, []).push(pixels) }
+    for fate, pixels in world.charged(banner, counts) {
+      culprits.get_or_insert(fate, []).push(pixels)
     }
   }
 

@@ -1,5 +1,6 @@
 // Plays a scene's events in order, and measures every banner after each.
 import ./frame { Culprit, Frame, View, lost_to }
+import ./grouping { Groups }
 import ./ledger { Ledger, charge_of }
 import ./page { Id, Page }
 import ./pixels { all_pixels, blamed_pixels, visible_pixels }
@@ -46,8 +47,13 @@ pub spec fn ever_hid(scene: Scene, banner: Int, culprit: Culprit) -> Bool {
 }
 
 // Returns an outcome for each banner, in the page's order. `observe` is given the measurements at
-// the start, with no event, and then after each event.
-pub fn run<E>(scene: Scene, observe: fn(Event?, [Measurement]) fails E) -> List<Outcome> {
+// the start, with no event, and then after each event. `is_grouped` charges each outermost fixed or
+// sticky element and its contents as one cover, in the measurements and the outcomes alike.
+pub fn run<E>(
+  scene: Scene,
+  is_grouped: Bool,
+  observe: fn(Event?, [Measurement]) fails E,
+) -> List<Outcome> {
   // Every banner gets one outcome, and nothing else does.
   claim if succeeds {
     result.map(outcome => Int(outcome.banner)) == banners(scene.page)
@@ -84,8 +90,9 @@ pub fn run<E>(scene: Scene, observe: fn(Event?, [Measurement]) fails E) -> List<
   }
 
   var page = copy scene.page, outcomes = start(scene)
-  stacking = Stacking(page)  // No event changes it.
-  var measurements = measure(page, stacking, outcomes)
+  stacking = Stacking(page)  // No event changes it, or the groups.
+  groups: Groups? = if is_grouped { Groups(page, stacking) } else { none }
+  var measurements = measure(page, stacking, groups, outcomes)
   observe(none, measurements)
   for at, event in scene.events {
     invariant page == scene.page_after(at) and stacking.fits(page)
@@ -98,7 +105,7 @@ pub fn run<E>(scene: Scene, observe: fn(Event?, [Measurement]) fails E) -> List<
     proof all_stay_true(scene, at, measurements, before, outcomes)
     proof stacking.survives(page, event.element, event.change)
     page.apply(event.element, event.change)
-    measurements = measure(page, stacking, outcomes)
+    measurements = measure(page, stacking, groups, outcomes)
     observe(event, measurements)
   }
 
@@ -131,13 +138,23 @@ fn start(scene: Scene) -> List<Outcome> {
   outcomes
 }
 
-fn measure(page: Page, stacking: Stacking, outcomes: [Outcome]) -> List<Measurement> {
+fn measure(
+  page: Page,
+  stacking: Stacking,
+  groups: Groups?,
+  outcomes: [Outcome],
+) -> List<Measurement> {
   proved require stacking.fits(page)
   claim are_views(result, page, outcomes)
   claim terminates
 
   now = Frame(page, stacking)
-  outcomes.map(outcome => Measurement { banner: outcome.banner, view: now.view(outcome.banner) })
+  outcomes.map(outcome => {
+    banner = outcome.banner
+    var view = now.view(banner)
+    if groups is some(given) { view.reassign(culprit => given.payer(culprit, banner)) }
+    Measurement { banner, view }
+  })
 }
 
 // Lets time pass while nothing changes.

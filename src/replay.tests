@@ -12,7 +12,7 @@ fn counted(view: View) -> Map<Text, Int> {
 test "after every event, each pixel has the fate that the model gives it" (seed: u64) {
   world = World(seed)
   var done = 0
-  _ = run(scene.read(world.json()), (event, measurements) => {
+  _ = run(scene.read(world.json()), is_grouped: false, (event, measurements) => {
     expect event?.at_ms == world.steps.get(done - 1)?.at_ms
     expect measurements.size == world.parts.count(part => part.banner)
     for each in measurements {
@@ -27,7 +27,7 @@ test "after every event, each pixel has the fate that the model gives it" (seed:
 
 test "showings and charges agree with looking at each millisecond" (seed: u64) {
   world = World(seed)
-  for outcome in run(scene.read(world.json()), (_, _) => {}) {
+  for outcome in run(scene.read(world.json()), is_grouped: false, (_, _) => {}) {
     expect world.parts[outcome.banner].banner
     film = world.film(outcome.banner)
     expect outcome.stopwatch.qualifying().map(each => (Int(each.from), Int(each.to)))
