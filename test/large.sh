@@ -65,6 +65,23 @@ replay 1000 1000 '
 run_with --suspects  # The strip is 100,000 deep in the panel, so the panel is the only suspect.
 [ "$(grep -c '^Without' out)" = 1 ] || { echo "the strip was a suspect"; exit 1; }
 [ "$(grep -cF ': 100.0% visible (was 90.0%)' out)" = 100001 ] || { echo "a banner didn't gain"; exit 1; }
+run_with --group  # Every banner is in the panel, so none is covered by it.
+[ "$(grep -cE '^  covered by strip +10.0% ' out)" = 100001 ] || { echo "the strip lost its name"; exit 1; }
+
+# A header whose 100,000 parts are one inside another, and 100,000 pop-ups of two parts each.
+# Looking through the groups for each part's would take minutes.
+replay 400000 1000 '
+  element("ad", 0, 0, 400000, 1, banner)
+  element("part0", 0, 0, 1, 1, ", \"fixed\": true")
+  for (i = 1; i < 100000; i++) element("part" i, 1, 0, 1, 1, ", \"parent\": \"part" (i - 1) "\"")
+  for (i = 0; i < 100000; i++) {
+    element("pop" i, 100000 + 2 * i, 0, 1, 1, ", \"fixed\": true")
+    element("close" i, 1, 0, 1, 1, ", \"parent\": \"pop" i "\"")
+  }
+' 'for (i = 0; i < 3; i++) event(i, 0)'
+run_with --group
+expect_line '^  covered by part0 +25.0% +100,000,000 +1,000 ms +100,000 px$'
+[ "$(grep -cE '^  covered by pop.* 2,000 +1,000 ms +2 px$' out)" = 100000 ] || { echo "a pop-up wasn't one cover"; exit 1; }
 
 # 100,000 wrappers, one inside another, each with a pixel that rises out of them all.
 replay 200000 1000 '
@@ -108,6 +125,15 @@ expect_line '^  visible +>99.9% +999,999,999,999,999,999,000,000,000,000$'
 expect_line '^  covered by speck +<0.1% +1,000,000,000,000 '
 run_with --without speck
 expect_line '^  ad: 100.0% visible \(was >99.9%\), 1,000,000,000,000 ms qualifying '
+
+# The same banner, wholly under the two halves of a pop-up.
+replay 1000000000 1000000000000 '
+  element("ad", 0, 0, 1000000000, 1000000000, banner)
+  element("pop", 0, 0, 500000000, 1000000000, ", \"fixed\": true")
+  element("half", 500000000, 0, 500000000, 1000000000, ", \"parent\": \"pop\"")
+' ''
+run_with --group
+expect_line '^  covered by pop +100.0% +1(,000){10} +1(,000){4} ms +1(,000){6} px$'
 
 # 1,000 such banners, under two covers of nearly half each. The later is a column wider, so it's ranked first.
 replay 1000000000 1000000000000 '
