@@ -34,14 +34,36 @@ pub spec fn View.is_of(self, page: Page, banner: Int) -> Bool {
     }
 }
 
-// Charges each loss to the culprit that `payer` gives for it. Losses that get the same one are
-// added up, and stand where the first of them did.
-pub fn View.reassign(edit self, payer: fn(Culprit) -> Culprit) {
-  // Most banners are off screen or in the clear, and shouldn't pay for a Map after every event.
-  if @losses.all(loss => payer(loss.culprit) == loss.culprit) { return }
+// What a culprit owes of the first `count` losses, if each has the payer at its position.
+pub spec fn passed_to(losses: [Loss], payers: [Culprit], count: Int, culprit: Culprit) -> Int {
+  range_list(0, count).sum(at => if payers.get(at) == culprit and losses.get(at) is some(loss) {
+    loss.pixels
+  } else {
+    0
+  })
+}
+
+// Charges each loss to the payer at its position. Losses that get the same one are added up, and
+// stand where the first of them did.
+pub fn View.reassign(edit self, payers: [Culprit]) {
+  require payers.size == @losses.size
+  claim @sight == old @sight
+  claim every culprit: Culprit {
+    lost_to(@losses, culprit) == passed_to(old @losses, payers, payers.size, culprit)
+  }
 
   var owed = Map<Culprit, Int>()
-  for loss in @losses { owed.get_or_insert(payer(loss.culprit), 0) += loss.pixels }
+  for at, loss in @losses {
+    invariant owed.values().sum() == @losses[..at].sum(done => done.pixels)
+    invariant every _, pixels in owed { pixels > 0 }
+    invariant every culprit: Culprit {
+      owed.entry_list().sum(entry => if entry.key == culprit { entry.value } else { 0 })
+        == passed_to(@losses, payers, at, culprit)
+    }
+
+    owed.get_or_insert(payers[at], 0) += loss.pixels
+  }
+
   @losses = owed.map((culprit, pixels) => Loss { culprit, pixels })
 }
 

@@ -110,12 +110,7 @@ test "reassigned losses are added up, and stand where the first of them did" {
   high = page.add(Element { name: "high", width: 10, height: 1 })
   stacking = Stacking(page)
   var view = Frame(page, stacking).view(banner)
-  view.reassign(culprit => if culprit.element == high {
-    Culprit { ..culprit, element: low }
-  } else {
-    culprit
-  })
-
+  view.reassign([low, middle, low].map(element => Culprit { element, effect: :cover }))
   expect view.sight == Sight { visible: 30, area: 100 }
   expect view.losses.map(loss => (loss.culprit.element, loss.pixels)) == [(low, 50), (middle, 20)]
 }

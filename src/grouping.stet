@@ -1,22 +1,85 @@
 // Counts each outermost fixed or sticky element, with all that's inside it, as one cover.
-import ./frame { Culprit }
+import ./exposure { Effect }
+import ./frame { Culprit, Loss, View, lost_to, passed_to }
 import ./page { Id, Page }
-import ./stacking { Stacking }
-import ./suspects
+import ./stacking { Stacking, lies_over }
+import ./suspects { outermost_pinned }
+
+part proofs/merging
+
+// Who is charged for what a culprit hides of this banner.
+pub spec fn payer_of(page: Page, banner: Int, culprit: Culprit) -> Culprit {
+  head = outermost_pinned(page, culprit.element) else return culprit
+  if culprit.effect is :clip or not lies_over(page, head, banner) { return culprit }
+  Culprit { element: head, effect: :cover }
+}
+
+// The culprits whose rows a payer's row replaces.
+pub spec fn members(page: Page, banner: Int, payer: Culprit) -> [Culprit] {
+  claim every culprit: Culprit {
+    result.count(each => each == culprit)
+      == if payer_of(page, banner, culprit) == payer { 1 } else { 0 }
+  }
+
+  if payer.element >= page.elements.size { return [payer] }
+  first_culprits(payer.effect, page.elements.size)
+    .filter(culprit => payer_of(page, banner, culprit) == payer)
+}
+
+spec fn first_culprits(effect: Effect, count: Size) -> [Culprit] {
+  claim every culprit: Culprit {
+    result.count(each => each == culprit)
+      == if culprit.effect == effect and culprit.element < count { 1 } else { 0 }
+  }
+
+  decreases count
+
+  if count == 0 { return [] }
+  first_culprits(effect, count - 1) + [Culprit { element: count - 1, effect }]
+}
 
 pub type Groups {
+  pub readonly page: ProofOnly<Page>,
   stacking: read Stacking,
   heads: List<Id?>,  // for each element, the one that its group is named after
 }
+  claim @stacking.fits(@page)
+  claim every id, head in @heads { head == outermost_pinned(@page, id) }
 
 pub fn Groups.new(page: Page, stacking: Stacking) -> Groups {
   from stacking
+  proved require stacking.fits(page)
+  claim result.page == page
 
-  Groups { stacking, heads: suspects.find_outermost_pinned(page) }
+  Groups { page: proof_only(page), stacking, heads: suspects.find_outermost_pinned(page) }
 }
 
-// Who is charged for what a culprit hides of this banner.
-pub fn Groups.payer(self, culprit: Culprit, banner: Id) -> Culprit {
+// Makes one loss of all that each group hides of a banner.
+pub fn Groups.merge(self, edit view: View, banner: Id) {
+  claim view.sight == (old view).sight
+  claim every payer: Culprit {
+    lost_to(view.losses, payer)
+      == members(@page, banner, payer).sum(member => lost_to((old view).losses, member))
+  } by {
+    members_add_up(@page, banner, payer, (old view).losses)
+  }
+
+  // Most banners are off screen or in the clear, and shouldn't pay for a Map after every event.
+  if view.losses.all(loss => @payer(loss.culprit, banner) == loss.culprit) { return }
+
+  payers = view.losses.map(loss => @payer(loss.culprit, banner))
+  prove every payer: Culprit {
+    passed_to(view.losses, payers, payers.size, payer) == owed_by(@page, banner, payer, view.losses)
+  } by {
+    payers_get_what_they_owe(@page, banner, payer, view.losses, payers, payers.size)
+  }
+
+  view.reassign(payers)
+}
+
+fn Groups.payer(self, culprit: Culprit, banner: Id) -> Culprit {
+  claim result == payer_of(@page, banner, culprit)
+
   // A banner is never covered by itself, its own parts or what it's inside. So if a group is named
   // after one of those, its members keep their own names.
   if culprit.effect is :cover

@@ -14,7 +14,7 @@ fn charged(page: Page, banner: Id) -> Text {
   stacking = Stacking(page)
   groups = Groups(page, stacking)
   var view = Frame(page, stacking).view(banner)
-  view.reassign(culprit => groups.payer(culprit, banner))
+  groups.merge(edit view, banner)
   parts = view.losses.map(loss => {
     "{loss.pixels} {loss.culprit.effect.name} {page.elements[loss.culprit.element].name}"
   })

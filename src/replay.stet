@@ -1,6 +1,6 @@
 // Plays a scene's events in order, and measures every banner after each.
 import ./frame { Culprit, Frame, View, lost_to }
-import ./grouping { Groups }
+import ./grouping { Groups, members }
 import ./ledger { Ledger, charge_of }
 import ./page { Id, Page }
 import ./pixels { all_pixels, blamed_pixels, visible_pixels }
@@ -28,14 +28,30 @@ pub spec fn Outcome.has_true_totals(self, scene: Scene, end: Int) -> Bool {
     and @ledger.visible == range_list(0, end).sum(ms => visible_pixels(scene.page_at(ms), @banner))
 }
 
-// Whether a culprit is charged for just the pixels that it was to blame for in those pages.
-pub spec fn Outcome.has_true_charge(self, scene: Scene, end: Int, culprit: Culprit) -> Bool {
+// Whether a culprit is charged for just the pixels that it owed in those pages.
+pub spec fn Outcome.has_true_charge(
+  self,
+  scene: Scene,
+  is_grouped: Bool,
+  end: Int,
+  culprit: Culprit,
+) -> Bool {
   charge = charge_of(@ledger.charges, culprit)
-  charge.pixel_ms == range_list(0, end).sum(ms => blamed_at(scene, ms, @banner, culprit))
-    and charge.ms == range_list(0, end).count(ms => blamed_at(scene, ms, @banner, culprit) > 0)
-    and (every ms in 0..end { blamed_at(scene, ms, @banner, culprit) <= charge.peak })
-    and (charge.peak == 0
-      or any ms in 0..end { blamed_at(scene, ms, @banner, culprit) == charge.peak })
+  charge.pixel_ms == range_list(0, end).sum(ms => owed_at(scene, is_grouped, ms, @banner, culprit))
+    and charge.ms
+      == range_list(0, end).count(ms => owed_at(scene, is_grouped, ms, @banner, culprit) > 0)
+    and (every ms in 0..end {
+      owed_at(scene, is_grouped, ms, @banner, culprit) <= charge.peak
+    })
+    and (charge.peak == 0 or any ms in 0..end {
+      owed_at(scene, is_grouped, ms, @banner, culprit) == charge.peak
+    })
+}
+
+// The pixels that a culprit was to blame for, or with grouping, that all of its members were.
+pub spec fn owed_at(scene: Scene, is_grouped: Bool, ms: Int, banner: Int, culprit: Culprit) -> Int {
+  if not is_grouped { return blamed_at(scene, ms, banner, culprit) }
+  members(scene.page, banner, culprit).sum(member => blamed_at(scene, ms, banner, member))
 }
 
 pub spec fn blamed_at(scene: Scene, ms: Int, banner: Int, culprit: Culprit) -> Int {
@@ -44,6 +60,16 @@ pub spec fn blamed_at(scene: Scene, ms: Int, banner: Int, culprit: Culprit) -> I
 
 pub spec fn ever_hid(scene: Scene, banner: Int, culprit: Culprit) -> Bool {
   any ms in 0..scene.end_ms { pixels.hides_any(scene.page_at(ms), culprit, banner) }
+}
+
+pub spec fn is_rightly_named(
+  scene: Scene,
+  is_grouped: Bool,
+  banner: Int,
+  culprit: Culprit,
+) -> Bool {
+  if not is_grouped { return ever_hid(scene, banner, culprit) }
+  any member in members(scene.page, banner, culprit) { ever_hid(scene, banner, member) }
 }
 
 // Returns an outcome for each banner, in the page's order. `observe` is given the measurements at
@@ -70,7 +96,9 @@ pub fn run<E>(
     every outcome in result {
       outcome.has_true_history(scene, scene.end_ms)
         and outcome.has_true_totals(scene, scene.end_ms)
-        and every culprit: Culprit { outcome.has_true_charge(scene, scene.end_ms, culprit) }
+        and every culprit: Culprit {
+          outcome.has_true_charge(scene, is_grouped, scene.end_ms, culprit)
+        }
     }
   }
 
@@ -82,10 +110,13 @@ pub fn run<E>(
     }
   }
 
-  // Nothing is named as a culprit unless there was a time when it hid one of the banner's pixels.
+  // Nothing is named as a culprit unless there was a time when it, or a member of its group, hid
+  // one of the banner's pixels.
   claim if succeeds {
     every outcome in result {
-      every culprit, _ in outcome.ledger.charges { ever_hid(scene, outcome.banner, culprit) }
+      every culprit, _ in outcome.ledger.charges {
+        is_rightly_named(scene, is_grouped, outcome.banner, culprit)
+      }
     }
   }
 
@@ -97,12 +128,14 @@ pub fn run<E>(
   for at, event in scene.events {
     invariant page == scene.page_after(at) and stacking.fits(page)
     invariant outcomes.map(outcome => Int(outcome.banner)) == banners(scene.page)
-    invariant are_views(measurements, page, outcomes)
-    invariant every outcome in outcomes { outcome.is_true(scene, time_after(scene, at)) }
+    invariant are_views(measurements, page, grouped_by(scene, is_grouped), outcomes)
+    invariant every outcome in outcomes {
+      outcome.is_true(scene, is_grouped, time_after(scene, at))
+    }
 
     spec before = outcomes
     hold(edit outcomes, measurements, event.at_ms)
-    proof all_stay_true(scene, at, measurements, before, outcomes)
+    proof all_stay_true(scene, is_grouped, at, measurements, before, outcomes)
     proof stacking.survives(page, event.element, event.change)
     page.apply(event.element, event.change)
     measurements = measure(page, stacking, groups, outcomes)
@@ -111,11 +144,13 @@ pub fn run<E>(
 
   spec before = outcomes
   hold(edit outcomes, measurements, scene.end_ms)
-  proof all_stay_true(scene, scene.events.size, measurements, before, outcomes)
+  proof all_stay_true(scene, is_grouped, scene.events.size, measurements, before, outcomes)
   prove every outcome in outcomes {
-    every culprit, _ in outcome.ledger.charges { ever_hid(scene, outcome.banner, culprit) }
+    every culprit, _ in outcome.ledger.charges {
+      is_rightly_named(scene, is_grouped, outcome.banner, culprit)
+    }
   } by {
-    the_charged_hid_something(scene, outcome)
+    the_charged_hid_something(scene, is_grouped, outcome)
   }
 
   outcomes
@@ -127,7 +162,7 @@ pub spec fn banners(page: Page) -> [Int] {
 
 fn start(scene: Scene) -> List<Outcome> {
   claim result.map(outcome => Int(outcome.banner)) == banners(scene.page)
-  claim every outcome in result { outcome.is_true(scene, 0) }
+  claim every outcome in result, is_grouped: Bool { outcome.is_true(scene, is_grouped, 0) }
 
   var outcomes = List<Outcome>()
   for banner, element in scene.page.elements {
@@ -145,16 +180,22 @@ fn measure(
   outcomes: [Outcome],
 ) -> List<Measurement> {
   proved require stacking.fits(page)
-  claim are_views(result, page, outcomes)
+  claim are_views(result, page, page_of(groups), outcomes)
   claim terminates
 
   now = Frame(page, stacking)
-  outcomes.map(outcome => {
-    banner = outcome.banner
-    var view = now.view(banner)
-    if groups is some(given) { view.reassign(culprit => given.payer(culprit, banner)) }
-    Measurement { banner, view }
+  outcomes.map(outcome => Measurement {
+    banner: outcome.banner,
+    view: view_of(now, groups, outcome.banner),
   })
+}
+
+fn view_of(now: Frame, groups: Groups?, banner: Id) -> View {
+  claim is_view(result, now.page, page_of(groups), banner)
+
+  var view = now.view(banner)
+  if groups is some(given) { given.merge(edit view, banner) }
+  view
 }
 
 // Lets time pass while nothing changes.

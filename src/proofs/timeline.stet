@@ -1,16 +1,40 @@
 // Why measuring once after each event gives the same answer as looking at every millisecond.
 part of replay
 
-spec fn Outcome.is_true(self, scene: Scene, end: Int) -> Bool {
+spec fn Outcome.is_true(self, scene: Scene, is_grouped: Bool, end: Int) -> Bool {
   @stopwatch.rule == scene.rule
     and @has_true_history(scene, end)
     and @has_true_totals(scene, end)
-    and every culprit: Culprit { @has_true_charge(scene, end, culprit) }
+    and every culprit: Culprit { @has_true_charge(scene, is_grouped, end, culprit) }
 }
 
-spec fn are_views(measurements: [Measurement], page: Page, outcomes: [Outcome]) -> Bool {
+// The page that the groups were made from, if there are any.
+spec fn grouped_by(scene: Scene, is_grouped: Bool) -> Page? {
+  if is_grouped { scene.page } else { none }
+}
+
+spec fn page_of(groups: Groups?) -> Page? {
+  if groups is some(given) { given.page } else { none }
+}
+
+spec fn is_view(view: View, page: Page, grouped: Page?, banner: Int) -> Bool {
+  first = grouped else return view.is_of(page, banner)
+  view.sight.area == all_pixels(page, banner)
+    and view.sight.visible == visible_pixels(page, banner)
+    and every payer: Culprit {
+      lost_to(view.losses, payer)
+        == members(first, banner, payer).sum(member => blamed_pixels(page, banner, member))
+    }
+}
+
+spec fn are_views(
+  measurements: [Measurement],
+  page: Page,
+  grouped: Page?,
+  outcomes: [Outcome],
+) -> Bool {
   measurements.size == outcomes.size and every at, each in measurements {
-    each.banner == outcomes[at].banner and each.view.is_of(page, each.banner)
+    each.banner == outcomes[at].banner and is_view(each.view, page, grouped, each.banner)
   }
 }
 
@@ -89,6 +113,7 @@ proof fn steady_count(from: Int, to: Int, answer: Bool, f: fn(Int) -> Bool) {
 
 proof fn holding_keeps_charge_true(
   scene: Scene,
+  is_grouped: Bool,
   before: Outcome,
   after: Outcome,
   culprit: Culprit,
@@ -98,22 +123,43 @@ proof fn holding_keeps_charge_true(
   spec to = after.stopwatch.now
 
   require from <= to and after.banner == before.banner and hidden >= 0
-  require before.has_true_charge(scene, from, culprit)
-  require every ms in from..to { blamed_at(scene, ms, before.banner, culprit) == hidden }
+  require before.has_true_charge(scene, is_grouped, from, culprit)
+  require every ms in from..to {
+    owed_at(scene, is_grouped, ms, before.banner, culprit) == hidden
+  }
+
   require charge_of(after.ledger.charges, culprit)
     .follows(charge_of(before.ledger.charges, culprit), hidden, to - from)
 
-  claim after.has_true_charge(scene, to, culprit)
+  claim after.has_true_charge(scene, is_grouped, to, culprit)
 
-  steady_sum(from, to, hidden, ms => blamed_at(scene, ms, before.banner, culprit))
-  steady_count(from, to, hidden > 0, ms => blamed_at(scene, ms, before.banner, culprit) > 0)
+  steady_sum(from, to, hidden, ms => owed_at(scene, is_grouped, ms, before.banner, culprit))
+  steady_count(
+    from,
+    to,
+    hidden > 0,
+    ms => owed_at(scene, is_grouped, ms, before.banner, culprit) > 0,
+  )
   if from < to {
-    prove blamed_at(scene, from, before.banner, culprit) == hidden
+    prove owed_at(scene, is_grouped, from, before.banner, culprit) == hidden
   }
+}
+
+proof fn view_has_what_is_owed(
+  scene: Scene,
+  is_grouped: Bool,
+  ms: Int,
+  view: View,
+  banner: Int,
+  culprit: Culprit,
+) {
+  require is_view(view, scene.page_at(ms), grouped_by(scene, is_grouped), banner)
+  claim owed_at(scene, is_grouped, ms, banner, culprit) == lost_to(view.losses, culprit)
 }
 
 proof fn holding_keeps_it_true(
   scene: Scene,
+  is_grouped: Bool,
   page: Page,
   view: View,
   before: Outcome,
@@ -122,36 +168,54 @@ proof fn holding_keeps_it_true(
   spec from = before.stopwatch.now
   spec to = after.stopwatch.now
 
-  require before.is_true(scene, from)
-  require stands(scene, page, from, to) and view.is_of(page, before.banner)
+  require before.is_true(scene, is_grouped, from)
+  require stands(scene, page, from, to)
+    and is_view(view, page, grouped_by(scene, is_grouped), before.banner)
   require after.has_held(before, view, to)
 
-  claim after.is_true(scene, to)
+  claim after.is_true(scene, is_grouped, to)
 
   steady_sum(from, to, view.sight.area, ms => all_pixels(scene.page_at(ms), before.banner))
   steady_sum(from, to, view.sight.visible, ms => visible_pixels(scene.page_at(ms), before.banner))
-  prove every culprit: Culprit { after.has_true_charge(scene, to, culprit) } by {
-    holding_keeps_charge_true(scene, before, after, culprit, lost_to(view.losses, culprit))
+  prove every culprit: Culprit { after.has_true_charge(scene, is_grouped, to, culprit) } by {
+    prove every ms in from..to {
+      owed_at(scene, is_grouped, ms, before.banner, culprit) == lost_to(view.losses, culprit)
+    } by {
+      view_has_what_is_owed(scene, is_grouped, ms, view, before.banner, culprit)
+    }
+
+    holding_keeps_charge_true(
+      scene,
+      is_grouped,
+      before,
+      after,
+      culprit,
+      lost_to(view.losses, culprit),
+    )
   }
 }
 
 // `count` events have happened, and time passes until the next one.
 proof fn all_stay_true(
   scene: Scene,
+  is_grouped: Bool,
   count: Int,
   measurements: [Measurement],
   before: [Outcome],
   after: [Outcome],
 ) {
   require 0 <= count <= scene.events.size
-  require are_views(measurements, scene.page_after(count), before)
-  require every outcome in before { outcome.is_true(scene, time_after(scene, count)) }
+  require are_views(measurements, scene.page_after(count), grouped_by(scene, is_grouped), before)
+  require every outcome in before { outcome.is_true(scene, is_grouped, time_after(scene, count)) }
   require have_held(after, before, measurements, time_of_next(scene, count))
   claim after.map(outcome => Int(outcome.banner)) == before.map(outcome => Int(outcome.banner))
-  claim every at in 0..after.size { after[at].is_true(scene, time_of_next(scene, count)) } by {
+  claim every at in 0..after.size {
+    after[at].is_true(scene, is_grouped, time_of_next(scene, count))
+  } by {
     page_stands_between_events(scene, count)
     holding_keeps_it_true(
       scene,
+      is_grouped,
       scene.page_after(count),
       measurements[at].view,
       before[at],
@@ -160,16 +224,39 @@ proof fn all_stay_true(
   }
 }
 
-proof fn the_charged_hid_something(scene: Scene, outcome: Outcome) {
-  require outcome.is_true(scene, scene.end_ms)
-  claim every culprit, _ in outcome.ledger.charges { ever_hid(scene, outcome.banner, culprit) } by {
-    prove any ms in 0..scene.end_ms { blamed_at(scene, ms, outcome.banner, culprit) > 0 }
+proof fn the_charged_hid_something(scene: Scene, is_grouped: Bool, outcome: Outcome) {
+  spec banner = outcome.banner
+
+  require outcome.is_true(scene, is_grouped, scene.end_ms)
+
+  claim every culprit, _ in outcome.ledger.charges {
+    is_rightly_named(scene, is_grouped, banner, culprit)
+  } by {
+    prove any ms in 0..scene.end_ms { owed_at(scene, is_grouped, ms, banner, culprit) > 0 }
     prove every ms in 0..scene.end_ms {
-      if blamed_at(scene, ms, outcome.banner, culprit) > 0 {
-        pixels.hides_any(scene.page_at(ms), culprit, outcome.banner)
+      if owed_at(scene, is_grouped, ms, banner, culprit) > 0 {
+        is_rightly_named(scene, is_grouped, banner, culprit)
       }
     } by {
-      pixels.only_what_hides_is_blamed(scene.page_at(ms), culprit, outcome.banner)
+      only_what_hides_owes(scene, is_grouped, ms, banner, culprit)
     }
+  }
+}
+
+proof fn only_what_hides_owes(
+  scene: Scene,
+  is_grouped: Bool,
+  ms: Int,
+  banner: Int,
+  culprit: Culprit,
+) {
+  require 0 <= ms < scene.end_ms
+  claim owed_at(scene, is_grouped, ms, banner, culprit) == 0
+    or is_rightly_named(scene, is_grouped, banner, culprit)
+
+  prove every member: Culprit {
+    blamed_at(scene, ms, banner, member) == 0 or ever_hid(scene, banner, member)
+  } by {
+    pixels.only_what_hides_is_blamed(scene.page_at(ms), member, banner)
   }
 }
