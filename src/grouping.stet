@@ -2,8 +2,8 @@
 import ./exposure { Effect }
 import ./frame { Culprit, Loss, View, lost_to, passed_to }
 import ./page { Id, Page }
-import ./stacking { Stacking, lies_over }
-import ./suspects { outermost_pinned }
+import ./stacking { Stacking, is_fixed_inside, is_inside, lies_over }
+import ./suspects { is_suspect, outermost_pinned }
 
 part proofs/merging
 
@@ -89,4 +89,39 @@ fn Groups.payer(self, culprit: Culprit, banner: Id) -> Culprit {
   }
 
   culprit
+}
+
+// The rest are checks on `payer_of` itself.
+
+// Whether an element is the banner, holds it, or is one of its own parts.
+spec fn is_relative(page: Page, id: Int, banner: Int) -> Bool {
+  is_inside(page, banner, id)
+    or (is_inside(page, id, banner) and not is_fixed_inside(page, id, banner))
+}
+
+// An element that --suspects would pick pays for every cover inside it, unless it's a relative.
+pub proof fn no_member_is_left_out(page: Page, banner: Id, head: Id, id: Id) {
+  require is_suspect(page, [], true, head) and is_inside(page, id, head)
+  require lies_over(page, id, banner) and not is_relative(page, head, banner)
+  claim payer_of(page, banner, Culprit { element: id, effect: :cover })
+    == Culprit { element: head, effect: :cover }
+
+  suspects.contents_share_their_outermost(page, id, head)
+  stacking.holder_lies_over_too(page, id, head, banner)
+}
+
+// Nothing else changes its name, and no banner comes to be covered by a relative.
+pub proof fn only_members_are_renamed(page: Page, banner: Id, culprit: Culprit) {
+  spec payer = payer_of(page, banner, culprit)
+
+  require page.elements.get(banner)?.is_banner == true and payer != culprit
+
+  claim culprit.effect is :cover and payer.effect is :cover
+  claim is_suspect(page, [], true, payer.element)
+    and is_inside(page, culprit.element, payer.element)
+  claim not is_relative(page, payer.element, banner)
+
+  if is_relative(page, payer.element, banner) {
+    stacking.no_relative_lies_over(page, payer.element, banner)
+  }
 }

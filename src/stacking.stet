@@ -391,3 +391,36 @@ pub proof fn no_relative_lies_over(page: Page, id: Int, banner: Int) {
     contents_are_painted_later(page, banner, id)
   }
 }
+
+// An element that holds its contents lies over whatever they do, unless it's the banner's relative.
+pub proof fn holder_lies_over_too(page: Page, id: Int, outer: Int, banner: Int) {
+  require holds_all(page, outer) and is_inside(page, id, outer) and lies_over(page, id, banner)
+  claim lies_over(page, outer, banner)
+    or is_inside(page, banner, outer)
+    or is_inside(page, outer, banner)
+
+  nothing_leaves_its_holder(page, id, outer)
+  if is_stacked_in(page, banner, outer) {
+    stacked_is_inside(page, banner, outer)
+  } else if is_in_higher_branch(page, id, banner) {
+    prove every a in 1..page.elements.size, b in 1..page.elements.size {
+      if is_higher_sibling(page, a, b)
+          and is_stacked_in(page, id, a)
+          and is_stacked_in(page, banner, b) {
+        is_stacked_in(page, outer, a)
+      }
+    } by {
+      branch_has_the_holder(page, id, outer, banner, a, b)
+    }
+  } else {
+    prove every fixed in 1..page.elements.size {
+      if is_inside(page, id, fixed) and is_inside(page, fixed, banner) {
+        is_inside(page, id, banner)
+      }
+    } by {
+      inside_is_transitive(page, id, fixed, banner)
+    }
+
+    one_is_inside_the_other(page, id, outer, banner)
+  }
+}

@@ -34,6 +34,16 @@ pub spec fn outermost_pinned(page: Page, id: Int) -> Id? {
   if around is none and is_pinned_at(page, id) { id } else { around }
 }
 
+pub proof fn contents_share_their_outermost(page: Page, id: Int, outer: Id) {
+  require is_suspect(page, [], true, outer) and is_inside(page, id, outer)
+  claim outermost_pinned(page, id) == outer
+  decreases id
+
+  if id != outer {
+    contents_share_their_outermost(page, page.elements[id].parent, outer)
+  }
+}
+
 pub fn find_outermost_pinned(page: Page) -> List<Id?> {
   claim result.size == page.elements.size
   claim every id, outer in result { outer == outermost_pinned(page, id) }

@@ -98,3 +98,41 @@ proof fn contents_are_painted_later(page: Page, id: Int, outer: Int) {
     contents_are_painted_later(page, parent, outer)
   }
 }
+
+proof fn one_is_inside_the_other(page: Page, id: Int, a: Int, b: Int) {
+  require is_inside(page, id, a) and is_inside(page, id, b)
+  claim is_inside(page, a, b) or is_inside(page, b, a)
+  decreases id
+
+  if id != a and id != b {
+    one_is_inside_the_other(page, page.elements[id].parent, a, b)
+  }
+}
+
+proof fn stacked_is_transitive(page: Page, id: Int, middle: Int, outer: Int) {
+  require is_stacked_in(page, id, middle) and is_stacked_in(page, middle, outer)
+  claim is_stacked_in(page, id, outer)
+  decreases id
+
+  if id != middle {
+    stacked_is_transitive(page, stacking_parent(page, id), middle, outer)
+  }
+}
+
+// If `outer` has something of branch a but lacks something of its sibling b, it's within a.
+proof fn branch_has_the_holder(page: Page, id: Int, outer: Int, other: Int, a: Int, b: Int) {
+  require is_higher_sibling(page, a, b)
+    and is_stacked_in(page, id, a)
+    and is_stacked_in(page, other, b)
+  require is_stacked_in(page, id, outer) and not is_stacked_in(page, other, outer)
+  claim is_stacked_in(page, outer, a)
+  decreases id
+
+  if id != outer {
+    if id == a {
+      stacked_is_transitive(page, other, b, outer)
+    } else {
+      branch_has_the_holder(page, stacking_parent(page, id), outer, other, a, b)
+    }
+  }
+}
