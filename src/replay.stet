@@ -168,8 +168,6 @@ pub proof fn grouping_changes_no_figure(scene: Scene, plain: Outcome, grouped: O
   claim every ms in 0..scene.end_ms {
     (any showing in grouped.stopwatch.showings { showing.has(ms) })
       == any showing in plain.stopwatch.showings { showing.has(ms) }
-  } by {
-    prove grouped.stopwatch.history[ms] == plain.stopwatch.history[ms]
   }
 }
 

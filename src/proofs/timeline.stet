@@ -232,7 +232,6 @@ proof fn the_charged_hid_something(scene: Scene, is_grouped: Bool, outcome: Outc
   claim every culprit, _ in outcome.ledger.charges {
     is_rightly_named(scene, is_grouped, banner, culprit)
   } by {
-    prove any ms in 0..scene.end_ms { owed_at(scene, is_grouped, ms, banner, culprit) > 0 }
     prove every ms in 0..scene.end_ms {
       if owed_at(scene, is_grouped, ms, banner, culprit) > 0 {
         is_rightly_named(scene, is_grouped, banner, culprit)
