@@ -6,6 +6,7 @@ banner, it lists the showings that meet your rule, and charges the hidden area t
     stet release -o out/bannertime                # builds it
     out/bannertime examples/shop.json             # or give the scene on standard input
     out/bannertime --events examples/shop.json    # first lists what was visible after every event
+    out/bannertime --group examples/header.json   # charges a header and its parts as one cover
     out/bannertime --suspects examples/shop.json  # then says what the header and pop-up cost
 
 Here is one banner from [the report](examples/shop.txt) on [that scene](examples/shop.json):
@@ -26,6 +27,30 @@ to the outermost element that clips it, or else to the topmost one that covers i
 It exits with 0 after a report, whether or not anything qualified, with 1 for a mistake in the
 scene, with 2 for a wrong option, an unknown suspect or a file that can't be read, and with 3 if the
 report couldn't be written. If its reader stops early, as `head` does, it exits with 141.
+
+## Charging a header as one cover
+Each cover gets its own row, so a header's cost may be spread over a logo, a search box and a menu.
+With `--group`, every fixed or sticky element that isn't inside another counts, together with all
+that's inside it, as one cover under its own name. `out/bannertime --group examples/header.json`
+has one row in place of four:
+
+                        share     pixel-ms       for     at most
+    visible             60.8%  365,000,000
+    covered by header   24.2%  145,000,000  1,500 ms  120,000 px
+    covered by chat     15.0%   90,000,000  1,500 ms   60,000 px
+    total              100.0%  600,000,000
+
+- "Inside" goes by real parents, at any depth. It includes contents that are fixed or sticky
+  themselves, or that hang outside it. Its name is used even if it's transparent.
+- `for` is the time during which any of its parts was charged, with no millisecond counted twice.
+  `at most` is the most pixels that they were charged together at one moment.
+- Rows are ordered by the grouped figures. In the order of blame, a group stands where its topmost
+  charged part does. `--events` groups its covers in the same way.
+- Any other cover keeps its own name, and what's off screen or clipped is charged as usual.
+- A banner is still never covered by itself, its own parts or what it's inside. So if a header's
+  menu hides a banner that's in the same header, that banner's row says `covered by menu`.
+
+`--group` works with the other options. It adds no suspects, and changes no `Without` section.
 
 ## Finding what to fix
 The largest charge isn't always worth removing, since another cover may be under it. To see what
@@ -111,8 +136,9 @@ what's on top of it, apart from its own parts.
 
 **A fixed element isn't part of a banner.** At any depth inside one, it and all that's inside it
 cover the banner wherever they overlap it, whatever its `z`, and even where the banner's other
-contents are on top of it. Like any cover, each is charged by its own name, hides nothing if it's
-transparent, and hides only where it isn't clipped. The banner's other contents are part of it.
+contents are on top of it. Like any cover, each is charged by its own name or its group's, hides
+nothing if it's transparent, and hides only where it isn't clipped. The banner's other contents are
+part of it.
 
 **A `z` above 0 rises out of plain wrappers.** The element is stacked, with its contents, as though
 it were a child of the nearest element around it that holds it. These hold their contents:
@@ -133,7 +159,8 @@ Proved, for every scene that's been read and every replay that finishes:
   page as the events up to then have left it. That covers what each event changes and leaves alone,
   where elements land, what clips them, and both rules about what covers a banner.
 - A culprit's pixel-ms are exactly those that it was first to blame for, and its `for` and `at most`
-  are exact too. Nothing is charged unless it really hid one of the banner's pixels.
+  are exact too. Nothing is charged unless it, or a part of its group, really hid one of the
+  banner's pixels.
 - Visible and hidden pixels add up to the banner's area at each moment, and the visible and charged
   pixel-ms add up to the total. So no pixel is subtracted twice.
 - A qualifying showing is above the threshold all the way through, and lasts the required time.
@@ -151,7 +178,11 @@ Proved, for every scene that's been read and every replay that finishes:
   suspects, and all inside them, marked transparent. The sections are ranked as described above.
 - Going without something never loses a banner a visible pixel or a qualifying millisecond. Going
   without all of the suspects gains at least as much as any one, for each banner and in total.
-- Two of the report's calculations: rounding a share to the nearest tenth of a percent, and picking
+- With `--group`, a cover is charged to a group just where that's described above. No group is
+  named after the banner, one of its own parts or something that it's inside.
+- Grouping never changes a banner's visible pixels, its showings or its total. A grouped row's
+  pixel-ms are exactly the sum of the rows that it replaces, and its `for` and `at most` are exact.
+ calculations: rounding a share to the nearest tenth of a percent, and picking
   the longest of the showings that were too short.
 
 It's also proved that laying out a page and measuring its banners can't go on forever.
@@ -187,6 +218,9 @@ measured again after every event, so multiply these times by the number of event
 | a banner under 32,000 scattered covers | 0.06 s |
 | a banner under 4,000 crossing bars | 0.6 s, and four times that for twice as many |
 | 8,000 banners, each inside or on top of the last | up to 0.5 s, and four times that for twice as many |
+
+`--group` adds little: nothing noticeable to those scrolls, and about a quarter where one banner is
+under 100 groups at once.
 
 Each section is one more replay, so 100 suspects take about 100 times as long. It costs what a plain
 run of the edited scene would, which is more if the suspect was hiding a crowd of other covers.

@@ -26,6 +26,9 @@ expect_exit 0 "$PROGRAM" --suspects --without carousel "$examples/shop.json"
 expect_text out 'Without newsletter: 0 banners rescued, 2,600 ms gained'
 expect_text out 'Without carousel: no change'
 
+expect_exit 0 "$PROGRAM" --group "$examples/header.json"
+expect_text out 'covered by header   24.2%  145,000,000  1,500 ms  120,000 px'
+
 echo '{}' > empty.json
 expect_exit 1 "$PROGRAM" empty.json
 expect_text err 'viewport: is needed'
@@ -40,4 +43,5 @@ expect_text err 'no such file or folder'
 
 expect_exit 0 "$PROGRAM" --help
 expect_text out usage
+expect_text out --group
 expect_text out 'bannertime --suspects --without carousel shop.json'
