@@ -153,58 +153,65 @@ pop-up a `z` above 0. Rising changes only what's on top, and so who is charged. 
 placed, scrolled, clipped and stuck by its real parents.
 
 ## What's proved and what's tested
-Proved, for every scene that's been read and every replay that finishes:
-- Every banner gets one outcome, in the order listed, and nothing else gets one.
-- A banner's visible area in each millisecond is the number of its pixels that nothing hides, on the
-  page as the events up to then have left it. That covers what each event changes and leaves alone,
-  where elements land, what clips them, and both rules about what covers a banner.
-- A culprit's pixel-ms are exactly those that it was first to blame for, and its `for` and `at most`
-  are exact too. Nothing is charged unless it, or a part of its group, really hid one of the
-  banner's pixels.
+The proofs begin once the scene has been read, and end at the numbers that the report is given. They
+hold the program to the definitions in [src/pixels.stet](src/pixels.stet),
+[src/totals.stet](src/totals.stet) and the spec functions that they use. Those are the rules above,
+which aren't always a browser's. What follows is proved of every replay that finishes.
+
+Pixels and charges:
+- Every banner is measured once, in the order listed, and nothing else is.
+- In each millisecond, a banner's visible area is the number of its pixels that nothing hides. That
+  takes in what each event changes, where elements land, what clips them and what's on top.
 - Visible and hidden pixels add up to the banner's area at each moment, and the visible and charged
   pixel-ms add up to the total. So no pixel is subtracted twice.
+- Each cover or clip is charged for just the pixels that it was first to blame for, and its `for`
+  and `at most` are exact. Nothing is charged unless it, or a part of its group, really hid a pixel.
+- Nothing off screen counts as visible.
+- A fixed element inside a banner, with its contents, hides the banner wherever it's opaque and isn't
+  clipped. A banner is never covered by its other contents, or by what it's inside.
+- No `z` moves an element or changes what clips it, and nothing rises out of an element that holds it.
+
+Showings:
 - A qualifying showing is above the threshold all the way through, and lasts the required time.
   Every such stretch is found, whole, and only once.
-- Nothing off screen counts as visible. Nor does a pixel where a fixed element inside the banner, or
-  any of that element's contents, is opaque and isn't clipped.
-- A banner is never covered by its other contents, or by what it's inside.
-- No `z` moves an element or changes what clips it, and nothing rises out of an element that holds it.
-- A scene that's accepted has a banner and unique names. Its events are in order and within
-  `end_ms`, each gives a value, and none moves the viewport or scrolls what doesn't clip. A scene
-  that's refused gives exit code 1, and no report.
+- Of the showings that were too short, the one that's picked as the longest is the longest.
+
+With `--group`:
+- Each outermost fixed or sticky element is charged for every cover inside it, unless it's the banner,
+  one of the banner's own parts or something that the banner is inside. No other row changes its name.
+- Grouping never changes a banner's visible pixels, its showings or its total.
+- A grouped row's pixel-ms are exactly the sum of the rows that it replaces, and its `for` and
+  `at most` are exact.
+
+With suspects:
 - The suspects are just the named elements and, with `--suspects`, the outermost fixed or sticky
-  ones, each once. An unknown name gives exit code 2 and no report, and no known name is refused.
+  ones, each once. An unknown name gives exit code 2 and no report, and no listed element is refused.
 - A section's banners, figures and new showings are exactly those of the scene with its own
   suspects, and all inside them, marked transparent. The sections are ranked as described above.
 - Going without something never loses a banner a visible pixel or a qualifying millisecond. Going
   without all of the suspects gains at least as much as any one, for each banner and in total.
-- With `--group`, a cover is charged to a group just where that's described above. No group is
-  named after the banner, one of its own parts or something that it's inside.
-- Grouping never changes a banner's visible pixels, its showings or its total. A grouped row's
-  pixel-ms are exactly the sum of the rows that it replaces, and its `for` and `at most` are exact.
- calculations: rounding a share to the nearest tenth of a percent, and picking
-  the longest of the showings that were too short.
 
-It's also proved that laying out a page and measuring its banners can't go on forever.
-
-The proofs begin at the scene that the reader returns, and end at the numbers that the report is
-given. They hold the program to the definitions in [src/pixels.stet](src/pixels.stet),
-[src/totals.stet](src/totals.stet) and the spec functions that they use, and can't show that those
-are what a browser does.
+Also proved:
+- A scene that's accepted has a banner and unique names. Its events are in order and within
+  `end_ms`, each gives a value, and none moves the viewport or scrolls what doesn't clip. A scene
+  that's refused gives exit code 1, and no report.
+- A share is rounded to the nearest tenth of a percent, and a half goes up.
+- Laying out a page and measuring its banners can't go on forever.
 
 Only tested:
-- All that's printed, including `--events` and the sections: which number goes where, the wording,
-  the order of the lines and how ties go. On small generated scenes, the whole output is compared
-  with a separate model that looks at every pixel in every millisecond. `<0.1%` and `>99.9%` have
-  examples.
-- That the options are read and passed on rightly, and leave the usual report as it was, by the same
-  comparison.
+- All that's printed, including `--events` and the sections: which number goes where, a banner's
+  time `in all`, the wording, the order of the rows and how ties between them go. On small generated
+  scenes, the whole output is compared with a separate model that looks at every pixel in every
+  millisecond. `<0.1%` and `>99.9%` have examples.
+- That the options are read and passed on rightly, and that trying suspects leaves the usual report
+  as it was, by the same comparison.
 - That a valid scene is accepted, and that its JSON becomes the right page and events, by the same
   comparison and by examples.
 - The other mistakes, such as an unknown field or a blank name, the messages, and the other exit
   codes, by examples.
-- That a replay finishes without a panic, on damaged input and on the largest sizes and times, and
-  that a banner under 100,000 covers, or a page nested 100,000 deep, is measured in a few seconds.
+- That a replay finishes without a panic, on damaged input and on the largest sizes and times.
+- That a page nested 100,000 deep, or a banner under 100,000 covers in five kinds of layout, is
+  measured in a few seconds. Other layouts can take [far longer](#speed).
 
 Overflow and indexes are checked as the program runs.
 
@@ -217,6 +224,7 @@ measured again after every event, so multiply these times by the number of event
 | a banner under 500 scattered covers | 0.3 ms |
 | a banner under 32,000 scattered covers | 0.06 s |
 | a banner under 4,000 crossing bars | 0.6 s, and four times that for twice as many |
+| a banner under 5,000 covers, each smaller than the last and within it | 1.5 s, and four times that for twice as many |
 | 8,000 banners, each inside or on top of the last | up to 0.5 s, and four times that for twice as many |
 
 `--group` adds little: nothing noticeable to those scrolls, and about a quarter where one banner is
