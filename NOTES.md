@@ -1,10 +1,7 @@
 # Notes
 
 ## Open questions about the spec
-- Should `--group` name a header as the cover of a banner that's inside it? Its ticket makes no
-  exception, but that would break rule 8, so the rule is kept. For that banner alone, the header's
-  parts keep their own names. The same goes where the fixed or sticky element is the banner itself,
-  or is a sticky part of it.
+None.
 
 ## Rules that must always hold
 1. A pixel hidden by several things is subtracted only once.
@@ -15,7 +12,8 @@
 5. No showing that lasted long enough is missed, cut short or counted twice.
 6. A scene with a mistake in it is refused, and never gives a report.
 7. A fixed element inside a banner hides it wherever it really lies over it.
-8. A banner is never covered by its other contents, or by anything that it's inside.
+8. A banner is never covered by its other contents, or by anything that it's inside, even with
+   `--group`.
 9. Rising never moves an element, changes what clips it, or takes it out of an element that holds it.
 10. A section's figures are exactly what a plain run would give if its suspects, and all inside them,
     were marked transparent. Trying one suspect never affects another's section, or the usual report.
@@ -47,6 +45,8 @@
 - A scroll isn't limited to the size of the contents, and may be negative.
 - Without `--group`, a cover is charged by its own name, and so are a header's children. If a menu
   fills the header, the report names only the menu.
+- With `--group`, a header's parts keep their own names for a banner that's inside that header. So do
+  the contents of a fixed or sticky element that is the banner itself, or is a sticky part of it.
 - A banner rises, and covers other banners, as any element does.
 - A sticky element whose parent clips, as the viewport does, is never pushed off.
 - Banners are reported in the order listed, and charges from the largest down. Of equal charges,

@@ -52,6 +52,11 @@ has one row in place of four:
 
 `--group` works with the other options. It adds no suspects, and changes no `Without` section.
 
+**A page that's all inside one fixed wrapper gets no groups,** and `--suspects` tries only the
+wrapper. Leave `fixed` off the wrapper, or leave the wrapper out. If the viewport never scrolls, the
+page is laid out the same, and a wrapper with `clips` can still be scrolled. Or keep the wrapper,
+and name the header and each pop-up with `--without`.
+
 ## Finding what to fix
 The largest charge isn't always worth removing, since another cover may be under it. To see what
 the banners would really gain without an element, make it a suspect:
@@ -151,6 +156,9 @@ Any other element is a plain wrapper, even if it clips. A banner rises like any 
 An element with no `z`, or a `z` of 0 or less, stays with its parent even if it's fixed, so give a
 pop-up a `z` above 0. Rising changes only what's on top, and so who is charged. The element is still
 placed, scrolled, clipped and stuck by its real parents.
+
+**A `z` below 0 doesn't sink under its parent,** as it can in a browser. It only goes under its
+siblings. To put an element behind another, make them siblings.
 
 ## What's proved and what's tested
 The proofs begin once the scene has been read, and end at the numbers that the report is given. They
