@@ -294,8 +294,10 @@ test "a wrapper that's fixed, is sticky or gives a z holds its pop-up, and a z o
     sale: 1 qualifying showing, 2,000 ms in all
       0 to 2,000 ms (2,000 ms)
                      share     pixel-ms       for    at most
-      visible        87.5%  280,000,000
+      visible        62.5%  200,000,000
       covered by d   12.5%   40,000,000  2,000 ms  20,000 px
+      covered by c   12.5%   40,000,000  2,000 ms  20,000 px
+      covered by b   12.5%   40,000,000  2,000 ms  20,000 px
       total         100.0%  320,000,000
 
     """
@@ -1034,5 +1036,78 @@ test "--group changes nothing if nothing is fixed or sticky" with scenarios {
     """
   with_tool(() => {
     expect run_command("--group", input: shop_page(elements)) == CommandResult { stdout: expected }
+  })
+}
+
+test "a sticky header with no z covers a banner that's listed after it" with scenarios {
+  elements = """
+    \{"name": "header", "width": 1000, "height": 120, "sticky_top": 0},
+    \{"name": "sale", "y": 120, "width": 1000, "height": 200, "banner": true}
+    """
+  events = """
+    \{"at_ms": 500, "do": "scroll", "y": 120}
+    """
+  expected = """
+    Replayed 1 event over 2,000 ms.
+    A showing qualifies if it stays above 50% visible for 1,000 ms.
+
+    sale: no qualifying showing
+      1 showing was too short: 0 to 500 ms (500 ms)
+                          share     pixel-ms       for     at most
+      visible             55.0%  220,000,000
+      covered by header   45.0%  180,000,000  1,500 ms  120,000 px
+      total              100.0%  400,000,000
+
+    Without header: 1 banner rescued, 2,000 ms gained
+      sale: 100.0% visible (was 55.0%), 2,000 ms qualifying (was 0 ms), rescued
+        0 to 2,000 ms (2,000 ms)
+
+    """
+  with_tool(() => {
+    expect run_command("--suspects", input: shop_page(elements, events))
+      == CommandResult { stdout: expected }
+  })
+}
+
+test "what's fixed and has no z is over a z of 0, under a z of 1, and rises" with scenarios {
+  elements = """
+    \{"name": "wrap", "width": 1000, "height": 80, "transparent": true},
+    \{"name": "chat", "x": 100, "y": 100, "width": 300, "height": 200, "parent": "wrap",
+     "fixed": true},
+    \{"name": "cookies", "x": 300, "y": 100, "width": 200, "height": 200, "fixed": true},
+    \{"name": "badge", "x": 100, "y": 100, "width": 100, "height": 200, "z": 1},
+    \{"name": "flat", "x": 500, "y": 100, "width": 100, "height": 200, "fixed": true, "z": 0},
+    \{"name": "card", "width": 1000, "height": 80, "z": 0, "transparent": true},
+    \{"name": "held", "x": 600, "y": 100, "width": 100, "height": 200, "parent": "card",
+     "fixed": true},
+    \{"name": "sale", "x": 100, "y": 100, "width": 800, "height": 200, "z": 0, "banner": true},
+    \{"name": "top", "x": 400, "y": 100, "width": 100, "height": 100, "z": 1, "banner": true}
+    """
+  expected = """
+    At the start
+      sale: 80,000 of 160,000 px visible (50.0%); 10,000 covered by top; 20,000 covered by badge; 30,000 covered by cookies; 20,000 covered by chat
+      top: 10,000 of 10,000 px visible (100.0%)
+
+    Replayed 0 events over 2,000 ms.
+    A showing qualifies if it stays above 50% visible for 1,000 ms.
+
+    sale: never above the threshold
+                           share     pixel-ms       for    at most
+      visible              50.0%  160,000,000
+      covered by cookies   18.8%   60,000,000  2,000 ms  30,000 px
+      covered by badge     12.5%   40,000,000  2,000 ms  20,000 px
+      covered by chat      12.5%   40,000,000  2,000 ms  20,000 px
+      covered by top        6.3%   20,000,000  2,000 ms  10,000 px
+      total               100.0%  320,000,000
+
+    top: 1 qualifying showing, 2,000 ms in all
+      0 to 2,000 ms (2,000 ms)
+                share    pixel-ms  for  at most
+      visible  100.0%  20,000,000
+      total    100.0%  20,000,000
+
+    """
+  with_tool(() => {
+    expect run_command("--events", input: shop_page(elements)) == CommandResult { stdout: expected }
   })
 }
