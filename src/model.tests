@@ -201,9 +201,15 @@ fn holds(parts: [Part], id: Int, x: Int, y: Int) -> Bool {
   0 <= x - left < parts[id].width and 0 <= y - top < parts[id].height
 }
 
+// What's fixed or sticky and gives no z is at a half.
+fn z_in_halves(part: Part) -> Int {
+  if part.z is some(z) { return 2 * z }
+  if part.fixed or part.sticky_top is not none { 1 } else { 0 }
+}
+
 fn stacked_as_child_of(parts: [Part], id: Int) -> Int {
   var around = parts[id].parent
-  if (parts[id].z else 0) <= 0 { return around }
+  if z_in_halves(parts[id]) <= 0 { return around }
   loop {
     outer = parts[around]
     if around == 0 or outer.z is not none or outer.fixed or outer.sticky_top is not none {
@@ -217,9 +223,9 @@ fn stacked_as_child_of(parts: [Part], id: Int) -> Int {
 
 fn painting_order(parts: [Part], id: Int) -> List<Int> {
   var order: List<Int> = [id]
-  for z in -1..=2 {
+  for halves in -2..=4 {
     for child in 1..parts.size {
-      if stacked_as_child_of(parts, child) == id and (parts[child].z else 0) == z {
+      if stacked_as_child_of(parts, child) == id and z_in_halves(parts[child]) == halves {
         order.append(painting_order(parts, child))
       }
     }

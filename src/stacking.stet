@@ -377,6 +377,31 @@ pub proof fn nothing_leaves_its_holder(page: Page, id: Int, outer: Int) {
   }
 }
 
+// Whether an element scrolls with the page and gives no z above 0, and so does all that it's
+// inside.
+spec fn is_ordinary(page: Page, id: Int) -> Bool {
+  0 < id < page.elements.size and every outer in 1..page.elements.size {
+    if is_inside(page, id, outer) {
+      page.elements[outer].anchor is :scrolling and (page.elements[outer].z else 0) <= 0
+    }
+  }
+}
+
+// No ordinary content shows through a header or a pop-up that's only inside plain wrappers,
+// wherever the two are listed, unless it asks for a z of 0 or less.
+pub proof fn a_header_lies_over_ordinary_content(page: Page, header: Id, banner: Id) {
+  require is_ordinary(page, banner) and page.elements[banner].is_banner
+  require 0 < header < page.elements.size and page.elements[header].anchor is :fixed | :sticky(_)
+  require page.elements[header].z is none or (page.elements[header].z else 0) > 0
+  require every outer in 1..header {
+    if is_inside(page, header, outer) {
+      not holds_all(page, outer) and not page.elements[outer].is_banner
+    }
+  }
+
+  claim lies_over(page, header, banner)
+}
+
 pub proof fn no_relative_lies_over(page: Page, id: Int, banner: Int) {
   require page.elements.get(banner)?.is_banner == true
   require is_inside(page, banner, id)
