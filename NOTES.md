@@ -30,8 +30,9 @@ None.
   same time, only the page that the last one leaves is ever on screen.
 - A fixed element at any depth inside a banner, with all that's inside it, isn't part of that banner.
   It covers the banner whatever its `z`, and even where the banner's other contents are on top of it.
-- An element whose `z` is above 0 is stacked, with its contents, as a child of the nearest element
-  around it that holds it. Any other stays with its parent, even if it's fixed.
+- A fixed or sticky element with no `z` is stacked as though its `z` were between 0 and 1.
+- An element whose `z` is above 0, or counts as that, is stacked, with its contents, as a child of the
+  nearest element around it that holds it. Any other stays with its parent, even if it's fixed.
 - The viewport holds its contents, and so does an element that gives any `z`, or is fixed or sticky.
   Any other banner holds all but a fixed element. The rest are plain wrappers, even if they clip.
 - A sticky element sticks to the nearest thing that clips it, as in a browser. So inside a wrapper

@@ -135,9 +135,13 @@ stays put when its parent moves or shrinks.
 To hide a sticky element, resize it to 0. If it's moved up, it just sticks again.
 
 ## What covers a banner
-Children are over their parent. Among siblings the higher `z` is on top, with its contents. A missing
-`z` counts as 0, and in a tie the one that's later in `elements` is on top. A banner is covered by
-what's on top of it, apart from its own parts.
+Children are over their parent. Among siblings the higher `z` is on top, with its contents, and in a
+tie the one that's later in `elements` is. A banner is covered by what's on top of it, apart from its
+own parts.
+
+**A missing `z` counts as 0, unless the element is fixed or sticky.** Then it's between 0 and 1: over
+a `z` of 0 or less, under one of 1 or more, and rising like any `z` above 0. So a header needs no `z`
+to cover what scrolls under it.
 
 **A fixed element isn't part of a banner.** At any depth inside one, it and all that's inside it
 cover the banner wherever they overlap it, whatever its `z`, and even where the banner's other
@@ -153,9 +157,9 @@ it were a child of the nearest element around it that holds it. These hold their
 - a banner, except that a fixed element can rise out of a banner that's none of the above
 
 Any other element is a plain wrapper, even if it clips. A banner rises like any other element.
-An element with no `z`, or a `z` of 0 or less, stays with its parent even if it's fixed, so give a
-pop-up a `z` above 0. Rising changes only what's on top, and so who is charged. The element is still
-placed, scrolled, clipped and stuck by its real parents.
+An element that gives a `z` of 0 or less stays with its parent, even if it's fixed or sticky. Rising
+changes only what's on top, and so who is charged. The element is still placed, scrolled, clipped and
+stuck by its real parents.
 
 **A `z` below 0 doesn't sink under its parent,** as it can in a browser. It only goes under its
 siblings. To put an element behind another, make them siblings.
@@ -177,6 +181,8 @@ Pixels and charges:
 - Nothing off screen counts as visible.
 - A fixed element inside a banner, with its contents, hides the banner wherever it's opaque and isn't
   clipped. A banner is never covered by its other contents, or by what it's inside.
+- A fixed or sticky element that's only inside plain wrappers, with no `z` or one above 0, lies over
+  every ordinary banner: one that isn't fixed, sticky or given a `z` above 0, or inside anything that is.
 - No `z` moves an element or changes what clips it, and nothing rises out of an element that holds it.
 
 Showings:

@@ -96,10 +96,12 @@ test "a fixed banner keeps its own contents, and covers the banner that it's ins
     is_banner: true,
   })
 
-  _ = page.add(Element { ..block("terms", 0, 0, 1, 10), parent: inner, anchor: :fixed })
+  z: Int? = each(none, 0)
+  _ = page.add(Element { ..block("terms", 0, 0, 1, 10), parent: inner, z, anchor: :fixed })
   _ = page.add(Element { ..block("logo", 0, 0, 5, 2), parent: inner })
   expect describe(page, inner) == "40 of 50, 10 cover terms"
-  expect describe(page, outer) == "50 of 100, 10 cover logo, 8 cover terms, 32 cover inner"
+  top_two = if z is none { "10 cover terms, 8 cover logo" } else { "10 cover logo, 8 cover terms" }
+  expect describe(page, outer) == "50 of 100, {top_two}, 32 cover inner"
 }
 
 test "reassigned losses are added up, and stand where the first of them did" {

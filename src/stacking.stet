@@ -1,7 +1,8 @@
 // The order in which a page's elements are painted. A parent is painted first, and then its
 // children by their z, each with all that's inside it. A tie goes by the order of the page. An
 // element whose z is above 0 rises out of plain wrappers, and counts as a child of what holds it.
-import ./page { Change, Id, Page, viewport }
+// A missing z counts as 0, or as a half if the element is fixed or sticky.
+import ./page { Change, Element, Id, Page, viewport }
 
 part proofs/nesting, proofs/painting_order
 
@@ -39,13 +40,19 @@ pub spec fn holder(page: Page, outer: Int, is_fixed: Bool) -> Int {
   holder(page, page.elements[outer].parent, is_fixed)
 }
 
+// The z that an element is stacked by, in halves.
+pub spec fn level_of(element: Element) -> Int {
+  if element.z is some(z) { return 2 * z }
+  if element.anchor is :fixed | :sticky(_) { 1 } else { 0 }
+}
+
 // The element that this one is stacked as a child of.
 pub spec fn stacking_parent(page: Page, id: Int) -> Int {
   claim result == viewport or 0 < result < id < page.elements.size
 
   if not 0 < id < page.elements.size { return viewport }
   element = page.elements[id]
-  if element.z is some(z) and z > 0 {
+  if level_of(element) > 0 {
     holder(page, element.parent, element.anchor is :fixed)
   } else {
     element.parent
@@ -63,7 +70,7 @@ pub spec fn is_stacked_in(page: Page, id: Int, outer: Int) -> Bool {
 
 pub spec fn is_higher_sibling(page: Page, upper: Int, lower: Int) -> Bool {
   if not (0 < upper < page.elements.size and 0 < lower < page.elements.size) { return false }
-  (a, b) = (page.elements[upper].z else 0, page.elements[lower].z else 0)
+  (a, b) = (level_of(page.elements[upper]), level_of(page.elements[lower]))
   stacking_parent(page, upper) == stacking_parent(page, lower)
     and (a > b or (a == b and upper > lower))
 }
@@ -124,7 +131,7 @@ pub fn Stacking.new(page: Page) -> Stacking {
   ids = List.filled_by(page.elements.size, id => Id(id))
   parents = find_stacking_parents(page)
   counts = count_contents(page, parents)
-  lowest_first = ids.sorted_by(id => page.elements[id].z else 0)
+  lowest_first = ids.sorted_by(id => level(page.elements[id]))
   within_parent = rank_within_parents(page, parents, counts, lowest_first)
 
   var ranks = copy within_parent
@@ -143,6 +150,14 @@ pub fn Stacking.new(page: Page) -> Stacking {
     counts,
     layers: find_layers(page),
   }
+}
+
+// A z may be any Int, so twice it needs more bits.
+fn level(element: Element) -> i128 {
+  claim result == level_of(element)
+
+  z = element.z else return if element.anchor is :scrolling { 0 } else { 1 }
+  i128(z) * 2
 }
 
 fn find_layers(page: Page) -> List<Id> {
@@ -174,7 +189,7 @@ fn find_stacking_parents(page: Page) -> List<Id> {
     element = page.elements[id]
     (nearest, nearest_for_fixed) = (holders[element.parent], holders_of_fixed[element.parent])
     parents.push(
-      if (element.z else 0) <= 0 {
+      if level(element) <= 0 {
         element.parent
       } else if element.anchor is :fixed {
         nearest_for_fixed
@@ -400,6 +415,16 @@ pub proof fn a_header_lies_over_ordinary_content(page: Page, header: Id, banner:
   }
 
   claim lies_over(page, header, banner)
+
+  only_the_viewport_holds(
+    page,
+    page.elements[header].parent,
+    page.elements[header].anchor is :fixed,
+  )
+  all_are_inside_the_viewport(page, banner)
+  spec lowest = branch(page, banner, viewport)
+  stacked_is_inside(page, banner, lowest)
+  prove is_higher_sibling(page, header, lowest)
 }
 
 pub proof fn no_relative_lies_over(page: Page, id: Int, banner: Int) {

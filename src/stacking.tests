@@ -49,18 +49,30 @@ test "what holds a high z, and what lets it rise" {
   first = page.add(outer)
   plain = page.add_layer(first, none)
   popup = page.add(Element { ..wrapper, parent: plain, z: 1, anchor })
-  later = page.add_layer(viewport, none)
+  later = page.add(Element { ..wrapper, anchor: :fixed })  // It's over any of the wrappers.
   expect Stacking(page).is_over(popup, later) == not is_held
 }
 
-test "a z that isn't above 0 stays with its parent, even if it's fixed" {
+test "a z that isn't above 0 stays with its parent, and a missing one rises if it's pinned" {
   var page = Page(1, 1)
   plain = page.add_layer(viewport, none)
   z: Int? = each(none, 0, -1)
-  popup =
-    page.add(Element { ..wrapper, parent: plain, z, anchor: each(Anchor.scrolling, Anchor.fixed) })
+  anchor = each(Anchor.scrolling, Anchor.fixed, Anchor.sticky(0))
+  popup = page.add(Element { ..wrapper, parent: plain, z, anchor })
   later = page.add_layer(viewport, none)
-  expect Stacking(page).topmost_first == [later, popup, plain, viewport]
+  top_two = if z is none and anchor is not :scrolling { [popup, later] } else { [later, popup] }
+  expect Stacking(page).topmost_first == [top_two[0], top_two[1], plain, viewport]
+}
+
+test "what's pinned and has no z is between 0 and 1, and the later of two is on top" {
+  var page = Page(1, 1)
+  highest = page.add_layer(viewport, Int.max_value())
+  one = page.add_layer(viewport, 1)
+  first = page.add(Element { ..wrapper, anchor: each(Anchor.fixed, Anchor.sticky(0)) })
+  second = page.add(Element { ..wrapper, anchor: each(Anchor.fixed, Anchor.sticky(0)) })
+  zero = page.add(Element { ..wrapper, z: 0, anchor: :fixed })
+  lowest = page.add_layer(viewport, Int.min_value())
+  expect Stacking(page).topmost_first == [highest, one, second, first, zero, lowest, viewport]
 }
 
 test "what rises takes its contents along, and a tie goes by the page and not by the wrappers" {

@@ -42,6 +42,18 @@ proof fn holder_is_around(page: Page, id: Int, is_fixed: Bool) {
   if id > viewport { holder_is_around(page, page.elements[id].parent, is_fixed) }
 }
 
+proof fn only_the_viewport_holds(page: Page, id: Int, is_fixed: Bool) {
+  require 0 <= id < page.elements.size and every outer in 1..=id {
+    if is_inside(page, id, outer) {
+      not holds_all(page, outer) and not page.elements[outer].is_banner
+    }
+  }
+
+  claim holder(page, id, is_fixed) == viewport
+
+  holder_is_around(page, id, is_fixed)
+}
+
 proof fn stacked_is_inside(page: Page, id: Int, outer: Int) {
   require is_stacked_in(page, id, outer)
   claim is_inside(page, id, outer)
@@ -71,7 +83,7 @@ proof fn holder_is_nearest(page: Page, id: Int, outer: Int, is_fixed: Bool) {
 spec fn last_wrapper(page: Page, id: Int, is_fixed: Bool) -> Int {
   claim if 0 < id < page.elements.size and holder(page, id, is_fixed) != id {
     0 < result < page.elements.size
-      and page.elements[result].z is none
+      and level_of(page.elements[result]) == 0
       and stacking_parent(page, result) == holder(page, id, is_fixed)
       and is_stacked_in(page, id, result)
   }
