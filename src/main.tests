@@ -1111,3 +1111,78 @@ test "what's fixed and has no z is over a z of 0, under a z of 1, and rises" wit
     expect run_command("--events", input: shop_page(elements)) == CommandResult { stdout: expected }
   })
 }
+
+test "a fixed banner inside another isn't covered by the other's parts" with scenarios {
+  z = each("", `, "z": 0`)
+  elements = """
+    \{"name": "ad", "width": 1000, "height": 600, "banner": true},
+    \{"name": "offer", "width": 1000, "height": 600, "parent": "ad", "fixed": true, "banner": true{z}},
+    \{"name": "art", "width": 1000, "height": 600, "parent": "ad"}
+    """
+  expected = """
+    Replayed 0 events over 2,000 ms.
+    A showing qualifies if it stays above 50% visible for 1,000 ms.
+
+    ad: never above the threshold
+                         share       pixel-ms       for     at most
+      visible             0.0%              0
+      covered by offer  100.0%  1,200,000,000  2,000 ms  600,000 px
+      total             100.0%  1,200,000,000
+
+    offer: 1 qualifying showing, 2,000 ms in all
+      0 to 2,000 ms (2,000 ms)
+                share       pixel-ms  for  at most
+      visible  100.0%  1,200,000,000
+      total    100.0%  1,200,000,000
+
+    """
+  with_tool(() => {
+    expect run_command("", input: shop_page(elements)) == CommandResult { stdout: expected }
+  })
+}
+
+test "a dialog inside a banner covers the banners among its parts, whatever the zs" with scenarios {
+  elements = """
+    \{"name": "ad", "width": 1000, "height": 600, "z": 1, "banner": true},
+    \{"name": "dialog", "width": 600, "height": 400, "parent": "ad", "fixed": true, "z": 1},
+    \{"name": "offer", "width": 400, "height": 400, "parent": "dialog", "banner": true},
+    \{"name": "art", "width": 1000, "height": 600, "parent": "ad", "z": 2},
+    \{"name": "price", "x": 400, "width": 400, "height": 200, "parent": "art", "banner": true},
+    \{"name": "chat", "y": 300, "width": 100, "height": 100, "fixed": true, "z": 2}
+    """
+  expected = """
+    At the start
+      ad: 360,000 of 600,000 px visible (60.0%); 10,000 covered by chat; 150,000 covered by offer; 80,000 covered by dialog
+      offer: 150,000 of 160,000 px visible (93.8%); 10,000 covered by chat
+      price: 40,000 of 80,000 px visible (50.0%); 40,000 covered by dialog
+
+    Replayed 0 events over 2,000 ms.
+    A showing qualifies if it stays above 50% visible for 1,000 ms.
+
+    ad: 1 qualifying showing, 2,000 ms in all
+      0 to 2,000 ms (2,000 ms)
+                          share       pixel-ms       for     at most
+      visible             60.0%    720,000,000
+      covered by offer    25.0%    300,000,000  2,000 ms  150,000 px
+      covered by dialog   13.3%    160,000,000  2,000 ms   80,000 px
+      covered by chat      1.7%     20,000,000  2,000 ms   10,000 px
+      total              100.0%  1,200,000,000
+
+    offer: 1 qualifying showing, 2,000 ms in all
+      0 to 2,000 ms (2,000 ms)
+                        share     pixel-ms       for    at most
+      visible           93.8%  300,000,000
+      covered by chat    6.3%   20,000,000  2,000 ms  10,000 px
+      total            100.0%  320,000,000
+
+    price: never above the threshold
+                          share     pixel-ms       for    at most
+      visible             50.0%   80,000,000
+      covered by dialog   50.0%   80,000,000  2,000 ms  40,000 px
+      total              100.0%  160,000,000
+
+    """
+  with_tool(() => {
+    expect run_command("--events", input: shop_page(elements)) == CommandResult { stdout: expected }
+  })
+}
