@@ -30,14 +30,22 @@ pub data World {
   grouped: Bool = false,
 }
 
-// A crowded little page, where ties and shared edges are common.
+// A crowded little page, where ties and shared edges are common. Some are deeply nested, with many
+// fixed elements.
 pub fn World.new(seed: u64) -> World {
   var rng = random.new(seed)
   var parts: List<Part> = [Part { width: 10, height: 10, clips: true, transparent: true }]
+  is_nested = rng.below(3) == 0
   for id in 1..2 + rng.below(8) {
-    anchor = rng.below(5)
+    anchor = rng.below(if is_nested { 3 } else { 5 })
     parts.push(Part {
-      parent: if rng.below(2) == 0 { 0 } else { rng.below(id) },
+      parent: if is_nested and id > 1 {
+        1 + rng.below(id - 1)
+      } else if rng.below(2) == 0 {
+        0
+      } else {
+        rng.below(id)
+      },
       x: rng.below(7) - 2,
       y: rng.below(7) - 2,
       width: rng.below(9),
@@ -234,16 +242,38 @@ fn painting_order(parts: [Part], id: Int) -> List<Int> {
   order
 }
 
-fn fate(parts: [Part], order: [Int], banner: Int, x: Int, y: Int) -> Text {
+// Whether `upper` is in a fixed element inside some banner that `lower` is a part of.
+fn pops_up_over(parts: [Part], upper: Int, lower: Int) -> Bool {
+  for outer, part in parts {
+    if part.banner
+        and is_part(parts, lower, outer)
+        and is_within(parts, upper, outer)
+        and not is_part(parts, upper, outer) {
+      return true
+    }
+  }
+
+  false
+}
+
+// All that could cover a banner, with the topmost last. Its own parts neither hide nor uncover it.
+fn covers_of(parts: [Part], banner: Int) -> List<Int> {
+  order = painting_order(parts, 0)
+  later = order[(order.find(banner) else panic("all are painted"))..]
+  order.filter(id => {
+    pops_up_over(parts, id, banner)
+      or (later.has(id) and not is_part(parts, id, banner) and not pops_up_over(parts, banner, id))
+  })
+}
+
+fn fate(parts: [Part], covers: [Int], banner: Int, x: Int, y: Int) -> Text {
   for id in clippers(parts, banner) {
     if not holds(parts, id, x, y) { return "clip {name_of(id)}" }
   }
 
-  // Of what's painted later, the banner's own parts neither hide it nor uncover it.
   var seen = banner
-  for id in order[(order.find(banner) else panic("all are painted"))..] {
-    if not is_part(parts, id, banner)
-        and not parts[id].transparent
+  for id in covers {
+    if not parts[id].transparent
         and holds(parts, id, x, y)
         and clippers(parts, id).all(c => holds(parts, c, x, y)) {
       seen = id
@@ -260,10 +290,10 @@ fn is_part(parts: [Part], id: Int, banner: Int) -> Bool {
 // Counts a banner's pixels by their fate, such as "visible", "clip viewport" or "cover e3".
 pub fn fates(parts: [Part], banner: Int) -> Map<Text, Int> {
   var counts = Map<Text, Int>()
-  order = painting_order(parts, 0)
+  covers = covers_of(parts, banner)
   (left, top) = corner(parts, banner)
   for x in left..left + parts[banner].width {
-    for y in top..top + parts[banner].height { counts.increment(fate(parts, order, banner, x, y)) }
+    for y in top..top + parts[banner].height { counts.increment(fate(parts, covers, banner, x, y)) }
   }
 
   counts

@@ -24,6 +24,11 @@ pub spec fn is_fixed_inside(page: Page, id: Int, banner: Int) -> Bool {
   }
 }
 
+// Whether an element is the banner itself, or is among its contents that aren't fixed.
+pub spec fn is_part_of(page: Page, id: Int, banner: Int) -> Bool {
+  is_inside(page, id, banner) and not is_fixed_inside(page, id, banner)
+}
+
 // Whether an element keeps all its contents in its own place in the order.
 pub spec fn holds_all(page: Page, id: Int) -> Bool {
   element = page.elements.get(id) else return false
@@ -425,6 +430,26 @@ pub proof fn a_header_lies_over_ordinary_content(page: Page, header: Id, banner:
   spec lowest = branch(page, banner, viewport)
   stacked_is_inside(page, banner, lowest)
   prove is_higher_sibling(page, header, lowest)
+}
+
+spec fn are_separate_banners(page: Page, a: Int, b: Int) -> Bool {
+  page.elements.get(a)?.is_banner == true
+    and page.elements.get(b)?.is_banner == true
+    and not is_part_of(page, a, b)
+    and not is_part_of(page, b, a)
+}
+
+// Of two banners, neither a part of the other, exactly one lies over the other.
+pub proof fn one_banner_is_on_top(page: Page, a: Id, b: Id) {
+  require are_separate_banners(page, a, b)
+  claim lies_over(page, a, b) != lies_over(page, b, a)
+}
+
+// A banner's parts are on the same side of another banner as it is. So the one on top is never
+// covered by a part of the one below.
+pub proof fn parts_go_with_their_banner(page: Page, id: Id, a: Id, b: Id) {
+  require are_separate_banners(page, a, b) and is_part_of(page, id, a)
+  claim lies_over(page, id, b) == lies_over(page, a, b)
 }
 
 pub proof fn no_relative_lies_over(page: Page, id: Int, banner: Int) {
