@@ -11,7 +11,8 @@ None.
 4. A showing qualifies only if it stays above the threshold for the whole required time.
 5. No showing that lasted long enough is missed, cut short or counted twice.
 6. A scene with a mistake in it is refused, and never gives a report.
-7. A fixed element inside a banner hides it wherever it really lies over it.
+7. A fixed element inside a banner hides it, and any banner among its parts, wherever it really lies
+   over them. Those parts never cover a banner that is the fixed element, or is inside it.
 8. A banner is never covered by its other contents, or by anything that it's inside, even with
    `--group`.
 9. Rising never moves an element, changes what clips it, or takes it out of an element that holds it.
@@ -21,6 +22,7 @@ None.
     going without all of the suspects gains at least as much as any one.
 12. Grouping never changes a banner's visible pixels, its showings or its total.
 13. A grouped row's pixel-ms are exactly the sum of the rows that it replaces.
+14. Of two overlapping banners, neither a part of the other, exactly one lies over the other.
 
 ## Other rules
 - Exactly the threshold isn't enough: half of a banner doesn't pass a 50% rule.
@@ -48,6 +50,8 @@ None.
   fills the header, the report names only the menu.
 - With `--group`, a header's parts keep their own names for a banner that's inside that header. So do
   the contents of a fixed or sticky element that is the banner itself, or is a sticky part of it.
+- With `--group`, a banner's sticky part still gives its name to the fixed elements inside it, when
+  they cover another banner. That's so even where the sticky part itself can't cover that banner.
 - A banner rises, and covers other banners, as any element does.
 - A sticky element whose parent clips, as the viewport does, is never pushed off.
 - Banners are reported in the order listed, and charges from the largest down. Of equal charges,

@@ -149,6 +149,11 @@ contents are on top of it. Like any cover, each is charged by its own name or it
 nothing if it's transparent, and hides only where it isn't clipped. The banner's other contents are
 part of it.
 
+In the same way, it covers any banner among that banner's parts, and those parts never cover a banner
+that is the fixed element or is inside it. So a dialog in an ad covers the ad's price tag, and the
+ad's artwork doesn't cover an offer in the dialog. This holds at any depth, and only decides what
+counts as a cover. Among a banner's covers, the topmost in the stacking order is still charged.
+
 **A `z` above 0 rises out of plain wrappers.** The element is stacked, with its contents, as though
 it were a child of the nearest element around it that holds it. These hold their contents:
 - the viewport
@@ -179,8 +184,11 @@ Pixels and charges:
 - Each cover or clip is charged for just the pixels that it was first to blame for, and its `for`
   and `at most` are exact. Nothing is charged unless it, or a part of its group, really hid a pixel.
 - Nothing off screen counts as visible.
-- A fixed element inside a banner, with its contents, hides the banner wherever it's opaque and isn't
-  clipped. A banner is never covered by its other contents, or by what it's inside.
+- A fixed element inside a banner, with its contents, hides the banner and any banner among its parts,
+  wherever it's opaque and isn't clipped. Those parts never cover it or its contents.
+- A banner is never covered by its own parts, or by what it's inside.
+- Of two banners, neither a part of the other, exactly one lies over the other. All its parts do too,
+  and no part of the other lies over it.
 - A fixed or sticky element that's only inside plain wrappers, with no `z` or one above 0, lies over
   every ordinary banner: one that isn't fixed, sticky or given a `z` above 0, or inside anything that is.
 - No `z` moves an element or changes what clips it, and nothing rises out of an element that holds it.

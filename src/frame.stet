@@ -207,19 +207,23 @@ fn Frame.suspects(self, banner: Id) -> List<Suspect> {
   spec clips = suspects
   rect = @placements[banner].rect
 
-  // First come the covers in higher branches.
+  // First come the covers in higher branches, except those that the banner floats over.
   var at = 0
   for done, cover in @covers {
     invariant at == done and @has_searched(banner, clips, suspects, at)
 
     if not @stacking.is_above(cover.element, banner) { break }
-    if rect.overlap(cover.obstacle.rect) is not none { suspects.push(cover) }
+    if rect.overlap(cover.obstacle.rect) is not none and @stacking.is_over(cover.element, banner) {
+      suspects.push(cover)
+    }
+
     at += 1
   }
 
-  // Then come the banner's own contents, of which only those in another layer cover it. The rest
-  // are skipped in runs, or nested banners would cost the square of their number.
-  while at < @covers.size and @stacking.is_after(@covers[at].element, banner) {
+  // Then come the rest of its host's contents, of which only those in another layer cover it. The
+  // others are skipped in runs, or nested banners would cost the square of their number.
+  host = @stacking.hosts[banner]
+  while at < @covers.size and @stacking.is_after(@covers[at].element, host) {
     decreases @covers.size - at
     invariant @has_searched(banner, clips, suspects, at)
 

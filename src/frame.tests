@@ -116,3 +116,16 @@ test "reassigned losses are added up, and stand where the first of them did" {
   expect view.sight == Sight { visible: 30, area: 100 }
   expect view.losses.map(loss => (loss.culprit.element, loss.pixels)) == [(low, 50), (middle, 20)]
 }
+
+test "a fixed element at any depth covers the parts of each banner around it, and they never cover it" {
+  var page = Page(100, 100)
+  outer = page.add(Element { ..block("outer", 0, 0, 10, 10), z: 0, is_banner: true })
+  middle = add_banner(edit page, outer)
+  dialog =
+    page.add(Element { ..block("dialog", 0, 0, 5, 10), parent: middle, z: -1, anchor: :fixed })
+  offer = page.add(Element { ..block("offer", 0, 0, 2, 10), parent: dialog, is_banner: true })
+  price = page.add(Element { ..block("price", 0, 0, 10, 10), parent: outer, z: 5, is_banner: true })
+  _ = page.add(Element { ..block("badge", 0, 0, 10, 1), parent: outer, z: 9 })
+  expect describe(page, offer) == "20 of 20"
+  expect describe(page, price) == "45 of 100, 10 cover badge, 18 cover offer, 27 cover dialog"
+}

@@ -2,7 +2,7 @@
 import ./exposure { Effect }
 import ./frame { Culprit, Loss, View, lost_to, passed_to }
 import ./page { Id, Page }
-import ./stacking { Stacking, is_fixed_inside, is_inside, lies_over }
+import ./stacking { Stacking, is_inside, is_part_of, is_stacked_with }
 import ./suspects { is_suspect, outermost_pinned }
 
 part proofs/merging
@@ -10,7 +10,7 @@ part proofs/merging
 // Who is charged for what a culprit hides of this banner.
 pub spec fn payer_of(page: Page, banner: Int, culprit: Culprit) -> Culprit {
   head = outermost_pinned(page, culprit.element) else return culprit
-  if culprit.effect is :clip or not lies_over(page, head, banner) { return culprit }
+  if culprit.effect is :clip or is_stacked_with(page, head, banner) { return culprit }
   Culprit { element: head, effect: :cover }
 }
 
@@ -84,7 +84,7 @@ fn Groups.payer(self, culprit: Culprit, banner: Id) -> Culprit {
   // after one of those, its members keep their own names.
   if culprit.effect is :cover
       and @heads[culprit.element] is some(head)
-      and @stacking.is_over(head, banner) {
+      and not @stacking.is_with(head, banner) {
     return Culprit { element: head, effect: :cover }
   }
 
@@ -95,19 +95,18 @@ fn Groups.payer(self, culprit: Culprit, banner: Id) -> Culprit {
 
 // Whether an element is the banner, holds it, or is one of its own parts.
 spec fn is_relative(page: Page, id: Int, banner: Int) -> Bool {
-  is_inside(page, banner, id)
-    or (is_inside(page, id, banner) and not is_fixed_inside(page, id, banner))
+  is_inside(page, banner, id) or is_part_of(page, id, banner)
 }
 
 // An element that --suspects would pick pays for every cover inside it, unless it's a relative.
 pub proof fn no_member_is_left_out(page: Page, banner: Id, head: Id, id: Id) {
   require is_suspect(page, [], true, head) and is_inside(page, id, head)
-  require lies_over(page, id, banner) and not is_relative(page, head, banner)
+  require not is_relative(page, head, banner)
   claim payer_of(page, banner, Culprit { element: id, effect: :cover })
     == Culprit { element: head, effect: :cover }
 
   suspects.contents_share_their_outermost(page, id, head)
-  stacking.holder_lies_over_too(page, id, head, banner)
+  stacking.only_relatives_are_stacked_with(page, head, banner)
 }
 
 // Nothing else changes its name, and no banner comes to be covered by a relative.
@@ -121,7 +120,9 @@ pub proof fn only_members_are_renamed(page: Page, banner: Id, culprit: Culprit) 
     and is_inside(page, culprit.element, payer.element)
   claim not is_relative(page, payer.element, banner)
 
-  if is_relative(page, payer.element, banner) {
-    stacking.no_relative_lies_over(page, payer.element, banner)
+  if is_inside(page, banner, payer.element) {
+    stacking.nothing_leaves_its_holder(page, banner, payer.element)
+  } else if is_part_of(page, payer.element, banner) {
+    stacking.nothing_leaves_its_holder(page, payer.element, banner)
   }
 }

@@ -59,3 +59,21 @@ test "a clip inside a header keeps its own name" {
   banner = page.add_banner("sale", ticker)
   expect charged(page, banner) == "40 clip ticker"
 }
+
+test "a sticky part of an outer banner pays for its fixed contents, wherever it's stacked" {
+  var page = Page(10, 10)
+  ad = page.add(Element { ..strip("ad", 10), z: 0, is_banner: true })
+  caption = page.add(Element { ..strip("caption", 8, ad, :sticky(0)), z: each(-1, 2) })
+  _ = page.add(strip("tip", 5, caption, :fixed))
+  price = page.add_banner("price", ad)
+  offer = page.add_banner("offer", ad, :fixed)
+  page.apply(offer, :resize(none, 1))
+  expect charged(page, price)
+    == if page.elements[caption].z == 2 {
+      "80 cover caption"
+    } else {
+      "10 cover offer, 40 cover caption"
+    }
+
+  expect charged(page, offer) == if page.elements[caption].z == 2 { "10 cover caption" } else { "" }
+}

@@ -2,7 +2,7 @@
 // the program to, and none of it runs.
 import ./frame { Culprit }
 import ./page { Element, Id, Page, viewport }
-import ./stacking { is_fixed_inside, is_inside, is_painted_after, lies_over }
+import ./stacking { is_fixed_inside, is_inside, is_painted_after, is_part_of, lies_over }
 
 // The columns and rows of the screen that an element takes up, before anything hides it.
 pub spec fn columns(page: Page, id: Int) -> [Int] {
@@ -134,6 +134,34 @@ pub proof fn a_fixed_element_hides_its_banner(
   claim not is_visible(page, banner, x, y)
 
   prove hides(page, Culprit { element: id, effect: :cover }, banner, x, y)
+}
+
+// Nor is anything visible there of a banner among that banner's parts. And none of those parts ever
+// covers a banner that is the fixed element, or is inside it.
+pub proof fn a_fixed_element_is_over_its_banners_parts(
+  page: Page,
+  id: Id,
+  fixed: Id,
+  banner: Id,
+  part: Id,
+  x: Int,
+  y: Int,
+) {
+  require page.elements.get(banner)?.is_banner == true and is_part_of(page, part, banner)
+  require fixed != banner and is_inside(page, fixed, banner) and is_inside(page, id, fixed)
+  require page.elements.get(fixed)?.anchor == :fixed
+  claim if page.elements.get(id)?.is_transparent == false and is_drawn_at(page, id, x, y) {
+    not is_visible(page, part, x, y)
+  }
+
+  claim not hides(page, Culprit { element: part, effect: :cover }, id, x, y)
+
+  prove is_fixed_inside(page, id, banner)
+
+  stacking.floating_goes_one_way(page, id, part)
+  prove if page.elements.get(id)?.is_transparent == false and is_drawn_at(page, id, x, y) {
+    hides(page, Culprit { element: id, effect: :cover }, part, x, y)
+  }
 }
 
 // Rising never moves an element or changes what clips it: it makes no difference what any z is.

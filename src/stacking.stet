@@ -4,7 +4,7 @@
 // A missing z counts as 0, or as a half if the element is fixed or sticky.
 import ./page { Change, Element, Id, Page, viewport }
 
-part proofs/nesting, proofs/painting_order
+part proofs/floating, proofs/nesting, proofs/painting_order
 
 // Whether an element is `outer` itself, or is among its contents at any depth.
 pub spec fn is_inside(page: Page, id: Int, outer: Int) -> Bool {
@@ -73,6 +73,12 @@ pub spec fn is_stacked_in(page: Page, id: Int, outer: Int) -> Bool {
     or (0 < id < page.elements.size and is_stacked_in(page, stacking_parent(page, id), outer))
 }
 
+// Whether the banner is painted as part of an element, or the element as one of the banner's parts.
+pub spec fn is_stacked_with(page: Page, id: Int, banner: Int) -> Bool {
+  is_stacked_in(page, banner, id)
+    or (is_stacked_in(page, id, banner) and not is_fixed_inside(page, id, banner))
+}
+
 pub spec fn is_higher_sibling(page: Page, upper: Int, lower: Int) -> Bool {
   if not (0 < upper < page.elements.size and 0 < lower < page.elements.size) { return false }
   (a, b) = (level_of(page.elements[upper]), level_of(page.elements[lower]))
@@ -93,14 +99,35 @@ pub spec fn is_painted_after(page: Page, upper: Int, lower: Int) -> Bool {
   is_in_higher_branch(page, upper, lower) or (upper != lower and is_stacked_in(page, upper, lower))
 }
 
-// Whether an element covers a banner wherever the two overlap.
+// Whether `upper` is fixed inside `lower`, or inside a banner that `lower` is a part of.
+pub spec fn floats_over(page: Page, upper: Int, lower: Int) -> Bool {
+  any outer in 0..page.elements.size {
+    (outer == lower or page.elements[outer].is_banner)
+      and is_part_of(page, lower, outer)
+      and is_fixed_inside(page, upper, outer)
+  }
+}
+
+// Whether an element covers a banner wherever the two overlap. Floating outranks the order.
 pub spec fn lies_over(page: Page, id: Int, banner: Int) -> Bool {
-  is_in_higher_branch(page, id, banner) or is_fixed_inside(page, id, banner)
+  floats_over(page, id, banner)
+    or (is_in_higher_branch(page, id, banner) and not floats_over(page, banner, id))
+}
+
+// The outermost banner that an element is a part of, or else the element itself.
+pub spec fn host_of(page: Page, id: Int) -> Int {
+  claim result == id or (0 <= result < id < page.elements.size and page.elements[result].is_banner)
+  decreases id
+
+  if not 0 < id < page.elements.size or page.elements[id].anchor is :fixed { return id }
+  outer = host_of(page, page.elements[id].parent)
+  if page.elements[outer].is_banner { outer } else { id }
 }
 
 pub type Stacking {
   pub readonly topmost_first: List<Id>,
   pub readonly layers: List<Id>,  // the nearest fixed element at or around each, or the viewport
+  pub readonly hosts: List<Id>,   // the outermost banner that each is a part of, or itself
   ranks: List<Int>,               // how many elements are painted before each one
   counts: List<Int>,              // how many elements are stacked in each, itself included
 }
@@ -114,6 +141,7 @@ pub spec fn Stacking.fits(self, page: Page) -> Bool {
   @ranks.size == size
     and @counts.size == size
     and are_layers(page, @layers)
+    and are_hosts(page, @hosts)
     and (every count in @counts { count >= 1 })
     and (every id in 1..size {
       parent = stacking_parent(page, id)
@@ -154,6 +182,7 @@ pub fn Stacking.new(page: Page) -> Stacking {
     ranks,
     counts,
     layers: find_layers(page),
+    hosts: find_hosts(page),
   }
 }
 
@@ -175,6 +204,20 @@ fn find_layers(page: Page) -> List<Id> {
   }
 
   layers
+}
+
+fn find_hosts(page: Page) -> List<Id> {
+  claim are_hosts(page, result)
+
+  var hosts: List<Id> = [viewport]
+  for id in 1..page.elements.size {
+    element = page.elements[id]
+    outer = hosts[element.parent]
+    is_part = page.elements[outer].is_banner and element.anchor is not :fixed
+    hosts.push(if is_part { outer } else { id })
+  }
+
+  hosts
 }
 
 // Returns the element that each is stacked as a child of.
@@ -304,8 +347,36 @@ pub fn Stacking.is_above(self, upper: Id, lower: Id) -> Bool {
   @ranks[upper] >= @ranks[lower] + @counts[lower]
 }
 
-// Whether an element is painted after a banner, and isn't part of it. A banner's parts are those of
-// its contents that are in its own layer.
+// Whether an element is `outer` itself, or is painted as part of it.
+fn Stacking.is_within(self, id: Id, outer: Id) -> Bool {
+  claim every page: Page {
+    if @fits(page) { result == is_stacked_in(page, id, outer) }
+  } by {
+    ranks_give_contents(self, page, id, outer)
+  }
+
+  @ranks[outer] <= @ranks[id] < @ranks[outer] + @counts[outer]
+}
+
+// A banner's parts are those of its contents that are in its own layer.
+pub fn Stacking.is_with(self, id: Id, banner: Id) -> Bool {
+  claim every page: Page {
+    if @fits(page) { result == is_stacked_with(page, id, banner) }
+  } by {
+    fixed_contents_change_layer(page, id, banner)
+    only_relatives_are_stacked_with(page, id, banner)
+    ranks_give_contents(self, page, id, banner)
+    if is_stacked_in(page, id, banner) { stacked_is_inside(page, id, banner) }
+  }
+
+  @is_within(banner, id) or (@is_within(id, banner) and @layers[id] == @layers[banner])
+}
+
+// This misses what has risen out of the host, which is above all the host's parts anyway.
+fn Stacking.floats_within(self, upper: Id, lower: Id) -> Bool {
+  @layers[upper] != @layers[lower] and @is_within(upper, @hosts[lower])
+}
+
 pub fn Stacking.is_over(self, id: Id, banner: Id) -> Bool {
   claim every page: Page {
     if @fits(page) { result == lies_over(page, id, banner) }
@@ -313,7 +384,7 @@ pub fn Stacking.is_over(self, id: Id, banner: Id) -> Bool {
     ranks_give_covers(self, page, id, banner)
   }
 
-  @is_above(id, banner) or (@is_after(id, banner) and @layers[id] != @layers[banner])
+  @floats_within(id, banner) or (@is_above(id, banner) and not @floats_within(banner, id))
 }
 
 pub proof fn Stacking.lists_all_from_the_top(self, page: Page) {
@@ -329,19 +400,25 @@ pub proof fn Stacking.lists_all_from_the_top(self, page: Page) {
   }
 }
 
-// What's painted after something that's over a banner is painted after the banner. If the two are
-// in one layer, it's over the banner too.
+// What's painted after something that's over a banner is painted after the banner's host. If the
+// two are in one layer, it's over the banner too.
 pub proof fn Stacking.later_is_over_too(self, page: Page, later: Id, upper: Id, banner: Id) {
   require @fits(page) and every id in [later, upper, banner] { id < page.elements.size }
   claim if (later == upper or is_painted_after(page, later, upper))
       and lies_over(page, upper, banner) {
-    is_painted_after(page, later, banner)
+    is_painted_after(page, later, @hosts[banner])
       and (lies_over(page, later, banner) or @layers[later] != @layers[upper])
   }
 
-  ranks_give_order(self, page, later, upper)
-  ranks_give_order(self, page, later, banner)
-  ranks_give_covers(self, page, upper, banner)
+  if (later == upper or is_painted_after(page, later, upper)) and lies_over(page, upper, banner) {
+    ranks_give_order(self, page, later, upper)
+    ranks_give_order(self, page, later, @hosts[banner])
+    ranks_give_covers(self, page, upper, banner)
+    host_has_its_run(self, page, banner)
+    if later != upper and @layers[later] == @layers[upper] {
+      later_in_a_layer_is_over_too(self, page, later, upper, banner)
+    }
+  }
 }
 
 pub proof fn Stacking.survives(self, page: Page, id: Id, change: Change) {
@@ -351,6 +428,7 @@ pub proof fn Stacking.survives(self, page: Page, id: Id, change: Change) {
   spec after = page.after(id, change)
   prove every other in 0..page.elements.size {
     layer_of(after, other) == layer_of(page, other)
+      and host_of(after, other) == host_of(page, other)
       and stacking_parent(after, other) == stacking_parent(page, other)
   }
 }
@@ -430,6 +508,7 @@ pub proof fn a_header_lies_over_ordinary_content(page: Page, header: Id, banner:
   spec lowest = branch(page, banner, viewport)
   stacked_is_inside(page, banner, lowest)
   prove is_higher_sibling(page, header, lowest)
+  prove not floats_over(page, banner, header)
 }
 
 spec fn are_separate_banners(page: Page, a: Int, b: Int) -> Bool {
@@ -443,6 +522,13 @@ spec fn are_separate_banners(page: Page, a: Int, b: Int) -> Bool {
 pub proof fn one_banner_is_on_top(page: Page, a: Id, b: Id) {
   require are_separate_banners(page, a, b)
   claim lies_over(page, a, b) != lies_over(page, b, a)
+
+  floating_goes_one_way(page, a, b)
+  separate_banners_are_apart(page, a, b)
+  order_goes_one_way(page, a, b)
+  all_are_inside_the_viewport(page, a)
+  all_are_inside_the_viewport(page, b)
+  one_comes_first(page, a, b, viewport)
 }
 
 // A banner's parts are on the same side of another banner as it is. So the one on top is never
@@ -450,6 +536,22 @@ pub proof fn one_banner_is_on_top(page: Page, a: Id, b: Id) {
 pub proof fn parts_go_with_their_banner(page: Page, id: Id, a: Id, b: Id) {
   require are_separate_banners(page, a, b) and is_part_of(page, id, a)
   claim lies_over(page, id, b) == lies_over(page, a, b)
+
+  parts_float_alike(page, id, a, b)
+  if not floats_over(page, a, b) and not floats_over(page, b, a) {
+    separate_banners_are_apart(page, a, b)
+    nothing_leaves_its_holder(page, id, a)
+    contents_share_their_branch(page, id, a, b)
+  }
+}
+
+pub proof fn only_relatives_are_stacked_with(page: Page, id: Int, banner: Int) {
+  claim if is_stacked_with(page, id, banner) {
+    is_inside(page, banner, id) or is_part_of(page, id, banner)
+  }
+
+  if is_stacked_in(page, id, banner) { stacked_is_inside(page, id, banner) }
+  if is_stacked_in(page, banner, id) { stacked_is_inside(page, banner, id) }
 }
 
 pub proof fn no_relative_lies_over(page: Page, id: Int, banner: Int) {
@@ -458,44 +560,12 @@ pub proof fn no_relative_lies_over(page: Page, id: Int, banner: Int) {
     or (is_inside(page, id, banner) and not is_fixed_inside(page, id, banner))
   claim not lies_over(page, id, banner)
 
+  no_relative_floats_over(page, id, banner)
   order_goes_one_way(page, id, banner)
   if not is_inside(page, banner, id) {
     nothing_leaves_its_holder(page, id, banner)
     relatives_share_a_branch(page, id, banner)
   } else if id != banner {
     contents_are_painted_later(page, banner, id)
-  }
-}
-
-// An element that holds its contents lies over whatever they do, unless it's the banner's relative.
-pub proof fn holder_lies_over_too(page: Page, id: Int, outer: Int, banner: Int) {
-  require holds_all(page, outer) and is_inside(page, id, outer) and lies_over(page, id, banner)
-  claim lies_over(page, outer, banner)
-    or is_inside(page, banner, outer)
-    or is_inside(page, outer, banner)
-
-  nothing_leaves_its_holder(page, id, outer)
-  if is_stacked_in(page, banner, outer) {
-    stacked_is_inside(page, banner, outer)
-  } else if is_in_higher_branch(page, id, banner) {
-    prove every a in 1..page.elements.size, b in 1..page.elements.size {
-      if is_higher_sibling(page, a, b)
-          and is_stacked_in(page, id, a)
-          and is_stacked_in(page, banner, b) {
-        is_stacked_in(page, outer, a)
-      }
-    } by {
-      branch_has_the_holder(page, id, outer, banner, a, b)
-    }
-  } else {
-    prove every fixed in 1..page.elements.size {
-      if is_inside(page, id, fixed) and is_inside(page, fixed, banner) {
-        is_inside(page, id, banner)
-      }
-    } by {
-      inside_is_transitive(page, id, fixed, banner)
-    }
-
-    one_is_inside_the_other(page, id, outer, banner)
   }
 }

@@ -4,7 +4,9 @@ import ./frame { Culprit }
 import ./page { Change, Element, Id, Page }
 import ./pixels { all_pixels, hides, is_drawn_at, is_visible, visible_pixels }
 import ./scene { Scene }
-import ./stacking { is_inside, is_stacked_in, lies_over, stacking_parent }
+import ./stacking {
+  floats_over, is_fixed_inside, is_inside, is_stacked_in, lies_over, stacking_parent,
+}
 import ./totals { is_enough, qualifies_at, qualifying_time, visible_pixel_ms }
 
 // Whether the pages are the same, except that more of `clear` may be transparent.
@@ -147,19 +149,46 @@ proof fn same_nesting(clear: Page, page: Page, id: Int, outer: Int) {
   }
 }
 
+proof fn same_floating(clear: Page, page: Page, upper: Int, lower: Int) {
+  require is_clearer_page(clear, page)
+  claim floats_over(clear, upper, lower) == floats_over(page, upper, lower)
+
+  prove every outer in 0..page.elements.size {
+    is_inside(clear, lower, outer) == is_inside(page, lower, outer)
+      and is_fixed_inside(clear, lower, outer) == is_fixed_inside(page, lower, outer)
+      and is_fixed_inside(clear, upper, outer) == is_fixed_inside(page, upper, outer)
+  } by {
+    same_nesting(clear, page, lower, outer)
+    same_fixed_contents(clear, page, lower, outer)
+    same_fixed_contents(clear, page, upper, outer)
+  }
+}
+
+proof fn same_fixed_contents(clear: Page, page: Page, id: Int, banner: Int) {
+  require is_clearer_page(clear, page)
+  claim is_fixed_inside(clear, id, banner) == is_fixed_inside(page, id, banner)
+
+  prove every other in 1..page.elements.size {
+    is_inside(clear, id, other) == is_inside(page, id, other)
+      and is_inside(clear, other, banner) == is_inside(page, other, banner)
+  } by {
+    same_nesting(clear, page, id, other)
+    same_nesting(clear, page, other, banner)
+  }
+}
+
 proof fn same_covers(clear: Page, page: Page, id: Int, banner: Int) {
   require is_clearer_page(clear, page)
-  claim if lies_over(clear, id, banner) { lies_over(page, id, banner) }
+  claim lies_over(clear, id, banner) == lies_over(page, id, banner)
 
+  same_floating(clear, page, id, banner)
+  same_floating(clear, page, banner, id)
   prove every other in 1..page.elements.size {
     stacking_parent(clear, other) == stacking_parent(page, other)
       and is_stacked_in(clear, id, other) == is_stacked_in(page, id, other)
       and is_stacked_in(clear, banner, other) == is_stacked_in(page, banner, other)
-      and is_inside(clear, id, other) == is_inside(page, id, other)
-      and is_inside(clear, other, banner) == is_inside(page, other, banner)
   } by {
     same_nesting(clear, page, id, other)
     same_nesting(clear, page, banner, other)
-    same_nesting(clear, page, other, banner)
   }
 }

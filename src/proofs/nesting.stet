@@ -18,6 +18,10 @@ spec fn are_layers(page: Page, layers: [Id]) -> Bool {
   layers.size == page.elements.size and every id, layer in layers { layer == layer_of(page, id) }
 }
 
+spec fn are_hosts(page: Page, hosts: [Id]) -> Bool {
+  hosts.size == page.elements.size and every id, host in hosts { host == host_of(page, id) }
+}
+
 proof fn inside_is_transitive(page: Page, id: Int, middle: Int, outer: Int) {
   require is_inside(page, id, middle) and is_inside(page, middle, outer)
   claim is_inside(page, id, outer)
@@ -146,5 +150,20 @@ proof fn branch_has_the_holder(page: Page, id: Int, outer: Int, other: Int, a: I
     } else {
       branch_has_the_holder(page, stacking_parent(page, id), outer, other, a, b)
     }
+  }
+}
+
+// What's stacked in an element is in a higher branch than another just if that element is.
+proof fn contents_share_their_branch(page: Page, id: Int, outer: Int, other: Int) {
+  require is_stacked_in(page, id, outer) and not is_stacked_in(page, other, outer)
+  claim is_in_higher_branch(page, id, other) == is_in_higher_branch(page, outer, other)
+
+  prove every a in 1..page.elements.size, b in 1..page.elements.size {
+    if is_higher_sibling(page, a, b) and is_stacked_in(page, other, b) {
+      is_stacked_in(page, id, a) == is_stacked_in(page, outer, a)
+    }
+  } by {
+    if is_stacked_in(page, id, a) { branch_has_the_holder(page, id, outer, other, a, b) }
+    if is_stacked_in(page, outer, a) { stacked_is_transitive(page, id, outer, a) }
   }
 }

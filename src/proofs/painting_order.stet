@@ -140,18 +140,16 @@ proof fn ranks_give_order(stacking: Stacking, page: Page, upper: Int, lower: Int
   if is_stacked_in(page, upper, lower) { run_is_inside(stacking, page, upper, lower) }
 }
 
-proof fn ranks_give_covers(stacking: Stacking, page: Page, id: Int, banner: Int) {
+proof fn ranks_give_contents(stacking: Stacking, page: Page, id: Int, outer: Int) {
   require stacking.fits(page)
-  require 0 <= id < page.elements.size and 0 <= banner < page.elements.size
-  claim lies_over(page, id, banner)
-    == (stacking.ranks[id] >= stacking.ranks[banner] + stacking.counts[banner]
-      or (stacking.ranks[id] > stacking.ranks[banner]
-        and stacking.layers[id] != stacking.layers[banner]))
+  require 0 <= id < page.elements.size and 0 <= outer < page.elements.size
+  claim is_stacked_in(page, id, outer)
+    == (stacking.ranks[outer]
+      <= stacking.ranks[id]
+      < stacking.ranks[outer] + stacking.counts[outer])
 
-  ranks_give_order(stacking, page, id, banner)
-  fixed_contents_change_layer(page, id, banner)
-  if is_stacked_in(page, id, banner) { stacked_is_inside(page, id, banner) }
-  if is_inside(page, id, banner) and id != banner { contents_are_painted_later(page, id, banner) }
+  ranks_give_order(stacking, page, id, outer)
+  if is_stacked_in(page, id, outer) { run_is_inside(stacking, page, id, outer) }
 }
 
 proof fn siblings_share_nothing(page: Page, id: Int, a: Int, b: Int) {

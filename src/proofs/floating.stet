@@ -1,0 +1,214 @@
+// Why looking at one banner, an element's host, finds all that floats over it.
+part of stacking
+
+proof fn part_of_its_host(page: Page, id: Int) {
+  require 0 <= id < page.elements.size
+  claim is_inside(page, id, host_of(page, id))
+  claim layer_of(page, host_of(page, id)) == layer_of(page, id)
+  decreases id
+
+  if id > viewport { part_of_its_host(page, page.elements[id].parent) }
+}
+
+proof fn host_is_its_own(page: Page, id: Int) {
+  require 0 <= id < page.elements.size
+  claim host_of(page, host_of(page, id)) == host_of(page, id)
+  decreases id
+
+  if id > viewport { host_is_its_own(page, page.elements[id].parent) }
+}
+
+// A banner's parts have the host that it does.
+proof fn host_is_outermost(page: Page, id: Int, banner: Int) {
+  require page.elements.get(banner)?.is_banner == true and is_inside(page, id, banner)
+  require layer_of(page, id) == layer_of(page, banner)
+  claim host_of(page, id) == host_of(page, banner)
+  decreases id
+
+  if id != banner { host_is_outermost(page, page.elements[id].parent, banner) }
+}
+
+proof fn contents_have_no_earlier_layer(page: Page, id: Int, outer: Int) {
+  require is_inside(page, id, outer)
+  claim layer_of(page, id) == layer_of(page, outer) or layer_of(page, id) > outer
+  decreases id
+
+  if id != outer {
+    contents_have_no_earlier_layer(page, page.elements[id].parent, outer)
+  }
+}
+
+proof fn floats_inside_the_host(page: Page, upper: Int, lower: Int) {
+  spec host = host_of(page, lower)
+
+  require 0 <= lower < page.elements.size
+
+  claim floats_over(page, upper, lower)
+    == (is_inside(page, upper, host) and layer_of(page, upper) != layer_of(page, lower))
+  claim if floats_over(page, upper, lower) { layer_of(page, upper) > host >= layer_of(page, lower) }
+
+  part_of_its_host(page, lower)
+  fixed_contents_change_layer(page, lower, host)
+  fixed_contents_change_layer(page, upper, host)
+  if is_inside(page, upper, host) { contents_have_no_earlier_layer(page, upper, host) }
+  prove every outer in 0..page.elements.size {
+    if (outer == lower or page.elements[outer].is_banner)
+        and is_part_of(page, lower, outer)
+        and is_fixed_inside(page, upper, outer) {
+      is_inside(page, upper, host) and layer_of(page, upper) != layer_of(page, lower)
+    }
+  } by {
+    fixed_contents_change_layer(page, lower, outer)
+    fixed_contents_change_layer(page, upper, outer)
+    if outer != lower { host_is_outermost(page, lower, outer) }
+    part_of_its_host(page, outer)
+    inside_is_transitive(page, upper, outer, host)
+  }
+}
+
+pub proof fn floating_goes_one_way(page: Page, a: Int, b: Int) {
+  require 0 <= a < page.elements.size and 0 <= b < page.elements.size
+  claim not (floats_over(page, a, b) and floats_over(page, b, a))
+
+  floats_inside_the_host(page, a, b)
+  floats_inside_the_host(page, b, a)
+}
+
+proof fn no_relative_floats_over(page: Page, id: Int, banner: Int) {
+  require 0 <= banner < page.elements.size
+  require is_inside(page, banner, id) or is_part_of(page, id, banner)
+  claim not floats_over(page, id, banner)
+
+  floats_inside_the_host(page, id, banner)
+  fixed_contents_change_layer(page, id, banner)
+  if is_inside(page, banner, id) { contents_have_no_earlier_layer(page, banner, id) }
+}
+
+// If one of two separate banners is inside the other, it floats over it.
+proof fn separate_banners_are_apart(page: Page, a: Int, b: Int) {
+  require are_separate_banners(page, a, b)
+  claim if is_stacked_in(page, a, b) { floats_over(page, a, b) }
+  claim if is_stacked_in(page, b, a) { floats_over(page, b, a) }
+
+  if is_stacked_in(page, a, b) { stacked_is_inside(page, a, b) }
+  if is_stacked_in(page, b, a) { stacked_is_inside(page, b, a) }
+  prove is_part_of(page, a, a) and is_part_of(page, b, b)
+}
+
+proof fn parts_float_alike(page: Page, id: Int, banner: Int, other: Int) {
+  spec host = host_of(page, other)
+
+  require page.elements.get(banner)?.is_banner == true and is_part_of(page, id, banner)
+  require 0 <= other < page.elements.size
+
+  claim floats_over(page, id, other) == floats_over(page, banner, other)
+  claim floats_over(page, other, id) == floats_over(page, other, banner)
+
+  fixed_contents_change_layer(page, id, banner)
+  host_is_outermost(page, id, banner)
+  floats_inside_the_host(page, other, id)
+  floats_inside_the_host(page, other, banner)
+  floats_inside_the_host(page, id, other)
+  floats_inside_the_host(page, banner, other)
+  if is_inside(page, banner, host) { inside_is_transitive(page, id, banner, host) }
+  if is_inside(page, id, host) { one_is_inside_the_other(page, id, banner, host) }
+}
+
+// An element's run of ranks is within its host's.
+proof fn host_has_its_run(stacking: Stacking, page: Page, id: Int) {
+  spec host = host_of(page, id)
+
+  require stacking.fits(page) and 0 <= id < page.elements.size
+
+  claim stacking.layers[host] == stacking.layers[id]
+  claim stacking.ranks[host] <= stacking.ranks[id]
+  claim stacking.ranks[id] + stacking.counts[id] <= stacking.ranks[host] + stacking.counts[host]
+
+  part_of_its_host(page, id)
+  fixed_contents_change_layer(page, id, host)
+  if host != id { nothing_leaves_its_holder(page, id, host) }
+  run_is_inside(stacking, page, id, host)
+}
+
+spec fn Stacking.has_floating_rank(self, upper: Int, lower: Int) -> Bool {
+  host = @hosts.get(lower) else return false
+  @layers.get(upper) != @layers.get(lower)
+    and @ranks.get(upper) is some(rank)
+    and @ranks.get(host) is some(first)
+    and @counts.get(host) is some(count)
+    and first <= rank < first + count
+}
+
+// What floats over an element is stacked in its host, or else has risen above it.
+proof fn ranks_give_floating(stacking: Stacking, page: Page, upper: Int, lower: Int) {
+  spec host = host_of(page, lower)
+
+  require stacking.fits(page)
+  require 0 <= upper < page.elements.size and 0 <= lower < page.elements.size
+
+  claim if stacking.has_floating_rank(upper, lower) { floats_over(page, upper, lower) }
+  claim if floats_over(page, upper, lower) {
+    stacking.has_floating_rank(upper, lower)
+      or stacking.ranks[upper] >= stacking.ranks[lower] + stacking.counts[lower]
+  }
+
+  floats_inside_the_host(page, upper, lower)
+  host_has_its_run(stacking, page, lower)
+  ranks_give_contents(stacking, page, upper, host)
+  ranks_give_order(stacking, page, upper, host)
+  if is_stacked_in(page, upper, host) { stacked_is_inside(page, upper, host) }
+  if is_inside(page, upper, host) and upper != host {
+    contents_are_painted_later(page, upper, host)
+  }
+}
+
+proof fn ranks_give_covers(stacking: Stacking, page: Page, id: Int, banner: Int) {
+  require stacking.fits(page)
+  require 0 <= id < page.elements.size and 0 <= banner < page.elements.size
+  claim lies_over(page, id, banner)
+    == (stacking.has_floating_rank(id, banner)
+      or (stacking.ranks[id] >= stacking.ranks[banner] + stacking.counts[banner]
+        and not stacking.has_floating_rank(banner, id)))
+
+  ranks_give_order(stacking, page, id, banner)
+  ranks_give_floating(stacking, page, id, banner)
+  ranks_give_floating(stacking, page, banner, id)
+  floating_goes_one_way(page, id, banner)
+}
+
+proof fn later_in_a_layer_is_over_too(
+  stacking: Stacking,
+  page: Page,
+  later: Int,
+  upper: Int,
+  banner: Int,
+) {
+  spec host = host_of(page, later)
+
+  require stacking.fits(page)
+  require every id in [later, upper, banner] { 0 <= id < page.elements.size }
+  require stacking.ranks[later] > stacking.ranks[upper]
+    and layer_of(page, later) == layer_of(page, upper)
+  require lies_over(page, upper, banner)
+
+  claim lies_over(page, later, banner)
+
+  ranks_give_covers(stacking, page, upper, banner)
+  ranks_give_covers(stacking, page, later, banner)
+  host_has_its_run(stacking, page, banner)
+  if stacking.has_floating_rank(banner, later) {
+    ranks_give_floating(stacking, page, banner, later)
+    floats_inside_the_host(page, banner, later)
+    floats_inside_the_host(page, upper, banner)
+    prove not floats_over(page, upper, banner)
+
+    // So `upper` is between the two in the order, and the banner would float over it as well.
+    host_has_its_run(stacking, page, later)
+    ranks_give_order(stacking, page, upper, banner)
+    ranks_give_contents(stacking, page, upper, host)
+    stacked_is_inside(page, upper, host)
+    host_is_outermost(page, upper, host)
+    host_is_its_own(page, later)
+    ranks_give_floating(stacking, page, banner, upper)
+  }
+}
