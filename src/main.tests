@@ -1186,3 +1186,64 @@ test "a dialog inside a banner covers the banners among its parts, whatever the 
     expect run_command("--events", input: shop_page(elements)) == CommandResult { stdout: expected }
   })
 }
+
+test "only a moment's last page counts in a reflow, and --events still lists them all"
+    with scenarios {
+  elements = """
+    \{"name": "sale", "x": 500, "width": 500, "height": 200, "banner": true},
+    \{"name": "tile", "width": 500, "height": 200}
+    """
+  events = """
+    \{"at_ms": 1000, "do": "resize", "width": 600},
+    \{"at_ms": 1000, "do": "move", "element": "sale", "x": 300},
+    \{"at_ms": 1000, "do": "resize", "element": "sale", "width": 300},
+    \{"at_ms": 1000, "do": "resize", "element": "tile", "width": 300},
+    \{"at_ms": 1500, "do": "resize", "width": 1000},
+    \{"at_ms": 1500, "do": "resize", "element": "tile", "width": 400},
+    \{"at_ms": 2000, "do": "move", "element": "sale", "x": 0}
+    """
+  expected = """
+    Replayed 7 events over 2,000 ms.
+    A showing qualifies if it stays above 50% visible for 1,000 ms.
+
+    sale: 1 qualifying showing, 2,000 ms in all
+      0 to 2,000 ms (2,000 ms)
+                        share     pixel-ms     for    at most
+      visible           93.8%  150,000,000
+      covered by tile    6.3%   10,000,000  500 ms  20,000 px
+      total            100.0%  160,000,000
+
+    """
+  listing = """
+    At the start
+      sale: 100,000 of 100,000 px visible (100.0%)
+
+    At 1,000 ms, resize viewport to width 600
+      sale: 20,000 of 100,000 px visible (20.0%); 80,000 off screen
+
+    At 1,000 ms, move sale to x 300
+      sale: 20,000 of 100,000 px visible (20.0%); 40,000 off screen; 40,000 covered by tile
+
+    At 1,000 ms, resize sale to width 300
+      sale: 20,000 of 60,000 px visible (33.3%); 40,000 covered by tile
+
+    At 1,000 ms, resize tile to width 300
+      sale: 60,000 of 60,000 px visible (100.0%)
+
+    At 1,500 ms, resize viewport to width 1000
+      sale: 60,000 of 60,000 px visible (100.0%)
+
+    At 1,500 ms, resize tile to width 400
+      sale: 40,000 of 60,000 px visible (66.7%); 20,000 covered by tile
+
+    At 2,000 ms, move sale to x 0
+      sale: 0 of 60,000 px visible (0.0%); 60,000 covered by tile
+
+
+    """
+  input = shop_page(elements, events)
+  with_tool(() => {
+    expect run_command("", input: input) == CommandResult { stdout: expected }
+    expect run_command("--events", input: input) == CommandResult { stdout: listing + expected }
+  })
+}

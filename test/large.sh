@@ -3,7 +3,8 @@
 # worked out by hand.
 set -eu
 
-# replay SIDE END_MS ELEMENTS EVENTS. The last two are awk code that calls element() and event().
+# replay SIDE END_MS ELEMENTS EVENTS. The last two are awk code that calls element(), and event()
+# or change().
 replay() {
   awk -v side="$1" -v end_ms="$2" '
     function element(name, x, y, width, height, more) {
@@ -12,6 +13,10 @@ replay() {
     }
     function event(at_ms, y) {
       printf "%s{\"at_ms\": %d, \"do\": \"scroll\", \"y\": %d}\n", (events++ ? "," : ""), at_ms, y
+    }
+    function change(at_ms, verb, name, values) {
+      printf "%s{\"at_ms\": %d, \"do\": \"%s\", \"element\": \"%s\", %s}\n",
+        (events++ ? "," : ""), at_ms, verb, name, values
     }
     BEGIN {
       banner = ", \"banner\": true"
@@ -43,6 +48,18 @@ replay 1000 320000 '
 expect_line '^tile2500: 1 qualifying showing, 2,864 ms in all$'
 run_with --suspects  # Without the header, it stays until a scroll of 50,045.
 expect_line '^  tile2500: .* 3,184 ms qualifying \(was 2,864 ms\)$'
+
+# A window narrows in 120 steps, and at each, all of those tiles are moved and resized. Tile 0 is
+# 200 px wide for 16 ms, a pixel less for each 16 ms after that, and then 80 px wide for 80 ms.
+replay 1000 2000 '
+  for (i = 0; i < 5000; i++) element("tile" i, i % 5 * 200, int(i / 5) * 100, 200, 100, i % 25 ? "" : banner)
+' '
+  for (step = 1; step <= 120; step++) for (i = 0; i < 5000; i++) {
+    change(step * 16, "move", "tile" i, "\"x\": " i % 5 * (200 - step))
+    change(step * 16, "resize", "tile" i, "\"width\": " (200 - step))
+  }
+'
+expect_line '^  visible +100.0% +27,616,000$'
 
 # 100,000 clips, one inside another, each a pixel narrower.
 replay 200000 1000 '
