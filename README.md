@@ -238,8 +238,9 @@ Only tested:
 Overflow and indexes are checked as the program runs.
 
 ## Speed
-20,000 scrolls past 5,000 elements, 200 of them banners, take about a second. The whole page is
-measured again after every event, so multiply these times by the number of events:
+20,000 scrolls past 5,000 elements, 200 of them banners, take about a second. So does a reflow that
+moves and resizes them all at each of 120 moments. The whole page is measured once for each moment
+that has any events, or with `--events` after every event, so multiply these times by that number:
 
 | Scene | One measurement |
 |-|-|

@@ -60,9 +60,14 @@ fn main() -> u8 {
   }
 
   io.with_stdout(print => {
-    outcomes = replay.run(script, options.group, (event, measurements) => {
-      if options.events { print(report.step(script.page, event, measurements)) }
-    })
+    outcomes = replay.run(
+      script,
+      options.group,
+      measures_all: options.events,
+      (event, measurements) => {
+        if options.events { print(report.step(script.page, event, measurements)) }
+      },
+    )
 
     print(report.summary(script, outcomes))
     if options.suspects or not names.is_empty() {

@@ -1,4 +1,4 @@
-// Plays a scene's events in order, and measures every banner after each.
+// Plays a scene's events in order, and measures every banner in each page that they put on screen.
 import ./frame { Culprit, Frame, View, lost_to }
 import ./grouping { Groups, members }
 import ./ledger { Ledger, charge_of }
@@ -72,12 +72,14 @@ pub spec fn is_rightly_named(
   any member in members(scene.page, banner, culprit) { ever_hid(scene, banner, member) }
 }
 
-// Returns an outcome for each banner, in the page's order. `observe` is given the measurements at
-// the start, with no event, and then after each event. `is_grouped` charges each outermost fixed or
-// sticky element and its contents as one cover, in the measurements and the outcomes alike.
+// Returns an outcome for each banner, in the page's order. `observe` is given the measurements of
+// each page, with the event that left it, or none at the start. A page that lasts no time is
+// skipped, unless `measures_all` is set. `is_grouped` charges each outermost fixed or sticky
+// element and its contents as one cover, in the measurements and the outcomes alike.
 pub fn run<E>(
   scene: Scene,
   is_grouped: Bool,
+  measures_all: Bool,
   observe: fn(Event?, [Measurement]) fails E,
 ) -> List<Outcome> {
   // Every banner gets one outcome, and nothing else does.
@@ -123,28 +125,30 @@ pub fn run<E>(
   var page = copy scene.page, outcomes = start(scene)
   stacking = Stacking(page)  // No event changes it, or the groups.
   groups: Groups? = if is_grouped { Groups(page, stacking) } else { none }
-  var measurements = measure(page, stacking, groups, outcomes)
-  observe(none, measurements)
-  for at, event in scene.events {
-    invariant page == scene.page_after(at) and stacking.fits(page)
+  var now: Ms = 0
+  for count in 0..scene.events.size + 1 {
+    invariant page == scene.page_after(count - 1) and stacking.fits(page)
+    invariant now == if count == 0 { 0 } else { time_of_next(scene, count - 1) }
     invariant outcomes.map(outcome => Int(outcome.banner)) == banners(scene.page)
-    invariant are_views(measurements, page, grouped_by(scene, is_grouped), outcomes)
-    invariant every outcome in outcomes {
-      outcome.is_true(scene, is_grouped, time_after(scene, at))
+    invariant every outcome in outcomes { outcome.is_true(scene, is_grouped, now) }
+
+    latest = scene.events.get(count - 1)
+    if latest is some(event) {
+      proof stacking.survives(page, event.element, event.change)
+      page.apply(event.element, event.change)
     }
 
-    spec before = outcomes
-    hold(edit outcomes, measurements, event.at_ms)
-    proof all_stay_true(scene, is_grouped, at, measurements, before, outcomes)
-    proof stacking.survives(page, event.element, event.change)
-    page.apply(event.element, event.change)
+    until = scene.events.get(count)?.at_ms else scene.end_ms
+    if until == now and not measures_all { continue }  // This page is never on screen.
+
     measurements = measure(page, stacking, groups, outcomes)
-    observe(event, measurements)
+    observe(latest, measurements)
+    spec before = outcomes
+    hold(edit outcomes, measurements, until)
+    proof all_stay_true(scene, is_grouped, count, measurements, before, outcomes)
+    now = until
   }
 
-  spec before = outcomes
-  hold(edit outcomes, measurements, scene.end_ms)
-  proof all_stay_true(scene, is_grouped, scene.events.size, measurements, before, outcomes)
   prove every outcome in outcomes {
     every culprit, _ in outcome.ledger.charges {
       is_rightly_named(scene, is_grouped, outcome.banner, culprit)

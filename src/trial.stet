@@ -149,7 +149,7 @@ fn run(scene: Scene, real: [Outcome], suspects: [Id]) -> Trial {
   claim result.loses_nothing()
 
   edited = scene.without(suspects)
-  outcomes = replay.run(edited, is_grouped: false, (_, _) => {})
+  outcomes = replay.run(edited, is_grouped: false, measures_all: false, (_, _) => {})
   proof same_banners(edited, scene)
   var trial = Trial { edited: proof_only(edited) }
   for at, outcome in outcomes {

@@ -2,7 +2,11 @@ import ./model { World }
 
 fn try_without(world: World, suspects: [Int]) -> Trial {
   script = scene.read(world.json())
-  run(script, replay.run(script, is_grouped: false, (_, _) => {}), suspects.map(id => Id(id)))
+  run(
+    script,
+    replay.run(script, is_grouped: false, measures_all: false, (_, _) => {}),
+    suspects.map(id => Id(id)),
+  )
 }
 
 fn score_in(world: World, banner: Int) -> Score {
