@@ -1250,3 +1250,86 @@ test "only a moment's last page counts in a reflow, and --events still lists the
     expect run_command("--events", input: input) == CommandResult { stdout: listing + expected }
   })
 }
+
+test "each sticky title in a feed gains only its own banner" with scenarios {
+  elements = """
+    \{"name": "header", "width": 1000, "height": 80, "sticky_top": 0, "z": 10},
+    \{"name": "section1", "y": 80, "width": 1000, "height": 800, "transparent": true},
+    \{"name": "title1", "width": 1000, "height": 60, "parent": "section1", "sticky_top": 80,
+     "z": 5},
+    \{"name": "promo1", "y": 60, "width": 1000, "height": 200, "parent": "section1",
+     "banner": true},
+    \{"name": "section2", "y": 880, "width": 1000, "height": 800, "transparent": true},
+    \{"name": "title2", "width": 1000, "height": 60, "parent": "section2", "sticky_top": 80,
+     "z": 5},
+    \{"name": "promo2", "y": 60, "width": 1000, "height": 200, "parent": "section2",
+     "banner": true},
+    \{"name": "section3", "y": 1680, "width": 1000, "height": 800, "transparent": true},
+    \{"name": "title3", "width": 1000, "height": 60, "parent": "section3", "sticky_top": 80,
+     "z": 5},
+    \{"name": "promo3", "y": 60, "width": 1000, "height": 200, "parent": "section3",
+     "banner": true}
+    """
+  events = """
+    \{"at_ms": 600, "do": "scroll", "y": 110},
+    \{"at_ms": 1500, "do": "scroll", "y": 840},
+    \{"at_ms": 2000, "do": "scroll", "y": 930},
+    \{"at_ms": 3000, "do": "scroll", "y": 1500}
+    """
+  expected = """
+    Replayed 4 events over 4,500 ms.
+    A showing qualifies if it stays above 50% visible for 1,000 ms.
+
+    promo1: no qualifying showing
+      1 showing was too short: 0 to 600 ms (600 ms)
+                          share     pixel-ms       for     at most
+      visible             22.3%  201,000,000
+      off screen          66.7%  600,000,000  3,000 ms  200,000 px
+      covered by title1    6.0%   54,000,000    900 ms   60,000 px
+      covered by header    5.0%   45,000,000    900 ms   50,000 px
+      total              100.0%  900,000,000
+
+    promo2: no qualifying showing
+      1 showing was too short: 1,500 to 2,000 ms (500 ms)
+                          share     pixel-ms       for     at most
+      visible             16.7%  150,000,000
+      off screen          66.7%  600,000,000  3,000 ms  200,000 px
+      covered by title2    8.9%   80,000,000  1,500 ms   60,000 px
+      covered by header    7.8%   70,000,000  1,000 ms   70,000 px
+      total              100.0%  900,000,000
+
+    promo3: 1 qualifying showing, 1,500 ms in all
+      3,000 to 4,500 ms (1,500 ms)
+                   share     pixel-ms       for     at most
+      visible      33.3%  300,000,000
+      off screen   66.7%  600,000,000  3,000 ms  200,000 px
+      total       100.0%  900,000,000
+
+    Without header: 2 banners rescued, 3,000 ms gained
+      promo1: 27.3% visible (was 22.3%), 1,500 ms qualifying (was 0 ms), rescued
+        0 to 1,500 ms (1,500 ms)
+      promo2: 24.4% visible (was 16.7%), 1,500 ms qualifying (was 0 ms), rescued
+        1,500 to 3,000 ms (1,500 ms)
+
+    Without title2: 1 banner rescued, 1,500 ms gained
+      promo2: 25.6% visible (was 16.7%), 1,500 ms qualifying (was 0 ms), rescued
+        1,500 to 3,000 ms (1,500 ms)
+
+    Without title1: 1 banner rescued, 1,500 ms gained
+      promo1: 28.3% visible (was 22.3%), 1,500 ms qualifying (was 0 ms), rescued
+        0 to 1,500 ms (1,500 ms)
+
+    Without title3: no change
+
+    Without all of these: 2 banners rescued, 3,000 ms gained
+      promo1: 33.3% visible (was 22.3%), 1,500 ms qualifying (was 0 ms), rescued
+        0 to 1,500 ms (1,500 ms)
+      promo2: 33.3% visible (was 16.7%), 1,500 ms qualifying (was 0 ms), rescued
+        1,500 to 3,000 ms (1,500 ms)
+
+    """
+  with_tool(() => {
+    expect run_command("--suspects", input: shop_page(elements, events, end_ms: 4500))
+      == CommandResult { stdout: expected }
+  })
+}
