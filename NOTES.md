@@ -23,6 +23,7 @@ None.
 12. Grouping never changes a banner's visible pixels, its showings or its total.
 13. A grouped row's pixel-ms are exactly the sum of the rows that it replaces.
 14. Of two overlapping banners, neither a part of the other, exactly one lies over the other.
+15. What's skipped for speed changes no output.
 
 ## Other rules
 - Exactly the threshold isn't enough: half of a banner doesn't pass a 50% rule.

@@ -253,5 +253,9 @@ that has any events, or with `--events` after every event, so multiply these tim
 `--group` adds little: nothing noticeable to those scrolls, and about a quarter where one banner is
 under 100 groups at once.
 
-Each section is one more replay, so 100 suspects take about 100 times as long. It costs what a plain
-run of the edited scene would, which is more if the suspect was hiding a crowd of other covers.
+Suspects are followed during the real replay, and a banner is only measured again without one while
+that suspect hides some of it. `Without all of these` is one more replay. So `--suspects` takes about
+two seconds on 20,000 scrolls down a feed with 200 sticky titles. It takes longer where many hide one
+banner at once, or where a suspect was hiding a crowd of other covers: add a row of 200 fixed widgets
+that every banner passes under, and it's 40 s. A banner's showings are kept once more for each
+suspect that ever hides it.

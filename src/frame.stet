@@ -1,10 +1,11 @@
 // The page as it stands at one moment, and what can be seen of a banner in it.
 import ./exposure { Effect, Obstacle }
 import ./page { Id, Page, Placement, viewport }
-import ./pixels { hides, holds, is_blamed_before, is_clipped_by, is_drawn_at }
+import ./pixels { goes_with, hides, holds, is_blamed_before, is_clipped_by, is_drawn_at }
 import ./rect { Rect }
 import ./showing { Sight }
 import ./stacking { Stacking, is_painted_after, lies_over }
+import ./suspects { Lineup }
 
 part proofs/blame
 
@@ -143,29 +144,81 @@ fn find_layer_ends(stacking: Stacking, covers: [Suspect]) -> List<Size> {
   ends
 }
 
-pub fn Frame.view(self, banner: Id) -> View {
-  claim result.sight.area == @placements[banner].rect.exact_area()
-  claim result.is_of(@page, banner)
+// A banner, and all that may hide it.
+pub type Sightline {
+  pub readonly page: ProofOnly<Page>,
+  pub readonly banner: Id,
+  pub readonly rect: Rect,
+  suspects: List<Suspect>,
+}
+  claim @page.is_placed(@banner, Placement { rect: @rect, clipper: @page.clipper_of(@banner) })
+  claim are_suspects(@page, @banner, @suspects)
 
-  rect = @placements[banner].rect
-  suspects = @suspects(banner)
-  obstacles = suspects.map(suspect => suspect.obstacle)
-  measured = exposure.measure(rect, obstacles)
-  proof clear_pixels_are_visible(@page, banner, rect, suspects, obstacles)
-  prove every at, suspect in suspects {
-    measured.hidden[at] == pixels.blamed_pixels(@page, banner, suspect.culprit())
-  } by {
-    taken_pixels_are_blamed(@page, banner, rect, suspects, obstacles, at)
+pub fn Frame.sightline(self, banner: Id) -> Sightline {
+  claim result.page == @page and result.banner == banner and result.rect == @placements[banner].rect
+
+  Sightline { page: @page, banner, rect: @placements[banner].rect, suspects: @suspects(banner) }
+}
+
+pub fn Sightline.view(self) -> View {
+  claim result.sight.area == @rect.exact_area()
+  claim result.is_of(@page, @banner)
+
+  // Going without an element that's charged for nothing, and nor are its contents, gains nothing.
+  claim every gone: Id {
+    pixels.visible_without(@page, gone, @banner) == result.sight.visible
+      or any loss in result.losses { goes_with(@page, gone, loss.culprit) }
   }
 
-  losses = list_losses(suspects, measured.hidden)
+  obstacles = @suspects.map(suspect => suspect.obstacle)
+  measured = exposure.measure(@rect, obstacles)
+  proof clear_pixels_are_visible(@page, @banner, @rect, @suspects, obstacles)
+  prove every at, suspect in @suspects {
+    measured.hidden[at] == pixels.blamed_pixels(@page, @banner, suspect.culprit())
+  } by {
+    taken_pixels_are_blamed(@page, @banner, @rect, @suspects, obstacles, at)
+  }
+
+  losses = list_losses(@suspects, measured.hidden)
   prove every culprit: Culprit {
-    lost_to(losses, culprit) == pixels.blamed_pixels(@page, banner, culprit)
+    lost_to(losses, culprit) == pixels.blamed_pixels(@page, @banner, culprit)
   } by {
-    others_are_blameless(@page, banner, @placements[banner], suspects, culprit)
+    placement = Placement { rect: @rect, clipper: @page.clipper_of(@banner) }
+    others_are_blameless(@page, @banner, placement, @suspects, culprit)
   }
 
-  View { sight: Sight { visible: measured.visible, area: rect.area() }, losses }
+  prove every gone: Id {
+    pixels.visible_without(@page, gone, @banner) == measured.visible
+      or any loss in losses { goes_with(@page, gone, loss.culprit) }
+  } by {
+    only_the_charged_matter(self, losses, gone)
+  }
+
+  View { sight: Sight { visible: measured.visible, area: @rect.area() }, losses }
+}
+
+// Counts the pixels that could be seen if a suspect and all inside it were transparent.
+pub fn Sightline.visible_without(self, lineup: Lineup, gone: Id) -> Int {
+  proved require lineup.fits(@page) and lineup.suspects.has(gone)
+  claim result == pixels.visible_without(@page, gone, @banner)
+
+  var kept = List<Obstacle>()
+  for at, each in @suspects {
+    invariant every x: Int, y: Int {
+      exposure.is_clear(kept, x, y) == every done in @suspects[..at] {
+        goes_with(@page, gone, done.culprit()) or not done.obstacle.hides(x, y)
+      }
+    }
+
+    is_gone = each.obstacle.effect is :cover and lineup.around[each.element].has(gone)
+    if not is_gone { kept.push(each.obstacle) }
+  }
+
+  prove every y in @rect.top..@rect.bottom, x in @rect.left..@rect.right {
+    exposure.is_clear(kept, x, y) == pixels.is_visible_without(@page, gone, @banner, x, y)
+  }
+
+  exposure.measure(@rect, kept).visible
 }
 
 // Leaves out the suspects that hid nothing.

@@ -6,7 +6,7 @@ fn block(name: Str, x: Offset, y: Offset, width: Length, height: Length) -> Elem
 
 fn describe(page: Page, banner: Id) -> Text {
   stacking = Stacking(page)
-  view = Frame(page, stacking).view(banner)
+  view = Frame(page, stacking).sightline(banner).view()
   var text = "{view.sight.visible} of {view.sight.area}"
   for loss in view.losses {
     text.add(
@@ -111,7 +111,7 @@ test "reassigned losses are added up, and stand where the first of them did" {
   middle = page.add(Element { name: "middle", width: 10, height: 3 })
   high = page.add(Element { name: "high", width: 10, height: 1 })
   stacking = Stacking(page)
-  var view = Frame(page, stacking).view(banner)
+  var view = Frame(page, stacking).sightline(banner).view()
   view.reassign([low, middle, low].map(element => Culprit { element, effect: :cover }))
   expect view.sight == Sight { visible: 30, area: 100 }
   expect view.losses.map(loss => (loss.culprit.element, loss.pixels)) == [(low, 50), (middle, 20)]

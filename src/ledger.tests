@@ -10,7 +10,7 @@ fn covered(side: Length, rows: Length) -> View {
   banner = page.add(Element { name: "banner", width: side, height: side })
   _ = page.add(Element { name: "header", width: side, height: rows })
   stacking = Stacking(page)
-  Frame(page, stacking).view(banner)
+  Frame(page, stacking).sightline(banner).view()
 }
 
 test "a culprit is charged for its pixels, for as long as it hid them" {

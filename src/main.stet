@@ -62,6 +62,7 @@ fn main() -> u8 {
   io.with_stdout(print => {
     outcomes = replay.run(
       script,
+      chosen,
       options.group,
       measures_all: options.events,
       (event, measurements) => {

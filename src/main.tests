@@ -203,7 +203,7 @@ test "damaged input gives a report or a refusal, and never a panic or a hang" (
     script = scene.read(input) catch _ { return 0 }
     report.summary(
       script,
-      replay.run(script, is_grouped: false, measures_all: false, (_, _) => {}),
+      replay.run(script, [], is_grouped: false, measures_all: false, (_, _) => {}),
     ).size
   })
 }

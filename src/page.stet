@@ -98,6 +98,18 @@ pub spec fn Page.is_without(self, page: Page, suspects: [Id]) -> Bool {
   }
 }
 
+// Such a page, for a proof to name where the program never builds it.
+pub spec fn Page.cleared_of(self, suspect: Id) -> Page {
+  claim result.is_without(self, [suspect])
+
+  elements = range_list(0, @elements.size).map(id => {
+    element = @elements.get(id) else @elements[viewport]
+    Element { ..element, is_transparent: element.is_transparent or is_inside(self, id, suspect) }
+  })
+
+  Page { elements }
+}
+
 pub fn Page.without(self, suspects: [Id]) -> Page {
   claim result.is_without(self, suspects)
 

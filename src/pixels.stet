@@ -83,6 +83,23 @@ pub spec fn blamed_pixels(page: Page, banner: Int, culprit: Culprit) -> Int {
   })
 }
 
+// Whether a culprit would hide nothing if `gone` and all inside it were transparent.
+pub spec fn goes_with(page: Page, gone: Int, culprit: Culprit) -> Bool {
+  culprit.effect is :cover and is_inside(page, culprit.element, gone)
+}
+
+pub spec fn is_visible_without(page: Page, gone: Int, banner: Int, x: Int, y: Int) -> Bool {
+  every culprit: Culprit {
+    goes_with(page, gone, culprit) or not hides(page, culprit, banner, x, y)
+  }
+}
+
+pub spec fn visible_without(page: Page, gone: Int, banner: Int) -> Int {
+  rows(page, banner).sum(y => {
+    columns(page, banner).count(x => is_visible_without(page, gone, banner, x, y))
+  })
+}
+
 pub spec fn hides_any(page: Page, culprit: Culprit, banner: Int) -> Bool {
   any y in rows(page, banner), x in columns(page, banner) { hides(page, culprit, banner, x, y) }
 }

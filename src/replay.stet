@@ -1,18 +1,35 @@
 // Plays a scene's events in order, and measures every banner in each page that they put on screen.
+import ./forks { Tally }
 import ./frame { Culprit, Frame, View, lost_to }
 import ./grouping { Groups, members }
 import ./ledger { Ledger, charge_of }
 import ./page { Id, Page }
 import ./pixels { all_pixels, blamed_pixels, visible_pixels }
 import ./scene { Event, Scene }
-import ./showing { Ms, Stopwatch }
+import ./showing { Ms, Sight, Stopwatch }
 import ./stacking { Stacking }
+import ./suspects { Lineup }
 
-part proofs/timeline
+part proofs/forking, proofs/timeline
 
-pub data Outcome { banner: Id, stopwatch: Stopwatch, ledger: Ledger }
+pub data Outcome {
+  banner: Id,
+  stopwatch: Stopwatch,
+  ledger: Ledger,
+  forks: Map<Id, Tally> = Map(),  // how it fared without each suspect that ever hid any of it
+}
 
-pub data Measurement { banner: Id, view: View }
+pub data Measurement {
+  banner: Id,
+  view: View,
+  visible_without: Map<Id, Int>,  // its pixels without each suspect that hides any of it now
+}
+
+spec fn Measurement.without(self, suspect: Id) -> Int {
+  @visible_without.get(suspect) else @view.sight.visible
+}
+
+pub fn Outcome.tally(self) -> Tally { Tally { stopwatch: @stopwatch, visible: @ledger.visible } }
 
 // Whether the history is that of the page as it stood in each millisecond before `end`.
 pub spec fn Outcome.has_true_history(self, scene: Scene, end: Int) -> Bool {
@@ -20,6 +37,11 @@ pub spec fn Outcome.has_true_history(self, scene: Scene, end: Int) -> Bool {
     sight.visible == visible_pixels(scene.page_at(ms), @banner)
       and sight.area == all_pixels(scene.page_at(ms), @banner)
   }
+}
+
+// How the banner has fared without a suspect. Until it forks, that's as it really has.
+pub spec fn Outcome.without(self, suspect: Id) -> Tally {
+  @forks.get(suspect) else Tally { stopwatch: @stopwatch, visible: @ledger.visible }
 }
 
 // Whether the totals are those of the same pages.
@@ -75,9 +97,11 @@ pub spec fn is_rightly_named(
 // Returns an outcome for each banner, in the page's order. `observe` is given the measurements of
 // each page, with the event that left it, or none at the start. A page that lasts no time is
 // skipped, unless `measures_all` is set. `is_grouped` charges each outermost fixed or sticky
-// element and its contents as one cover, in the measurements and the outcomes alike.
+// element and its contents as one cover, in the measurements and the outcomes alike. The outcomes
+// also say how each banner would fare without each of the suspects.
 pub fn run<E>(
   scene: Scene,
+  suspects: [Id],
   is_grouped: Bool,
   measures_all: Bool,
   observe: fn(Event?, [Measurement]) fails E,
@@ -104,6 +128,12 @@ pub fn run<E>(
     }
   }
 
+  claim if succeeds {
+    every outcome in result, suspect in suspects {
+      outcome.without(suspect).is_without(scene, suspect, outcome.banner, scene.end_ms)
+    }
+  }
+
   // No showing has a millisecond in which too little of the banner could be seen.
   claim if succeeds {
     every outcome in result, showing in outcome.stopwatch.showings, ms in showing.from..showing.to {
@@ -123,7 +153,8 @@ pub fn run<E>(
   }
 
   var page = copy scene.page, outcomes = start(scene)
-  stacking = Stacking(page)  // No event changes it, or the groups.
+  stacking = Stacking(page)  // No event changes it, the lineup or the groups.
+  lineup = Lineup(page, suspects)
   groups: Groups? = if is_grouped { Groups(page, stacking) } else { none }
   var now: Ms = 0
   for count in 0..scene.events.size + 1 {
@@ -131,21 +162,24 @@ pub fn run<E>(
     invariant now == if count == 0 { 0 } else { time_of_next(scene, count - 1) }
     invariant outcomes.map(outcome => Int(outcome.banner)) == banners(scene.page)
     invariant every outcome in outcomes { outcome.is_true(scene, is_grouped, now) }
+    invariant lineup.fits(page) and have_true_forks(outcomes, scene, suspects, now)
 
     latest = scene.events.get(count - 1)
     if latest is some(event) {
       proof stacking.survives(page, event.element, event.change)
+      proof lineup.survives(page, event.element, event.change)
       page.apply(event.element, event.change)
     }
 
     until = scene.events.get(count)?.at_ms else scene.end_ms
     if until == now and not measures_all { continue }  // This page is never on screen.
 
-    measurements = measure(page, stacking, groups, outcomes)
+    measurements = measure(page, stacking, lineup, groups, outcomes)
     observe(latest, measurements)
     spec before = outcomes
     hold(edit outcomes, measurements, until)
     proof all_stay_true(scene, is_grouped, count, measurements, before, outcomes)
+    proof forks_stay_true(scene, suspects, count, measurements, before, outcomes)
     now = until
   }
 
@@ -207,6 +241,7 @@ pub spec fn banners(page: Page) -> [Int] {
 fn start(scene: Scene) -> List<Outcome> {
   claim result.map(outcome => Int(outcome.banner)) == banners(scene.page)
   claim every outcome in result, is_grouped: Bool { outcome.is_true(scene, is_grouped, 0) }
+  claim every outcome in result { outcome.forks.is_empty() }
 
   var outcomes = List<Outcome>()
   for banner, element in scene.page.elements {
@@ -220,36 +255,57 @@ fn start(scene: Scene) -> List<Outcome> {
 fn measure(
   page: Page,
   stacking: Stacking,
+  lineup: Lineup,
   groups: Groups?,
   outcomes: [Outcome],
 ) -> List<Measurement> {
-  proved require stacking.fits(page)
+  proved require stacking.fits(page) and lineup.fits(page)
   claim are_views(result, page, page_of(groups), outcomes)
+  claim every each in result { each.sees_past(page, lineup.suspects) }
   claim terminates
 
   now = Frame(page, stacking)
-  outcomes.map(outcome => Measurement {
-    banner: outcome.banner,
-    view: view_of(now, groups, outcome.banner),
-  })
+  outcomes.map(outcome => measure_one(now, lineup, groups, outcome.banner))
 }
 
-fn view_of(now: Frame, groups: Groups?, banner: Id) -> View {
-  claim is_view(result, now.page, page_of(groups), banner)
+fn measure_one(now: Frame, lineup: Lineup, groups: Groups?, banner: Id) -> Measurement {
+  proved require lineup.fits(now.page)
+  claim result.banner == banner and is_view(result.view, now.page, page_of(groups), banner)
+  claim result.sees_past(now.page, lineup.suspects)
 
-  var view = now.view(banner)
+  line = now.sightline(banner)
+  var view = line.view()
+  visible_without = forks.look_past(line, view, lineup)  // It needs the covers' own names.
   if groups is some(given) { given.merge(edit view, banner) }
-  view
+  Measurement { banner, view, visible_without }
 }
 
 // Lets time pass while nothing changes.
 fn hold(edit outcomes: List<Outcome>, measurements: [Measurement], until: Ms) {
   require measurements.size == outcomes.size
   claim have_held(outcomes, old outcomes, measurements, until)
-
-  for at, edit outcome in outcomes {
-    view = measurements[at].view
-    outcome.ledger.add(view, until - outcome.stopwatch.now)
-    outcome.stopwatch.hold(view.sight, until)
+  claim every at, outcome in outcomes {
+    outcome.has_held_forks((old outcomes)[at], measurements[at], until)
   }
+
+  for at, edit outcome in outcomes { outcome.hold(measurements[at], until) }
+}
+
+fn Outcome.hold(edit self, measurement: Measurement, until: Ms) {
+  claim @has_held(old self, measurement.view, until)
+  claim @has_held_forks(old self, measurement, until)
+
+  view = measurement.view
+  for suspect, _ in measurement.visible_without {
+    invariant identical(self, Outcome { ..old self, forks: @forks })
+    invariant every other: Id { @without(other) == (old self).without(other) }
+    invariant every done, _ in measurement.visible_without { _rest.has(done) or @forks.has(done) }
+
+    if not @forks.has(suspect) { @forks[suspect] = @tally() }
+  }
+
+  forks.hold_all(edit @forks, view.sight, measurement.visible_without, until)
+
+  @ledger.add(view, until - @stopwatch.now)
+  @stopwatch.hold(view.sight, until)
 }

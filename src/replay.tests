@@ -14,6 +14,7 @@ test "after every event, each pixel has the fate that the model gives it" (seed:
   var done = 0
   _ = run(
     scene.read(world.json()),
+    [],
     is_grouped: false,
     measures_all: true,
     (event, measurements) => {
@@ -33,7 +34,7 @@ test "after every event, each pixel has the fate that the model gives it" (seed:
 test "unless all are asked for, just the pages that are on screen are measured" (seed: u64) {
   world = World(seed)
   var times = List<Int>()
-  _ = run(scene.read(world.json()), is_grouped: false, measures_all: false, (event, _) => {
+  _ = run(scene.read(world.json()), [], is_grouped: false, measures_all: false, (event, _) => {
     times.push(event?.at_ms else 0)
   })
 
@@ -45,6 +46,7 @@ test "showings and charges agree with looking at each millisecond" (seed: u64) {
   world = World(seed)
   for outcome in run(
     scene.read(world.json()),
+    [],
     is_grouped: false,
     measures_all: false,
     (_, _) => {},

@@ -54,6 +54,12 @@ pub spec fn Scene.is_without(self, scene: Scene, suspects: [Id]) -> Bool {
     and @end_ms == scene.end_ms
 }
 
+pub spec fn Scene.cleared_of(self, suspect: Id) -> Scene {
+  claim result.is_without(self, [suspect])
+
+  Scene { ..self, page: @page.cleared_of(suspect) }
+}
+
 pub fn Scene.without(self, suspects: [Id]) -> Scene {
   claim result.is_without(self, suspects)
 

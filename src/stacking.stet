@@ -384,7 +384,7 @@ pub fn Stacking.is_over(self, id: Id, banner: Id) -> Bool {
     ranks_give_covers(self, page, id, banner)
   }
 
-  @floats_within(id, banner) or (@is_above(id, banner) and not @floats_within(banner, id))
+  if @is_above(id, banner) { not @floats_within(banner, id) } else { @floats_within(id, banner) }
 }
 
 pub proof fn Stacking.lists_all_from_the_top(self, page: Page) {

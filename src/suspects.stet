@@ -1,5 +1,5 @@
 // Picks the elements that a scene is to be tried without.
-import ./page { Id, Page }
+import ./page { Change, Id, Page, viewport }
 import ./stacking { is_inside }
 
 // A name that no listed element has.
@@ -94,4 +94,47 @@ pub fn choose(page: Page, names: [Text], adds_pinned: Bool) -> List<Id> {
   }
 
   chosen
+}
+
+pub type Lineup {
+  pub readonly suspects: ProofOnly<List<Id>>,
+  // For each element, the suspects that it is or is inside. Most share their parent's Set.
+  pub readonly around: List<Frozen<Set<Id>>>,
+}
+
+pub spec fn Lineup.fits(self, page: Page) -> Bool {
+  @around.size == page.elements.size and every id, around in @around {
+    every suspect: Id {
+      around.has(suspect) == (@suspects.has(suspect) and is_inside(page, id, suspect))
+    }
+  }
+}
+
+pub fn Lineup.new(page: Page, suspects: [Id]) -> Lineup {
+  claim result.suspects == suspects and result.fits(page)
+
+  chosen = Set.of(suspects)
+  var around = List<Frozen<Set<Id>>>()
+  for id, element in page.elements {
+    invariant around.size == id and every done, set in around {
+      every suspect: Id {
+        set.has(suspect) == (suspects.has(suspect) and is_inside(page, done, suspect))
+      }
+    }
+
+    var outer = if id == viewport { Frozen.of(Set<Id>()) } else { around[element.parent] }
+    if chosen.has(id) { _ = outer.edit_value(set => set.add(id)) }
+    around.push(outer)
+  }
+
+  Lineup { suspects: proof_only(suspects), around }
+}
+
+pub proof fn Lineup.survives(self, page: Page, id: Id, change: Change) {
+  require @fits(page)
+  claim @fits(page.after(id, change))
+
+  prove every other in 0..page.elements.size, outer: Id {
+    is_inside(page.after(id, change), other, outer) == is_inside(page, other, outer)
+  }
 }

@@ -63,6 +63,81 @@ pub proof fn no_time_is_lost(clear: Scene, scene: Scene, banner: Int) {
   }
 }
 
+// Marking a suspect as transparent shows just the pixels that only it and its contents hid.
+pub proof fn only_the_suspect_goes(edited: Scene, scene: Scene, suspect: Id, banner: Int, ms: Int) {
+  spec clear = edited.page_at(ms)
+  spec page = scene.page_at(ms)
+
+  require edited.is_without(scene, [suspect])
+
+  claim visible_pixels(clear, banner) == pixels.visible_without(page, suspect, banner)
+
+  events_keep_it_without(edited, scene, suspect, scene.events.count(event => event.at_ms <= ms))
+  same_count_without(clear, page, suspect, banner)
+}
+
+proof fn same_count_without(clear: Page, page: Page, suspect: Id, banner: Int) {
+  require clear.is_without(page, [suspect])
+  claim visible_pixels(clear, banner) == pixels.visible_without(page, suspect, banner)
+
+  nothing_moves(clear, page, banner)
+  prove every y in pixels.rows(page, banner), x in pixels.columns(page, banner) {
+    is_visible(clear, banner, x, y) == pixels.is_visible_without(page, suspect, banner, x, y)
+  } by {
+    same_pixel_without(clear, page, suspect, banner, x, y)
+  }
+}
+
+proof fn same_pixel_without(clear: Page, page: Page, suspect: Id, banner: Int, x: Int, y: Int) {
+  require clear.is_without(page, [suspect])
+  claim is_visible(clear, banner, x, y) == pixels.is_visible_without(page, suspect, banner, x, y)
+
+  prove every culprit: Culprit {
+    hides(clear, culprit, banner, x, y)
+      == (hides(page, culprit, banner, x, y) and not pixels.goes_with(page, suspect, culprit))
+  } by {
+    nothing_moves(clear, page, culprit.element)
+    same_clips(clear, page, banner, culprit.element)
+    same_drawing(clear, page, culprit.element, x, y)
+    same_covers(clear, page, culprit.element, banner)
+  }
+}
+
+proof fn same_clips(clear: Page, page: Page, id: Int, clipper: Int) {
+  require is_clearer_page(clear, page)
+  claim pixels.is_clipped_by(clear, id, clipper) == pixels.is_clipped_by(page, id, clipper)
+  decreases id
+
+  nothing_moves(clear, page, id)
+  if id > 0 { same_clips(clear, page, page.clipper_of(id), clipper) }
+}
+
+proof fn events_keep_it_without(edited: Scene, scene: Scene, suspect: Id, count: Int) {
+  require edited.is_without(scene, [suspect])
+  claim edited.page_after(count).is_without(scene.page_after(count), [suspect])
+  decreases count
+
+  if scene.events.get(count - 1) is some(event) {
+    events_keep_it_without(edited, scene, suspect, count - 1)
+    change_keeps_it_without(
+      edited.page_after(count - 1),
+      scene.page_after(count - 1),
+      suspect,
+      event.element,
+      event.change,
+    )
+  }
+}
+
+proof fn change_keeps_it_without(clear: Page, page: Page, suspect: Id, id: Id, change: Change) {
+  require clear.is_without(page, [suspect])
+  claim clear.after(id, change).is_without(page.after(id, change), [suspect])
+
+  prove every other in 0..page.elements.size {
+    is_inside(page.after(id, change), other, suspect) == is_inside(page, other, suspect)
+  }
+}
+
 proof fn events_keep_it_clearer(clear: Scene, scene: Scene, count: Int) {
   require is_clearer(clear, scene)
   claim is_clearer_page(clear.page_after(count), scene.page_after(count))

@@ -1,4 +1,5 @@
 // Replays a scene without some of its elements, and works out what each banner would gain.
+import ./forks { Tally }
 import ./page { Id }
 import ./pixels { all_pixels }
 import ./replay { Outcome, banners }
@@ -107,9 +108,17 @@ pub spec fn is_outcome(outcome: Outcome, scene: Scene) -> Bool {
     and outcome.has_true_totals(scene, scene.end_ms)
 }
 
+// Whether the replay followed this suspect.
+pub spec fn have_forks(outcomes: [Outcome], scene: Scene, suspect: Id) -> Bool {
+  every outcome in outcomes {
+    outcome.without(suspect).is_without(scene, suspect, outcome.banner, scene.end_ms)
+  }
+}
+
 // Tries each suspect alone, and then all of them.
 pub fn investigate(scene: Scene, real: [Outcome], suspects: [Id]) -> Findings {
   proved require are_outcomes(real, scene)
+  proved require every suspect in suspects { have_forks(real, scene, suspect) }
 
   // Each suspect gets one trial, which depends on no other, and the best comes first.
   claim is_permutation(result.alone.map(solo => solo.suspect), suspects)
@@ -128,11 +137,12 @@ pub fn investigate(scene: Scene, real: [Outcome], suspects: [Id]) -> Findings {
     all.loses_nothing() and every solo in result.alone { all.gains_as_much_as(solo.trial) }
   }
 
-  var alone = suspects.map(suspect => Solo { suspect, trial: run(scene, real, [suspect]) })
+  var alone = suspects.map(suspect => Solo { suspect, trial: read_forks(scene, real, suspect) })
   alone.sort_by(solo => {
     (-solo.trial.rescued, -solo.trial.ms_gained, -solo.trial.pixel_ms_gained, solo.suspect)
   })
 
+  prove every i in 0..alone.size, j in i + 1..alone.size { alone[i].may_precede(alone[j]) }
   if suspects.size < 2 { return Findings { alone, together: none } }
 
   together = run(scene, real, suspects)
@@ -143,43 +153,72 @@ pub fn investigate(scene: Scene, real: [Outcome], suspects: [Id]) -> Findings {
   Findings { alone, together }
 }
 
+// The real replay has already followed each banner that the suspect ever hid.
+fn read_forks(scene: Scene, real: [Outcome], suspect: Id) -> Trial {
+  proved require are_outcomes(real, scene) and have_forks(real, scene, suspect)
+  claim result.is_of(scene, [suspect])
+  claim result.loses_nothing()
+
+  spec edited = scene.cleared_of(suspect)
+  var trial = Trial { edited: proof_only(edited) }
+  for at, outcome in real {
+    invariant trial.is_between(scene, edited, banners(scene.page)[..at]) and trial.loses_nothing()
+
+    proof fork_is_a_replay(scene, edited, suspect, outcome.banner, outcome.without(suspect))
+    proof no_time_is_lost(edited, scene, outcome.banner)
+    if outcome.forks.get(suspect) is some(fork) {
+      gain = compare(outcome, fork)
+      proof gain_is_true(scene, edited, outcome, fork, gain)
+      trial.add(gain)
+    } else {
+      proof one_tally_has_one_score(scene, edited, outcome.banner, outcome.without(suspect))
+    }
+  }
+
+  trial
+}
+
 fn run(scene: Scene, real: [Outcome], suspects: [Id]) -> Trial {
   proved require are_outcomes(real, scene)
   claim result.is_of(scene, suspects)
   claim result.loses_nothing()
 
   edited = scene.without(suspects)
-  outcomes = replay.run(edited, is_grouped: false, measures_all: false, (_, _) => {})
+  outcomes = replay.run(edited, [], is_grouped: false, measures_all: false, (_, _) => {})
   proof same_banners(edited, scene)
   var trial = Trial { edited: proof_only(edited) }
   for at, outcome in outcomes {
     invariant trial.is_between(scene, edited, banners(scene.page)[..at]) and trial.loses_nothing()
 
     proof no_time_is_lost(edited, scene, outcome.banner)
-    gain = compare(real[at], outcome)
-    proof gain_is_true(scene, edited, real[at], outcome, gain)
-    if gain.is_rescued() { trial.rescued += 1 }
-    trial.ms_gained += gain.now.qualifying_ms - gain.was.qualifying_ms
-    trial.pixel_ms_gained += gain.now.visible - gain.was.visible
-    if gain.now.visible != gain.was.visible { trial.gains.push(gain) }
+    gain = compare(real[at], outcome.tally())
+    proof gain_is_true(scene, edited, real[at], outcome.tally(), gain)
+    trial.add(gain)
   }
 
   trial
 }
 
-fn compare(real: Outcome, tried: Outcome) -> Gain {
+fn Trial.add(edit self, take gain: Gain) {
+  if gain.is_rescued() { @rescued += 1 }
+  @ms_gained += gain.now.qualifying_ms - gain.was.qualifying_ms
+  @pixel_ms_gained += gain.now.visible - gain.was.visible
+  if gain.now.visible != gain.was.visible { @gains.push(gain) }
+}
+
+fn compare(real: Outcome, tried: Tally) -> Gain {
   claim result.compares(real, tried)
 
   known = Set.of(real.stopwatch.qualifying())
   Gain {
     banner: real.banner,
     total: real.ledger.total,
-    was: score(real),
+    was: score(real.tally()),
     now: score(tried),
     new_showings: tried.stopwatch.qualifying().filter(showing => not known.has(showing)),
   }
 }
 
-fn score(outcome: Outcome) -> Score {
-  Score { visible: outcome.ledger.visible, qualifying_ms: outcome.stopwatch.qualifying_ms() }
+fn score(tally: Tally) -> Score {
+  Score { visible: tally.visible, qualifying_ms: tally.stopwatch.qualifying_ms() }
 }

@@ -4,7 +4,7 @@ fn try_without(world: World, suspects: [Int]) -> Trial {
   script = scene.read(world.json())
   run(
     script,
-    replay.run(script, is_grouped: false, measures_all: false, (_, _) => {}),
+    replay.run(script, [], is_grouped: false, measures_all: false, (_, _) => {}),
     suspects.map(id => Id(id)),
   )
 }
@@ -29,6 +29,21 @@ test "a trial agrees with looking at each pixel of the edited scene" (seed: u64,
     had = world.qualifying(world.film(gain.banner))
     expect gain.new_showings.map(each => (Int(each.from), Int(each.to)))
       == edited.qualifying(edited.film(gain.banner)).filter(each => not had.has(each))
+  }
+}
+
+test "a suspect's forks give what a replay without it does, whoever else is followed" (
+  seed: u64,
+  choice: u64,
+  is_grouped: Bool,
+  measures_all: Bool,
+) {
+  world = World(seed)
+  script = scene.read(world.json())
+  suspects = world.pick_suspects(choice).map(id => Id(id))
+  real = replay.run(script, suspects, is_grouped, measures_all, (_, _) => {})
+  for suspect in suspects {
+    expect read_forks(script, real, suspect).gains == run(script, real, [suspect]).gains
   }
 }
 

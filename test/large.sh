@@ -64,7 +64,7 @@ expect_line '^  visible +100.0% +27,616,000$'
 # A feed of 200 sections, whose sticky titles each hide only their own banner, scrolled 15 px at a
 # time. Banner 100 is more than half in view for scrolls of 149,250 to 150,090, or to 150,150
 # without its title.
-replay 1000 320000 '
+replay 1000 340000 '
   element("header", 0, 0, 1000, 80, ", \"sticky_top\": 0, \"z\": 10")
   for (i = 0; i < 200; i++) {
     inside = ", \"parent\": \"section" i "\""
@@ -73,10 +73,10 @@ replay 1000 320000 '
     element("promo" i, 0, 60, 1000, 200, inside banner)
     for (j = 0; j < 22; j++) element("tile" i "-" j, j % 2 * 500, 260 + int(j / 2) * 110, 500, 110, inside)
   }
-' 'for (i = 0; i < 20000; i++) event(i * 16, i * 15)'
+' 'for (i = 0; i < 20000; i++) event(i * 17, i * 15)'
 run_with --suspects
-expect_line '^Without title100: 0 banners rescued, 64 ms gained$'
-expect_line '^  promo100: .* 976 ms qualifying \(was 912 ms\)$'
+expect_line '^Without title100: 1 banner rescued, 1,037 ms gained$'
+expect_line '^  promo100: .* 1,037 ms qualifying \(was 0 ms\), rescued$'
 [ "$(grep -c '^Without' out)" = 202 ] || { echo "a section is missing"; exit 1; }
 
 # 100,000 clips, one inside another, each a pixel narrower.

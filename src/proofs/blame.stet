@@ -194,3 +194,40 @@ proof fn others_are_blameless(
 spec fn is_on_grid(x: Int, y: Int) -> Bool {
   Int.min_value() <= x <= Int.max_value() and Int.min_value() <= y <= Int.max_value()
 }
+
+// Of the things that hide a pixel, one is to blame. If they'd all go, so would that one.
+proof fn only_the_charged_matter(line: Sightline, losses: [Loss], gone: Id) {
+  spec page = line.page
+  spec banner = line.banner
+
+  require every culprit: Culprit {
+    lost_to(losses, culprit) == pixels.blamed_pixels(page, banner, culprit)
+  }
+
+  claim pixels.visible_without(page, gone, banner) == pixels.visible_pixels(page, banner)
+    or any loss in losses { goes_with(page, gone, loss.culprit) }
+
+  if every loss in losses { not goes_with(page, gone, loss.culprit) } {
+    prove every y in pixels.rows(page, banner), x in pixels.columns(page, banner) {
+      pixels.is_visible_without(page, gone, banner, x, y) == pixels.is_visible(page, banner, x, y)
+    } by {
+      if line.suspects.find_where(each => each.obstacle.hides(x, y)) is some(at) {
+        spec culprit = line.suspects[at].culprit()
+        first_to_hide_is_to_blame(page, banner, line.suspects, at, x, y)
+        one_pixel_counts(page, banner, culprit, x, y)
+        prove any loss in losses { loss.culprit == culprit }
+      }
+    }
+  }
+}
+
+proof fn one_pixel_counts(page: Page, banner: Int, culprit: Culprit, x: Int, y: Int) {
+  require holds(page, banner, x, y) and pixels.is_to_blame(page, culprit, banner, x, y)
+  claim pixels.blamed_pixels(page, banner, culprit) > 0
+
+  prove pixels.columns(page, banner)[x - page.left_of(banner)] == x
+  prove pixels.columns(page, banner)
+      .count(each => pixels.is_to_blame(page, culprit, banner, each, y))
+    > 0
+  prove pixels.rows(page, banner)[y - page.top_of(banner)] == y
+}

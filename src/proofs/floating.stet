@@ -166,9 +166,11 @@ proof fn ranks_give_covers(stacking: Stacking, page: Page, id: Int, banner: Int)
   require stacking.fits(page)
   require 0 <= id < page.elements.size and 0 <= banner < page.elements.size
   claim lies_over(page, id, banner)
-    == (stacking.has_floating_rank(id, banner)
-      or (stacking.ranks[id] >= stacking.ranks[banner] + stacking.counts[banner]
-        and not stacking.has_floating_rank(banner, id)))
+    == if stacking.ranks[id] >= stacking.ranks[banner] + stacking.counts[banner] {
+      not stacking.has_floating_rank(banner, id)
+    } else {
+      stacking.has_floating_rank(id, banner)
+    }
 
   ranks_give_order(stacking, page, id, banner)
   ranks_give_floating(stacking, page, id, banner)
