@@ -132,7 +132,9 @@ To open or close a pop-up, move it on or off screen, or resize it from or to 0. 
 its children should shrink away with it. Make only the pop-up itself `fixed`, since a fixed child
 stays put when its parent moves or shrinks.
 
-To hide a sticky element, resize it to 0. If it's moved up, it just sticks again.
+To hide a sticky element, give it `clips` and resize it to 0, or else resize each of its parts too.
+Without `clips`, a header's menu goes on covering after the header has shrunk, and a fixed child
+does even with it. If a sticky element is moved up, it just sticks again.
 
 ## What covers a banner
 Children are over their parent. Among siblings the higher `z` is on top, with its contents, and in a
@@ -257,5 +259,5 @@ Suspects are followed during the real replay, and a banner is only measured agai
 that suspect hides some of it. `Without all of these` is one more replay. So `--suspects` takes about
 two seconds on 20,000 scrolls down a feed with 200 sticky titles. It takes longer where many hide one
 banner at once, or where a suspect was hiding a crowd of other covers: add a row of 200 fixed widgets
-that every banner passes under, and it's 40 s. A banner's showings are kept once more for each
+that every banner passes under, and it's 45 s. A banner's showings are kept once more for each
 suspect that ever hides it.

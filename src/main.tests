@@ -148,9 +148,10 @@ test "a banner with no area, or a replay with no time, never shows" with scenari
 }
 
 // A banner, and then elements that are each 10 pixels square, with the given fields.
-fn with_others(others: [Str], event: Str) -> Text {
+fn with_others(others: [Str], events: [Str]) -> Text {
   listed = others.map(fields => ", \{{fields}, \"width\": 10, \"height\": 10}").join("")
-  one_banner(10, "\{\"at_ms\": 6, {event}}", 20).replace("true}]", "true}{listed}]")
+  timed = events.map(fields => "\{\"at_ms\": 6, {fields}}").join(",")
+  one_banner(10, timed, 20).replace("true}]", "true}{listed}]")
 }
 
 test "README.md's ways to close a pop-up or a header work, and those it warns of don't"
@@ -159,15 +160,21 @@ test "README.md's ways to close a pop-up or a header work, and those it warns of
   child = `"name": "form", "parent": "top"`
   fixed_child = `"name": "form", "parent": "top", "fixed": true`
   header = `"name": "top", "sticky_top": 0`
+  clipping_header = `"name": "top", "sticky_top": 0, "clips": true`
   shrink = `"do": "resize", "element": "top", "height": 0`
+  shrink_child = `"do": "resize", "element": "form", "height": 0`
   move_up = `"do": "move", "element": "top", "y": -10`
   (input, is_closed) = each(
-    (with_others([popup, child], shrink), true),
-    (with_others([popup, child], move_up), true),
-    (with_others([popup, fixed_child], shrink), false),
-    (with_others([popup, fixed_child], move_up), false),
-    (with_others([header], shrink), true),
-    (with_others([header], move_up), false),
+    (with_others([popup, child], [shrink]), true),
+    (with_others([popup, child], [move_up]), true),
+    (with_others([popup, fixed_child], [shrink]), false),
+    (with_others([popup, fixed_child], [move_up]), false),
+    (with_others([header], [shrink]), true),
+    (with_others([header], [move_up]), false),
+    (with_others([header, child], [shrink]), false),
+    (with_others([header, child], [shrink, shrink_child]), true),
+    (with_others([clipping_header, child], [shrink]), true),
+    (with_others([clipping_header, fixed_child], [shrink]), false),
   )
   verdict = if is_closed {
     "1 qualifying showing, 14 ms in all"
@@ -1330,6 +1337,33 @@ test "each sticky title in a feed gains only its own banner" with scenarios {
     """
   with_tool(() => {
     expect run_command("--suspects", input: shop_page(elements, events, end_ms: 4500))
+      == CommandResult { stdout: expected }
+  })
+}
+
+test "a header that clips takes its menu with it when it's resized to 0" with scenarios {
+  elements = """
+    \{"name": "ad", "width": 1000, "height": 400, "banner": true},
+    \{"name": "header", "width": 1000, "height": 240, "sticky_top": 0, "z": 1, "clips": true},
+    \{"name": "menu", "width": 1000, "height": 240, "parent": "header"}
+    """
+  events = """
+    \{"at_ms": 500, "do": "resize", "element": "header", "height": 0}
+    """
+  expected = """
+    Replayed 1 event over 2,000 ms.
+    A showing qualifies if it stays above 50% visible for 1,000 ms.
+
+    ad: 1 qualifying showing, 1,500 ms in all
+      500 to 2,000 ms (1,500 ms)
+                          share     pixel-ms     for     at most
+      visible             85.0%  680,000,000
+      covered by header   15.0%  120,000,000  500 ms  240,000 px
+      total              100.0%  800,000,000
+
+    """
+  with_tool(() => {
+    expect run_command("--group", input: shop_page(elements, events))
       == CommandResult { stdout: expected }
   })
 }
