@@ -120,6 +120,7 @@ pub proof fn only_members_are_renamed(page: Page, banner: Id, culprit: Culprit) 
     and is_inside(page, culprit.element, payer.element)
   claim not is_relative(page, payer.element, banner)
 
+  // The head and the banner both hold their contents, so relatives are stacked together.
   if is_inside(page, banner, payer.element) {
     stacking.nothing_leaves_its_holder(page, banner, payer.element)
   } else if is_part_of(page, payer.element, banner) {

@@ -173,8 +173,6 @@ pub proof fn a_fixed_element_is_over_its_banners_parts(
 
   claim not hides(page, Culprit { element: part, effect: :cover }, id, x, y)
 
-  prove is_fixed_inside(page, id, banner)
-
   stacking.floating_goes_one_way(page, id, part)
   prove if page.elements.get(id)?.is_transparent == false and is_drawn_at(page, id, x, y) {
     hides(page, Culprit { element: id, effect: :cover }, part, x, y)

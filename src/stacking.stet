@@ -365,8 +365,6 @@ pub fn Stacking.is_with(self, id: Id, banner: Id) -> Bool {
   } by {
     fixed_contents_change_layer(page, id, banner)
     only_relatives_are_stacked_with(page, id, banner)
-    ranks_give_contents(self, page, id, banner)
-    if is_stacked_in(page, id, banner) { stacked_is_inside(page, id, banner) }
   }
 
   @is_within(banner, id) or (@is_within(id, banner) and @layers[id] == @layers[banner])
@@ -507,8 +505,7 @@ pub proof fn a_header_lies_over_ordinary_content(page: Page, header: Id, banner:
   all_are_inside_the_viewport(page, banner)
   spec lowest = branch(page, banner, viewport)
   stacked_is_inside(page, banner, lowest)
-  prove is_higher_sibling(page, header, lowest)
-  prove not floats_over(page, banner, header)
+  prove is_higher_sibling(page, header, lowest)  // Both are stacked as the viewport's children.
 }
 
 spec fn are_separate_banners(page: Page, a: Int, b: Int) -> Bool {
@@ -527,7 +524,6 @@ pub proof fn one_banner_is_on_top(page: Page, a: Id, b: Id) {
   separate_banners_are_apart(page, a, b)
   order_goes_one_way(page, a, b)
   all_are_inside_the_viewport(page, a)
-  all_are_inside_the_viewport(page, b)
   one_comes_first(page, a, b, viewport)
 }
 
@@ -539,7 +535,6 @@ pub proof fn parts_go_with_their_banner(page: Page, id: Id, a: Id, b: Id) {
 
   parts_float_alike(page, id, a, b)
   if not floats_over(page, a, b) and not floats_over(page, b, a) {
-    separate_banners_are_apart(page, a, b)
     nothing_leaves_its_holder(page, id, a)
     contents_share_their_branch(page, id, a, b)
   }
@@ -551,7 +546,6 @@ pub proof fn only_relatives_are_stacked_with(page: Page, id: Int, banner: Int) {
   }
 
   if is_stacked_in(page, id, banner) { stacked_is_inside(page, id, banner) }
-  if is_stacked_in(page, banner, id) { stacked_is_inside(page, banner, id) }
 }
 
 pub proof fn no_relative_lies_over(page: Page, id: Int, banner: Int) {

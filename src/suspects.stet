@@ -133,8 +133,4 @@ pub fn Lineup.new(page: Page, suspects: [Id]) -> Lineup {
 pub proof fn Lineup.survives(self, page: Page, id: Id, change: Change) {
   require @fits(page)
   claim @fits(page.after(id, change))
-
-  prove every other in 0..page.elements.size, outer: Id {
-    is_inside(page.after(id, change), other, outer) == is_inside(page, other, outer)
-  }
 }

@@ -97,19 +97,9 @@ proof fn same_pixel_without(clear: Page, page: Page, suspect: Id, banner: Int, x
       == (hides(page, culprit, banner, x, y) and not pixels.goes_with(page, suspect, culprit))
   } by {
     nothing_moves(clear, page, culprit.element)
-    same_clips(clear, page, banner, culprit.element)
     same_drawing(clear, page, culprit.element, x, y)
     same_covers(clear, page, culprit.element, banner)
   }
-}
-
-proof fn same_clips(clear: Page, page: Page, id: Int, clipper: Int) {
-  require is_clearer_page(clear, page)
-  claim pixels.is_clipped_by(clear, id, clipper) == pixels.is_clipped_by(page, id, clipper)
-  decreases id
-
-  nothing_moves(clear, page, id)
-  if id > 0 { same_clips(clear, page, page.clipper_of(id), clipper) }
 }
 
 proof fn events_keep_it_without(edited: Scene, scene: Scene, suspect: Id, count: Int) {
@@ -132,10 +122,6 @@ proof fn events_keep_it_without(edited: Scene, scene: Scene, suspect: Id, count:
 proof fn change_keeps_it_without(clear: Page, page: Page, suspect: Id, id: Id, change: Change) {
   require clear.is_without(page, [suspect])
   claim clear.after(id, change).is_without(page.after(id, change), [suspect])
-
-  prove every other in 0..page.elements.size {
-    is_inside(page.after(id, change), other, suspect) == is_inside(page, other, suspect)
-  }
 }
 
 proof fn events_keep_it_clearer(clear: Scene, scene: Scene, count: Int) {
@@ -233,23 +219,13 @@ proof fn same_floating(clear: Page, page: Page, upper: Int, lower: Int) {
       and is_fixed_inside(clear, lower, outer) == is_fixed_inside(page, lower, outer)
       and is_fixed_inside(clear, upper, outer) == is_fixed_inside(page, upper, outer)
   } by {
-    same_nesting(clear, page, lower, outer)
     same_fixed_contents(clear, page, lower, outer)
-    same_fixed_contents(clear, page, upper, outer)
   }
 }
 
 proof fn same_fixed_contents(clear: Page, page: Page, id: Int, banner: Int) {
   require is_clearer_page(clear, page)
   claim is_fixed_inside(clear, id, banner) == is_fixed_inside(page, id, banner)
-
-  prove every other in 1..page.elements.size {
-    is_inside(clear, id, other) == is_inside(page, id, other)
-      and is_inside(clear, other, banner) == is_inside(page, other, banner)
-  } by {
-    same_nesting(clear, page, id, other)
-    same_nesting(clear, page, other, banner)
-  }
 }
 
 proof fn same_covers(clear: Page, page: Page, id: Int, banner: Int) {
@@ -257,7 +233,6 @@ proof fn same_covers(clear: Page, page: Page, id: Int, banner: Int) {
   claim lies_over(clear, id, banner) == lies_over(page, id, banner)
 
   same_floating(clear, page, id, banner)
-  same_floating(clear, page, banner, id)
   prove every other in 1..page.elements.size {
     stacking_parent(clear, other) == stacking_parent(page, other)
       and is_stacked_in(clear, id, other) == is_stacked_in(page, id, other)

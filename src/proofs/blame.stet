@@ -226,8 +226,5 @@ proof fn one_pixel_counts(page: Page, banner: Int, culprit: Culprit, x: Int, y: 
   claim pixels.blamed_pixels(page, banner, culprit) > 0
 
   prove pixels.columns(page, banner)[x - page.left_of(banner)] == x
-  prove pixels.columns(page, banner)
-      .count(each => pixels.is_to_blame(page, culprit, banner, each, y))
-    > 0
   prove pixels.rows(page, banner)[y - page.top_of(banner)] == y
 }

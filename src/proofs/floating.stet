@@ -28,16 +28,6 @@ proof fn host_is_outermost(page: Page, id: Int, banner: Int) {
   if id != banner { host_is_outermost(page, page.elements[id].parent, banner) }
 }
 
-proof fn contents_have_no_earlier_layer(page: Page, id: Int, outer: Int) {
-  require is_inside(page, id, outer)
-  claim layer_of(page, id) == layer_of(page, outer) or layer_of(page, id) > outer
-  decreases id
-
-  if id != outer {
-    contents_have_no_earlier_layer(page, page.elements[id].parent, outer)
-  }
-}
-
 proof fn floats_inside_the_host(page: Page, upper: Int, lower: Int) {
   spec host = host_of(page, lower)
 
@@ -49,8 +39,6 @@ proof fn floats_inside_the_host(page: Page, upper: Int, lower: Int) {
 
   part_of_its_host(page, lower)
   fixed_contents_change_layer(page, lower, host)
-  fixed_contents_change_layer(page, upper, host)
-  if is_inside(page, upper, host) { contents_have_no_earlier_layer(page, upper, host) }
   prove every outer in 0..page.elements.size {
     if (outer == lower or page.elements[outer].is_banner)
         and is_part_of(page, lower, outer)
@@ -58,8 +46,6 @@ proof fn floats_inside_the_host(page: Page, upper: Int, lower: Int) {
       is_inside(page, upper, host) and layer_of(page, upper) != layer_of(page, lower)
     }
   } by {
-    fixed_contents_change_layer(page, lower, outer)
-    fixed_contents_change_layer(page, upper, outer)
     if outer != lower { host_is_outermost(page, lower, outer) }
     part_of_its_host(page, outer)
     inside_is_transitive(page, upper, outer, host)
@@ -79,9 +65,7 @@ proof fn no_relative_floats_over(page: Page, id: Int, banner: Int) {
   require is_inside(page, banner, id) or is_part_of(page, id, banner)
   claim not floats_over(page, id, banner)
 
-  floats_inside_the_host(page, id, banner)
   fixed_contents_change_layer(page, id, banner)
-  if is_inside(page, banner, id) { contents_have_no_earlier_layer(page, banner, id) }
 }
 
 // If one of two separate banners is inside the other, it floats over it.
@@ -91,8 +75,7 @@ proof fn separate_banners_are_apart(page: Page, a: Int, b: Int) {
   claim if is_stacked_in(page, b, a) { floats_over(page, b, a) }
 
   if is_stacked_in(page, a, b) { stacked_is_inside(page, a, b) }
-  if is_stacked_in(page, b, a) { stacked_is_inside(page, b, a) }
-  prove is_part_of(page, a, a) and is_part_of(page, b, b)
+  if is_stacked_in(page, b, a) { stacked_is_inside(page, b, a) }  // It's the same either way round.
 }
 
 proof fn parts_float_alike(page: Page, id: Int, banner: Int, other: Int) {
@@ -104,7 +87,6 @@ proof fn parts_float_alike(page: Page, id: Int, banner: Int, other: Int) {
   claim floats_over(page, id, other) == floats_over(page, banner, other)
   claim floats_over(page, other, id) == floats_over(page, other, banner)
 
-  fixed_contents_change_layer(page, id, banner)
   host_is_outermost(page, id, banner)
   floats_inside_the_host(page, other, id)
   floats_inside_the_host(page, other, banner)
@@ -154,7 +136,6 @@ proof fn ranks_give_floating(stacking: Stacking, page: Page, upper: Int, lower: 
 
   floats_inside_the_host(page, upper, lower)
   host_has_its_run(stacking, page, lower)
-  ranks_give_contents(stacking, page, upper, host)
   ranks_give_order(stacking, page, upper, host)
   if is_stacked_in(page, upper, host) { stacked_is_inside(page, upper, host) }
   if is_inside(page, upper, host) and upper != host {
@@ -195,7 +176,6 @@ proof fn later_in_a_layer_is_over_too(
 
   claim lies_over(page, later, banner)
 
-  ranks_give_covers(stacking, page, upper, banner)
   ranks_give_covers(stacking, page, later, banner)
   host_has_its_run(stacking, page, banner)
   if stacking.has_floating_rank(banner, later) {
@@ -206,7 +186,6 @@ proof fn later_in_a_layer_is_over_too(
 
     // So `upper` is between the two in the order, and the banner would float over it as well.
     host_has_its_run(stacking, page, later)
-    ranks_give_order(stacking, page, upper, banner)
     ranks_give_contents(stacking, page, upper, host)
     stacked_is_inside(page, upper, host)
     host_is_outermost(page, upper, host)

@@ -54,8 +54,6 @@ proof fn only_the_viewport_holds(page: Page, id: Int, is_fixed: Bool) {
   }
 
   claim holder(page, id, is_fixed) == viewport
-
-  holder_is_around(page, id, is_fixed)
 }
 
 proof fn stacked_is_inside(page: Page, id: Int, outer: Int) {
