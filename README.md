@@ -65,7 +65,8 @@ the banners would really gain without an element, make it a suspect:
 
 The same events are then replayed as though the suspect, and everything inside it, were
 `transparent`. That includes contents that are fixed or have risen. Nothing moves, and they still
-clip, scroll and hold their contents. A banner may be a suspect, or inside one, and is still measured.
+clip, scroll and hold their contents. A banner may be a suspect, or inside one, and is still
+measured.
 
 The usual report comes first, and `--events` lists only the real replay. Then each suspect is tried
 alone, once however often it's named, and if there are several, they're all tried together. So
@@ -138,12 +139,12 @@ does even with it. If a sticky element is moved up, it just sticks again.
 
 ## What covers a banner
 Children are over their parent. Among siblings the higher `z` is on top, with its contents, and in a
-tie the one that's later in `elements` is. A banner is covered by what's on top of it, apart from its
-own parts.
+tie the one that's later in `elements` is. A banner is covered by what's on top of it, apart from
+its own parts.
 
-**A missing `z` counts as 0, unless the element is fixed or sticky.** Then it's between 0 and 1: over
-a `z` of 0 or less, under one of 1 or more, and rising like any `z` above 0. So a header needs no `z`
-to cover what scrolls under it.
+**A missing `z` counts as 0, unless the element is fixed or sticky.** Then it's between 0 and 1:
+over a `z` of 0 or less, under one of 1 or more, and rising like any `z` above 0. So a header needs
+no `z` to cover what scrolls under it.
 
 **A fixed element isn't part of a banner.** At any depth inside one, it and all that's inside it
 cover the banner wherever they overlap it, whatever its `z`, and even where the banner's other
@@ -151,10 +152,10 @@ contents are on top of it. Like any cover, each is charged by its own name or it
 nothing if it's transparent, and hides only where it isn't clipped. The banner's other contents are
 part of it.
 
-In the same way, it covers any banner among that banner's parts, and those parts never cover a banner
-that is the fixed element or is inside it. So a dialog in an ad covers the ad's price tag, and the
-ad's artwork doesn't cover an offer in the dialog. This holds at any depth, and only decides what
-counts as a cover. Among a banner's covers, the topmost in the stacking order is still charged.
+In the same way, it covers any banner among that banner's parts, and those parts never cover a
+banner that is the fixed element or is inside it. So a dialog in an ad covers the ad's price tag,
+and the ad's artwork doesn't cover an offer in the dialog. This holds at any depth, and only decides
+what counts as a cover. Among a banner's covers, the topmost in the stacking order is still charged.
 
 **A `z` above 0 rises out of plain wrappers.** The element is stacked, with its contents, as though
 it were a child of the nearest element around it that holds it. These hold their contents:
@@ -163,10 +164,10 @@ it were a child of the nearest element around it that holds it. These hold their
 - an element that's fixed or sticky
 - a banner, except that a fixed element can rise out of a banner that's none of the above
 
-Any other element is a plain wrapper, even if it clips. A banner rises like any other element.
-An element that gives a `z` of 0 or less stays with its parent, even if it's fixed or sticky. Rising
-changes only what's on top, and so who is charged. The element is still placed, scrolled, clipped and
-stuck by its real parents.
+Any other element is a plain wrapper, even if it clips. A banner rises like any other element. An
+element that gives a `z` of 0 or less stays with its parent, even if it's fixed or sticky. Rising
+changes only what's on top, and so who is charged. The element is still placed, scrolled, clipped
+and stuck by its real parents.
 
 **A `z` below 0 doesn't sink under its parent,** as it can in a browser. It only goes under its
 siblings. To put an element behind another, make them siblings.
@@ -186,14 +187,16 @@ Pixels and charges:
 - Each cover or clip is charged for just the pixels that it was first to blame for, and its `for`
   and `at most` are exact. Nothing is charged unless it, or a part of its group, really hid a pixel.
 - Nothing off screen counts as visible.
-- A fixed element inside a banner, with its contents, hides the banner and any banner among its parts,
-  wherever it's opaque and isn't clipped. Those parts never cover it or its contents.
+- A fixed element inside a banner, with its contents, hides the banner and any banner among its
+  parts, wherever it's opaque and isn't clipped. Those parts never cover it or its contents.
 - A banner is never covered by its own parts, or by what it's inside.
-- Of two banners, neither a part of the other, exactly one lies over the other. All its parts do too,
-  and no part of the other lies over it.
+- Of two banners, neither a part of the other, exactly one lies over the other. All its parts do
+  too, and no part of the other lies over it.
 - A fixed or sticky element that's only inside plain wrappers, with no `z` or one above 0, lies over
-  every ordinary banner: one that isn't fixed, sticky or given a `z` above 0, or inside anything that is.
-- No `z` moves an element or changes what clips it, and nothing rises out of an element that holds it.
+  every ordinary banner: one that isn't fixed, sticky or given a `z` above 0, or inside anything
+  that is.
+- No `z` moves an element or changes what clips it, and nothing rises out of an element that holds
+  it.
 
 Showings:
 - A qualifying showing is above the threshold all the way through, and lasts the required time.
@@ -201,15 +204,17 @@ Showings:
 - Of the showings that were too short, the one that's picked as the longest is the longest.
 
 With `--group`:
-- Each outermost fixed or sticky element is charged for every cover inside it, unless it's the banner,
-  one of the banner's own parts or something that the banner is inside. No other row changes its name.
+- Each outermost fixed or sticky element is charged for every cover inside it, unless it's the
+  banner, one of the banner's own parts or something that the banner is inside. No other row changes
+  its name.
 - Grouping never changes a banner's visible pixels, its showings or its total.
 - A grouped row's pixel-ms are exactly the sum of the rows that it replaces, and its `for` and
   `at most` are exact.
 
 With suspects:
 - The suspects are just the named elements and, with `--suspects`, the outermost fixed or sticky
-  ones, each once. An unknown name gives exit code 2 and no report, and no listed element is refused.
+  ones, each once. An unknown name gives exit code 2 and no report, and no listed element is
+  refused.
 - A section's banners, figures and new showings are exactly those of the scene with its own
   suspects, and all inside them, marked transparent. The sections are ranked as described above.
 - Going without something never loses a banner a visible pixel or a qualifying millisecond. Going
@@ -236,6 +241,7 @@ Only tested:
 - That a replay finishes without a panic, on damaged input and on the largest sizes and times.
 - That a page nested 100,000 deep, or a banner under 100,000 covers in five kinds of layout, is
   measured in a few seconds. Other layouts can take [far longer](#speed).
+- That a reflow of a million events, and a feed with hundreds of suspects, each take seconds.
 
 Overflow and indexes are checked as the program runs.
 
@@ -256,8 +262,8 @@ that has any events, or with `--events` after every event, so multiply these tim
 under 100 groups at once.
 
 Suspects are followed during the real replay, and a banner is only measured again without one while
-that suspect hides some of it. `Without all of these` is one more replay. So `--suspects` takes about
-two seconds on 20,000 scrolls down a feed with 200 sticky titles. It takes longer where many hide one
-banner at once, or where a suspect was hiding a crowd of other covers: add a row of 200 fixed widgets
-that every banner passes under, and it's 45 s. A banner's showings are kept once more for each
-suspect that ever hides it.
+that suspect hides some of it. `Without all of these` is one more replay. So `--suspects` takes
+about two seconds on 20,000 scrolls down a feed with 200 sticky titles. It takes longer where many
+hide one banner at once, or where a suspect was hiding a crowd of other covers: add a row of 200
+fixed widgets that every banner passes under, and it's 45 s. A banner's showings are kept once more
+for each suspect that ever hides it.
