@@ -6,7 +6,7 @@ import ./ledger { Ledger, charge_of }
 import ./page { Id, Page }
 import ./pixels { all_pixels, blamed_pixels, visible_pixels }
 import ./scene { Event, Scene }
-import ./showing { Ms, Sight, Stopwatch }
+import ./showing { Ms, Stopwatch }
 import ./stacking { Stacking }
 import ./suspects { Lineup }
 
