@@ -47,8 +47,9 @@ has one row in place of four:
 - Rows are ordered by the grouped figures. In the order of blame, a group stands where its topmost
   charged part does. `--events` groups its covers in the same way.
 - Any other cover keeps its own name, and what's off screen or clipped is charged as usual.
-- A banner is still never covered by itself, its own parts or what it's inside. So if a header's
-  menu hides a banner that's in the same header, that banner's row says `covered by menu`.
+- A banner is still never covered by itself, its own parts or what it's inside. Where a group would
+  be named after one of those, its covers keep their own names. So if a header's menu hides a banner
+  that's in the same header, that banner's row says `covered by menu`.
 
 `--group` works with the other options. It adds no suspects, and changes no `Without` section.
 
