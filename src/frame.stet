@@ -68,16 +68,17 @@ pub fn View.reassign(edit self, payers: [Culprit]) {
   @losses = owed.map((culprit, pixels) => Loss { culprit, pixels })
 }
 
-data Suspect { element: Id, obstacle: Obstacle }
+// A clip or a cover that may hide a banner, and so may turn out to be a culprit.
+data Candidate { element: Id, obstacle: Obstacle }
 
-fn Suspect.culprit(self) -> Culprit { Culprit { element: @element, effect: @obstacle.effect } }
+fn Candidate.culprit(self) -> Culprit { Culprit { element: @element, effect: @obstacle.effect } }
 
 pub type Frame {
   pub readonly page: ProofOnly<Page>,
   stacking: read Stacking,
   pub readonly placements: List<Placement>,
-  covers: List<Suspect>,   // what's on screen of each opaque element, topmost first
-  layer_ends: List<Size>,  // for each cover, the position of the next one in another layer
+  covers: List<Candidate>,  // what's on screen of each opaque element, topmost first
+  layer_ends: List<Size>,   // for each cover, the position of the next one in another layer
 }
   claim @stacking.fits(@page)
   claim @placements.size == @page.elements.size
@@ -106,7 +107,7 @@ pub fn Frame.new(page: Page, stacking: Stacking) -> Frame {
   }
 
   proof stacking.lists_all_from_the_top(page)
-  var covers = List<Suspect>()
+  var covers = List<Candidate>()
   for at, element in stacking.topmost_first {
     invariant every cover in covers { is_cover(page, cover) }
     invariant every cover in covers, rest in stacking.topmost_first[at..] {
@@ -120,7 +121,7 @@ pub fn Frame.new(page: Page, stacking: Stacking) -> Frame {
     invariant every done in stacking.topmost_first[..at] { is_listed_if_drawn(page, covers, done) }
 
     if unclipped[element] is some(rect) and not page.elements[element].is_transparent {
-      covers.push(Suspect { element, obstacle: Obstacle { effect: :cover, rect } })
+      covers.push(Candidate { element, obstacle: Obstacle { effect: :cover, rect } })
     }
   }
 
@@ -128,7 +129,7 @@ pub fn Frame.new(page: Page, stacking: Stacking) -> Frame {
   Frame { page: proof_only(page), stacking, placements, covers, layer_ends }
 }
 
-fn find_layer_ends(stacking: Stacking, covers: [Suspect]) -> List<Size> {
+fn find_layer_ends(stacking: Stacking, covers: [Candidate]) -> List<Size> {
   claim are_layer_ends(stacking.layers, covers, result)
 
   var ends = List.filled(covers.size, Size(covers.size))
@@ -149,15 +150,15 @@ pub type Sightline {
   pub readonly page: ProofOnly<Page>,
   pub readonly banner: Id,
   pub readonly rect: Rect,
-  suspects: List<Suspect>,
+  candidates: List<Candidate>,
 }
   claim @page.is_placed(@banner, Placement { rect: @rect, clipper: @page.clipper_of(@banner) })
-  claim are_suspects(@page, @banner, @suspects)
+  claim are_candidates(@page, @banner, @candidates)
 
 pub fn Frame.sightline(self, banner: Id) -> Sightline {
   claim result.page == @page and result.banner == banner and result.rect == @placements[banner].rect
 
-  Sightline { page: @page, banner, rect: @placements[banner].rect, suspects: @suspects(banner) }
+  Sightline { page: @page, banner, rect: @placements[banner].rect, candidates: @candidates(banner) }
 }
 
 pub fn Sightline.view(self) -> View {
@@ -170,21 +171,21 @@ pub fn Sightline.view(self) -> View {
       or any loss in result.losses { goes_with(@page, gone, loss.culprit) }
   }
 
-  obstacles = @suspects.map(suspect => suspect.obstacle)
+  obstacles = @candidates.map(candidate => candidate.obstacle)
   measured = exposure.measure(@rect, obstacles)
-  proof clear_pixels_are_visible(@page, @banner, @rect, @suspects, obstacles)
-  prove every at, suspect in @suspects {
-    measured.hidden[at] == pixels.blamed_pixels(@page, @banner, suspect.culprit())
+  proof clear_pixels_are_visible(@page, @banner, @rect, @candidates, obstacles)
+  prove every at, candidate in @candidates {
+    measured.hidden[at] == pixels.blamed_pixels(@page, @banner, candidate.culprit())
   } by {
-    taken_pixels_are_blamed(@page, @banner, @rect, @suspects, obstacles, at)
+    taken_pixels_are_blamed(@page, @banner, @rect, @candidates, obstacles, at)
   }
 
-  losses = list_losses(@suspects, measured.hidden)
+  losses = list_losses(@candidates, measured.hidden)
   prove every culprit: Culprit {
     lost_to(losses, culprit) == pixels.blamed_pixels(@page, @banner, culprit)
   } by {
     placement = Placement { rect: @rect, clipper: @page.clipper_of(@banner) }
-    others_are_blameless(@page, @banner, placement, @suspects, culprit)
+    others_are_blameless(@page, @banner, placement, @candidates, culprit)
   }
 
   prove every gone: Id {
@@ -198,34 +199,34 @@ pub fn Sightline.view(self) -> View {
 }
 
 // Counts the pixels that could be seen if a suspect and all inside it were transparent.
-pub fn Sightline.visible_without(self, lineup: Lineup, gone: Id) -> Int {
-  proved require lineup.fits(@page) and lineup.suspects.has(gone)
-  claim result == pixels.visible_without(@page, gone, @banner)
+pub fn Sightline.visible_without(self, lineup: Lineup, suspect: Id) -> Int {
+  proved require lineup.fits(@page) and lineup.suspects.has(suspect)
+  claim result == pixels.visible_without(@page, suspect, @banner)
 
   var kept = List<Obstacle>()
-  for at, each in @suspects {
+  for at, candidate in @candidates {
     invariant every x: Int, y: Int {
-      exposure.is_clear(kept, x, y) == every done in @suspects[..at] {
-        goes_with(@page, gone, done.culprit()) or not done.obstacle.hides(x, y)
+      exposure.is_clear(kept, x, y) == every done in @candidates[..at] {
+        goes_with(@page, suspect, done.culprit()) or not done.obstacle.hides(x, y)
       }
     }
 
-    is_gone = each.obstacle.effect is :cover and lineup.around[each.element].has(gone)
-    if not is_gone { kept.push(each.obstacle) }
+    is_gone = candidate.obstacle.effect is :cover and lineup.around[candidate.element].has(suspect)
+    if not is_gone { kept.push(candidate.obstacle) }
   }
 
   prove every y in @rect.top..@rect.bottom, x in @rect.left..@rect.right {
-    exposure.is_clear(kept, x, y) == pixels.is_visible_without(@page, gone, @banner, x, y)
+    exposure.is_clear(kept, x, y) == pixels.is_visible_without(@page, suspect, @banner, x, y)
   }
 
   exposure.measure(@rect, kept).visible
 }
 
-// Leaves out the suspects that hid nothing.
-fn list_losses(suspects: [Suspect], hidden: [Int]) -> List<Loss> {
-  proved require hidden.size == suspects.size and every count in hidden { count >= 0 }
-  proved require every i in 0..suspects.size, j in i + 1..suspects.size {
-    suspects[i].culprit() != suspects[j].culprit()
+// Leaves out the candidates that hid nothing.
+fn list_losses(candidates: [Candidate], hidden: [Int]) -> List<Loss> {
+  proved require hidden.size == candidates.size and every count in hidden { count >= 0 }
+  proved require every i in 0..candidates.size, j in i + 1..candidates.size {
+    candidates[i].culprit() != candidates[j].culprit()
   }
 
   claim result.sum(loss => loss.pixels) == hidden.sum() and every loss in result { loss.pixels > 0 }
@@ -233,17 +234,17 @@ fn list_losses(suspects: [Suspect], hidden: [Int]) -> List<Loss> {
     result[i].culprit != result[j].culprit
   }
 
-  claim every at, suspect in suspects { lost_to(result, suspect.culprit()) == hidden[at] }
+  claim every at, candidate in candidates { lost_to(result, candidate.culprit()) == hidden[at] }
   claim every culprit: Culprit {
-    lost_to(result, culprit) == 0 or any suspect in suspects { suspect.culprit() == culprit }
+    lost_to(result, culprit) == 0 or any candidate in candidates { candidate.culprit() == culprit }
   }
 
   var losses = List<Loss>()
   for at, count in hidden {
-    invariant every loss in losses, rest in suspects[at..] { loss.culprit != rest.culprit() }
+    invariant every loss in losses, rest in candidates[at..] { loss.culprit != rest.culprit() }
 
     if count > 0 {
-      losses.push(Loss { culprit: suspects[at].culprit(), pixels: count })
+      losses.push(Loss { culprit: candidates[at].culprit(), pixels: count })
     }
   }
 
@@ -252,22 +253,22 @@ fn list_losses(suspects: [Suspect], hidden: [Int]) -> List<Loss> {
 
 // Lists what may hide the banner, in the order of blame: its clips from the outermost in, and then
 // its covers from the top down. So a pop-up isn't charged for a pixel that was cut off anyway.
-fn Frame.suspects(self, banner: Id) -> List<Suspect> {
+fn Frame.candidates(self, banner: Id) -> List<Candidate> {
   require banner < @placements.size
-  claim are_suspects(@page, banner, result)
+  claim are_candidates(@page, banner, result)
 
-  var suspects = @clips_around(banner)
-  spec clips = suspects
+  var candidates = @clips_around(banner)
+  spec clips = candidates
   rect = @placements[banner].rect
 
   // First come the covers in higher branches, except those that the banner floats over.
   var at = 0
   for done, cover in @covers {
-    invariant at == done and @has_searched(banner, clips, suspects, at)
+    invariant at == done and @has_searched(banner, clips, candidates, at)
 
     if not @stacking.is_above(cover.element, banner) { break }
     if rect.overlap(cover.obstacle.rect) is not none and @stacking.is_over(cover.element, banner) {
-      suspects.push(cover)
+      candidates.push(cover)
     }
 
     at += 1
@@ -278,11 +279,11 @@ fn Frame.suspects(self, banner: Id) -> List<Suspect> {
   host = @stacking.hosts[banner]
   while at < @covers.size and @stacking.is_after(@covers[at].element, host) {
     decreases @covers.size - at
-    invariant @has_searched(banner, clips, suspects, at)
+    invariant @has_searched(banner, clips, candidates, at)
 
     cover = @covers[at]
     if @stacking.is_over(cover.element, banner) {
-      if rect.overlap(cover.obstacle.rect) is not none { suspects.push(cover) }
+      if rect.overlap(cover.obstacle.rect) is not none { candidates.push(cover) }
       at += 1
     } else {
       prove every i in at..@layer_ends[at] { not lies_over(@page, @covers[i].element, banner) } by {
@@ -297,11 +298,11 @@ fn Frame.suspects(self, banner: Id) -> List<Suspect> {
     @stacking.later_is_over_too(@page, @covers[at].element, rest.element, banner)
   }
 
-  suspects
+  candidates
 }
 
 // Lists all that clips the banner, from the outermost in.
-fn Frame.clips_around(self, banner: Id) -> List<Suspect> {
+fn Frame.clips_around(self, banner: Id) -> List<Candidate> {
   require banner < @placements.size
   claim every clip in result {
     clip.obstacle.effect is :clip and is_faithful(@page, banner, clip)
@@ -315,7 +316,7 @@ fn Frame.clips_around(self, banner: Id) -> List<Suspect> {
 
   claim every i in 0..result.size, j in i + 1..result.size { result[i].element < result[j].element }
 
-  var clips = List<Suspect>(), element = banner
+  var clips = List<Candidate>(), element = banner
   while element != viewport {
     invariant every clip in clips {
       clip.element >= element and clip.obstacle.effect is :clip and is_faithful(@page, banner, clip)
@@ -332,7 +333,7 @@ fn Frame.clips_around(self, banner: Id) -> List<Suspect> {
 
     element = @placements[element].clipper
     obstacle = Obstacle { effect: :clip, rect: @placements[element].rect }
-    clips.push(Suspect { element, obstacle })
+    clips.push(Candidate { element, obstacle })
   }
 
   clips.reverse()
