@@ -2,8 +2,8 @@
 import ./exposure { Effect }
 import ./frame { Culprit, Loss, View, lost_to, passed_to }
 import ./page { Id, Page }
+import ./pinned { is_outermost_pinned, outermost_pinned }
 import ./stacking { Stacking, is_inside, is_part_of, is_stacked_with }
-import ./suspects { is_suspect, outermost_pinned }
 
 part proofs/merging
 
@@ -51,7 +51,7 @@ pub fn Groups.new(page: Page, stacking: Stacking) -> Groups {
   proved require stacking.fits(page)
   claim result.page == page
 
-  Groups { page: proof_only(page), stacking, heads: suspects.find_outermost_pinned(page) }
+  Groups { page: proof_only(page), stacking, heads: pinned.find_outermost_pinned(page) }
 }
 
 // Makes one loss of all that each group hides of a banner.
@@ -98,14 +98,14 @@ spec fn is_relative(page: Page, id: Int, banner: Int) -> Bool {
   is_inside(page, banner, id) or is_part_of(page, id, banner)
 }
 
-// An element that --suspects would pick pays for every cover inside it, unless it's a relative.
+// An outermost fixed or sticky element pays for every cover inside it, unless it's a relative.
 pub proof fn no_member_is_left_out(page: Page, banner: Id, head: Id, id: Id) {
-  require is_suspect(page, [], true, head) and is_inside(page, id, head)
+  require is_outermost_pinned(page, head) and is_inside(page, id, head)
   require not is_relative(page, head, banner)
   claim payer_of(page, banner, Culprit { element: id, effect: :cover })
     == Culprit { element: head, effect: :cover }
 
-  suspects.contents_share_their_outermost(page, id, head)
+  pinned.contents_share_their_outermost(page, id, head)
   stacking.only_relatives_are_stacked_with(page, head, banner)
 }
 
@@ -116,8 +116,7 @@ pub proof fn only_members_are_renamed(page: Page, banner: Id, culprit: Culprit) 
   require page.elements.get(banner)?.is_banner == true and payer != culprit
 
   claim culprit.effect is :cover and payer.effect is :cover
-  claim is_suspect(page, [], true, payer.element)
-    and is_inside(page, culprit.element, payer.element)
+  claim is_outermost_pinned(page, payer.element) and is_inside(page, culprit.element, payer.element)
   claim not is_relative(page, payer.element, banner)
 
   // The head and the banner both hold their contents, so relatives are stacked together.

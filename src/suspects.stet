@@ -1,61 +1,15 @@
 // Picks the elements that a scene is to be tried without.
 import ./page { Change, Id, Page, viewport }
+import ./pinned { find_outermost_pinned, is_outermost_pinned }
 import ./stacking { is_inside }
 
 // A name that no listed element has.
 pub data Unknown { name: Text }
 
-pub spec fn is_pinned_at(page: Page, id: Int) -> Bool {
-  page.elements.get(id) is some(element) and element.anchor is :fixed | :sticky(_)
-}
-
 pub spec fn is_suspect(page: Page, names: [Text], adds_pinned: Bool, id: Int) -> Bool {
   if not 0 < id < page.elements.size { return false }
   (any name in names { name == page.elements[id].name })
-    or (adds_pinned and is_pinned_at(page, id) and every outer in 1..id {
-      not (is_inside(page, id, outer) and is_pinned_at(page, outer))
-    })
-}
-
-// The outermost fixed or sticky element at or around this one.
-pub spec fn outermost_pinned(page: Page, id: Int) -> Id? {
-  claim (result is none) == every outer in 1..=id {
-    not (is_inside(page, id, outer) and is_pinned_at(page, outer))
-  }
-
-  claim if result is some(outer) {
-    is_inside(page, id, outer) and is_suspect(page, [], true, outer)
-  }
-
-  decreases id
-
-  if not 0 < id < page.elements.size { return none }
-  around = outermost_pinned(page, page.elements[id].parent)
-  if around is none and is_pinned_at(page, id) { id } else { around }
-}
-
-pub proof fn contents_share_their_outermost(page: Page, id: Int, outer: Id) {
-  require is_suspect(page, [], true, outer) and is_inside(page, id, outer)
-  claim outermost_pinned(page, id) == outer
-  decreases id
-
-  if id != outer {
-    contents_share_their_outermost(page, page.elements[id].parent, outer)
-  }
-}
-
-pub fn find_outermost_pinned(page: Page) -> List<Id?> {
-  claim result.size == page.elements.size
-  claim every id, outer in result { outer == outermost_pinned(page, id) }
-
-  var found: List<Id?> = [none]
-  for id in 1..page.elements.size {
-    element = page.elements[id]
-    around = found[element.parent]
-    found.push(if around is none and element.anchor is :fixed | :sticky(_) { id } else { around })
-  }
-
-  found
+    or (adds_pinned and is_outermost_pinned(page, id))
 }
 
 // Returns each suspect once, in the page's order. `adds_pinned` adds every fixed or sticky element
