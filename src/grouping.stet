@@ -1,9 +1,10 @@
 // Counts each outermost fixed or sticky element, with all that's inside it, as one cover.
 import ./exposure { Effect }
 import ./frame { Culprit, Loss, View, lost_to, passed_to }
-import ./page { Id, Page }
+import ./nesting { is_part_of }
+import ./page { Id, Page, is_inside }
 import ./pinned { is_outermost_pinned, outermost_pinned }
-import ./stacking { Stacking, is_inside, is_part_of, is_stacked_with }
+import ./stacking { Stacking, is_stacked_with }
 
 part proofs/merging
 

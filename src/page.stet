@@ -1,6 +1,5 @@
 // A page's nested elements, the changes that can be made to them, and where each lands on screen.
 import ./rect { Rect }
-import ./stacking { is_inside }
 
 // In pixels. The limits let any area fit in an Int.
 pub type Offset = Int where -1_000_000_000 <= it <= 1_000_000_000
@@ -55,6 +54,14 @@ pub fn Page.add(edit self, take element: Element) -> Id {
 
   @elements.push(element)
   @elements.size - 1
+}
+
+// Whether an element is `outer` itself, or is among its contents at any depth.
+pub spec fn is_inside(page: Page, id: Int, outer: Int) -> Bool {
+  claim if result { outer <= id }
+  decreases id
+
+  id == outer or (0 < id < page.elements.size and is_inside(page, page.elements[id].parent, outer))
 }
 
 pub spec fn Element.after(self, change: Change) -> Element {

@@ -1,7 +1,6 @@
 // An element is pinned if it's fixed or sticky. The outermost of those are a page's headers and
 // pop-ups, which --group charges as one cover each, and which --suspects tries.
-import ./page { Id, Page }
-import ./stacking { is_inside }
+import ./page { Id, Page, is_inside }
 
 spec fn is_pinned_at(page: Page, id: Int) -> Bool {
   page.elements.get(id) is some(element) and element.anchor is :fixed | :sticky(_)

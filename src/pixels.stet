@@ -1,8 +1,9 @@
 // What becomes of each of a banner's pixels on a page. This is the definition that the claims hold
 // the program to, and none of it runs.
 import ./frame { Culprit }
-import ./page { Element, Id, Page, viewport }
-import ./stacking { is_fixed_inside, is_inside, is_painted_after, is_part_of, lies_over }
+import ./nesting { is_fixed_inside, is_part_of }
+import ./page { Element, Id, Page, is_inside, viewport }
+import ./stacking { is_painted_after, lies_over }
 
 // The columns and rows of the screen that an element takes up, before anything hides it.
 pub spec fn columns(page: Page, id: Int) -> [Int] {

@@ -2,32 +2,10 @@
 // children by their z, each with all that's inside it. A tie goes by the order of the page. An
 // element whose z is above 0 rises out of plain wrappers, and counts as a child of what holds it.
 // A missing z counts as 0, or as a half if the element is fixed or sticky.
-import ./page { Change, Element, Id, Page, viewport }
+import ./nesting { host_of, is_fixed_inside, is_part_of, layer_of }
+import ./page { Change, Element, Id, Page, is_inside, viewport }
 
-part proofs/floating, proofs/nesting, proofs/painting_order
-
-// Whether an element is `outer` itself, or is among its contents at any depth.
-pub spec fn is_inside(page: Page, id: Int, outer: Int) -> Bool {
-  claim if result { outer <= id }
-  decreases id
-
-  id == outer or (0 < id < page.elements.size and is_inside(page, page.elements[id].parent, outer))
-}
-
-// Whether an element is a fixed one at any depth inside the banner, or is among its contents.
-pub spec fn is_fixed_inside(page: Page, id: Int, banner: Int) -> Bool {
-  any fixed in banner + 1..page.elements.size {
-    fixed > viewport
-      and page.elements[fixed].anchor is :fixed
-      and is_inside(page, fixed, banner)
-      and is_inside(page, id, fixed)
-  }
-}
-
-// Whether an element is the banner itself, or is among its contents that aren't fixed.
-pub spec fn is_part_of(page: Page, id: Int, banner: Int) -> Bool {
-  is_inside(page, id, banner) and not is_fixed_inside(page, id, banner)
-}
+part proofs/floating, proofs/painting_order, proofs/rising
 
 // Whether an element keeps all its contents in its own place in the order.
 pub spec fn holds_all(page: Page, id: Int) -> Bool {
@@ -112,16 +90,6 @@ pub spec fn floats_over(page: Page, upper: Int, lower: Int) -> Bool {
 pub spec fn lies_over(page: Page, id: Int, banner: Int) -> Bool {
   floats_over(page, id, banner)
     or (is_in_higher_branch(page, id, banner) and not floats_over(page, banner, id))
-}
-
-// The outermost banner that an element is a part of, or else the element itself.
-pub spec fn host_of(page: Page, id: Int) -> Int {
-  claim result == id or (0 <= result < id < page.elements.size and page.elements[result].is_banner)
-  decreases id
-
-  if not 0 < id < page.elements.size or page.elements[id].anchor is :fixed { return id }
-  outer = host_of(page, page.elements[id].parent)
-  if page.elements[outer].is_banner { outer } else { id }
 }
 
 pub type Stacking {
@@ -363,7 +331,7 @@ pub fn Stacking.is_with(self, id: Id, banner: Id) -> Bool {
   claim every page: Page {
     if @fits(page) { result == is_stacked_with(page, id, banner) }
   } by {
-    fixed_contents_change_layer(page, id, banner)
+    nesting.fixed_contents_change_layer(page, id, banner)
     only_relatives_are_stacked_with(page, id, banner)
   }
 
@@ -466,7 +434,7 @@ pub proof fn nothing_leaves_its_holder(page: Page, id: Int, outer: Int) {
     prove every fixed in 1..page.elements.size {
       if is_inside(page, parent, fixed) { is_inside(page, id, fixed) }
     } by {
-      inside_is_transitive(page, id, parent, fixed)
+      nesting.inside_is_transitive(page, id, parent, fixed)
     }
 
     nothing_leaves_its_holder(page, parent, outer)

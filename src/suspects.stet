@@ -1,7 +1,6 @@
 // Picks the elements that a scene is to be tried without.
-import ./page { Change, Id, Page, viewport }
+import ./page { Change, Id, Page, is_inside, viewport }
 import ./pinned { find_outermost_pinned, is_outermost_pinned }
-import ./stacking { is_inside }
 
 // A name that no listed element has.
 pub data Unknown { name: Text }

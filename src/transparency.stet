@@ -1,12 +1,11 @@
 // Making elements transparent never costs a banner a pixel or a qualifying millisecond. None of
 // this runs.
 import ./frame { Culprit }
-import ./page { Change, Element, Id, Page }
+import ./nesting { is_fixed_inside }
+import ./page { Change, Element, Id, Page, is_inside }
 import ./pixels { all_pixels, hides, is_drawn_at, is_visible, visible_pixels }
 import ./scene { Scene }
-import ./stacking {
-  floats_over, is_fixed_inside, is_inside, is_stacked_in, lies_over, stacking_parent,
-}
+import ./stacking { floats_over, is_stacked_in, lies_over, stacking_parent }
 import ./totals { is_enough, qualifies_at, qualifying_time, visible_pixel_ms }
 
 // Whether the pages are the same, except that more of `clear` may be transparent.

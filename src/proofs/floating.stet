@@ -1,33 +1,6 @@
 // Why looking at one banner, an element's host, finds all that floats over it.
 part of stacking
 
-proof fn part_of_its_host(page: Page, id: Int) {
-  require 0 <= id < page.elements.size
-  claim is_inside(page, id, host_of(page, id))
-  claim layer_of(page, host_of(page, id)) == layer_of(page, id)
-  decreases id
-
-  if id > viewport { part_of_its_host(page, page.elements[id].parent) }
-}
-
-proof fn host_is_its_own(page: Page, id: Int) {
-  require 0 <= id < page.elements.size
-  claim host_of(page, host_of(page, id)) == host_of(page, id)
-  decreases id
-
-  if id > viewport { host_is_its_own(page, page.elements[id].parent) }
-}
-
-// A banner's parts have the host that it does.
-proof fn host_is_outermost(page: Page, id: Int, banner: Int) {
-  require page.elements.get(banner)?.is_banner == true and is_inside(page, id, banner)
-  require layer_of(page, id) == layer_of(page, banner)
-  claim host_of(page, id) == host_of(page, banner)
-  decreases id
-
-  if id != banner { host_is_outermost(page, page.elements[id].parent, banner) }
-}
-
 proof fn floats_inside_the_host(page: Page, upper: Int, lower: Int) {
   spec host = host_of(page, lower)
 
@@ -37,8 +10,8 @@ proof fn floats_inside_the_host(page: Page, upper: Int, lower: Int) {
     == (is_inside(page, upper, host) and layer_of(page, upper) != layer_of(page, lower))
   claim if floats_over(page, upper, lower) { layer_of(page, upper) > host >= layer_of(page, lower) }
 
-  part_of_its_host(page, lower)
-  fixed_contents_change_layer(page, lower, host)
+  nesting.part_of_its_host(page, lower)
+  nesting.fixed_contents_change_layer(page, lower, host)
   prove every outer in 0..page.elements.size {
     if (outer == lower or page.elements[outer].is_banner)
         and is_part_of(page, lower, outer)
@@ -46,9 +19,9 @@ proof fn floats_inside_the_host(page: Page, upper: Int, lower: Int) {
       is_inside(page, upper, host) and layer_of(page, upper) != layer_of(page, lower)
     }
   } by {
-    if outer != lower { host_is_outermost(page, lower, outer) }
-    part_of_its_host(page, outer)
-    inside_is_transitive(page, upper, outer, host)
+    if outer != lower { nesting.host_is_outermost(page, lower, outer) }
+    nesting.part_of_its_host(page, outer)
+    nesting.inside_is_transitive(page, upper, outer, host)
   }
 }
 
@@ -65,7 +38,7 @@ proof fn no_relative_floats_over(page: Page, id: Int, banner: Int) {
   require is_inside(page, banner, id) or is_part_of(page, id, banner)
   claim not floats_over(page, id, banner)
 
-  fixed_contents_change_layer(page, id, banner)
+  nesting.fixed_contents_change_layer(page, id, banner)
 }
 
 // If one of two separate banners is inside the other, it floats over it.
@@ -87,13 +60,13 @@ proof fn parts_float_alike(page: Page, id: Int, banner: Int, other: Int) {
   claim floats_over(page, id, other) == floats_over(page, banner, other)
   claim floats_over(page, other, id) == floats_over(page, other, banner)
 
-  host_is_outermost(page, id, banner)
+  nesting.host_is_outermost(page, id, banner)
   floats_inside_the_host(page, other, id)
   floats_inside_the_host(page, other, banner)
   floats_inside_the_host(page, id, other)
   floats_inside_the_host(page, banner, other)
-  if is_inside(page, banner, host) { inside_is_transitive(page, id, banner, host) }
-  if is_inside(page, id, host) { one_is_inside_the_other(page, id, banner, host) }
+  if is_inside(page, banner, host) { nesting.inside_is_transitive(page, id, banner, host) }
+  if is_inside(page, id, host) { nesting.one_is_inside_the_other(page, id, banner, host) }
 }
 
 // An element's run of ranks is within its host's.
@@ -106,8 +79,8 @@ proof fn host_has_its_run(stacking: Stacking, page: Page, id: Int) {
   claim stacking.ranks[host] <= stacking.ranks[id]
   claim stacking.ranks[id] + stacking.counts[id] <= stacking.ranks[host] + stacking.counts[host]
 
-  part_of_its_host(page, id)
-  fixed_contents_change_layer(page, id, host)
+  nesting.part_of_its_host(page, id)
+  nesting.fixed_contents_change_layer(page, id, host)
   if host != id { nothing_leaves_its_holder(page, id, host) }
   run_is_inside(stacking, page, id, host)
 }
@@ -188,8 +161,8 @@ proof fn later_in_a_layer_is_over_too(
     host_has_its_run(stacking, page, later)
     ranks_give_contents(stacking, page, upper, host)
     stacked_is_inside(page, upper, host)
-    host_is_outermost(page, upper, host)
-    host_is_its_own(page, later)
+    nesting.host_is_outermost(page, upper, host)
+    nesting.host_is_its_own(page, later)
     ranks_give_floating(stacking, page, banner, upper)
   }
 }

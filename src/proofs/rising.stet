@@ -1,41 +1,12 @@
 // How the stack, in which some elements have risen, relates to the page's real nesting.
 part of stacking
 
-// The nearest fixed element at or around this one, or else the viewport.
-spec fn layer_of(page: Page, id: Int) -> Int {
-  claim result == viewport
-    or (0 < result < page.elements.size
-      and page.elements[result].anchor is :fixed
-      and is_inside(page, id, result))
-
-  decreases id
-
-  if not 0 < id < page.elements.size { return viewport }
-  if page.elements[id].anchor is :fixed { id } else { layer_of(page, page.elements[id].parent) }
-}
-
 spec fn are_layers(page: Page, layers: [Id]) -> Bool {
   layers.size == page.elements.size and every id, layer in layers { layer == layer_of(page, id) }
 }
 
 spec fn are_hosts(page: Page, hosts: [Id]) -> Bool {
   hosts.size == page.elements.size and every id, host in hosts { host == host_of(page, id) }
-}
-
-proof fn inside_is_transitive(page: Page, id: Int, middle: Int, outer: Int) {
-  require is_inside(page, id, middle) and is_inside(page, middle, outer)
-  claim is_inside(page, id, outer)
-  decreases id
-
-  if id != middle {
-    inside_is_transitive(page, page.elements[id].parent, middle, outer)
-  }
-}
-
-proof fn fixed_contents_change_layer(page: Page, id: Int, banner: Int) {
-  require 0 <= banner < page.elements.size
-  claim is_fixed_inside(page, id, banner)
-    == (is_inside(page, id, banner) and layer_of(page, id) != layer_of(page, banner))
 }
 
 proof fn holder_is_around(page: Page, id: Int, is_fixed: Bool) {
@@ -64,7 +35,7 @@ proof fn stacked_is_inside(page: Page, id: Int, outer: Int) {
   if id != outer {
     holder_is_around(page, page.elements[id].parent, page.elements[id].anchor is :fixed)
     stacked_is_inside(page, stacking_parent(page, id), outer)
-    inside_is_transitive(page, id, stacking_parent(page, id), outer)
+    nesting.inside_is_transitive(page, id, stacking_parent(page, id), outer)
   }
 }
 
@@ -110,16 +81,6 @@ proof fn contents_are_painted_later(page: Page, id: Int, outer: Int) {
     prove is_higher_sibling(page, id, last_wrapper(page, outer, is_fixed))
   } else if parent != outer {
     contents_are_painted_later(page, parent, outer)
-  }
-}
-
-proof fn one_is_inside_the_other(page: Page, id: Int, a: Int, b: Int) {
-  require is_inside(page, id, a) and is_inside(page, id, b)
-  claim is_inside(page, a, b) or is_inside(page, b, a)
-  decreases id
-
-  if id != a and id != b {
-    one_is_inside_the_other(page, page.elements[id].parent, a, b)
   }
 }
 
