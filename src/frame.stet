@@ -2,9 +2,10 @@
 import ./exposure { Effect, Obstacle }
 import ./page { Id, Page, Placement, viewport }
 import ./pixels { goes_with, hides, holds, is_blamed_before, is_clipped_by, is_drawn_at }
+import ./ranking { Ranking }
 import ./rect { Rect }
 import ./showing { Sight }
-import ./stacking { Stacking, is_painted_after, lies_over }
+import ./stacking { is_painted_after, lies_over }
 import ./suspects { Lineup }
 
 part proofs/blame
@@ -75,19 +76,19 @@ fn Candidate.culprit(self) -> Culprit { Culprit { element: @element, effect: @ob
 
 pub type Frame {
   pub readonly page: ProofOnly<Page>,
-  stacking: read Stacking,
+  ranking: read Ranking,
   pub readonly placements: List<Placement>,
   covers: List<Candidate>,  // what's on screen of each opaque element, topmost first
   layer_ends: List<Size>,   // for each cover, the position of the next one in another layer
 }
-  claim @stacking.fits(@page)
+  claim @ranking.fits(@page)
   claim @placements.size == @page.elements.size
   claim every id, placement in @placements { @page.is_placed(id, placement) }
   claim are_covers(@page, @covers)
-  claim are_layer_ends(@stacking.layers, @covers, @layer_ends)
+  claim are_layer_ends(@ranking.layers, @covers, @layer_ends)
 
-pub fn Frame.new(page: Page, stacking: Stacking) -> Frame {
-  proved require stacking.fits(page)
+pub fn Frame.new(page: Page, ranking: Ranking) -> Frame {
+  proved require ranking.fits(page)
   claim result.page == page
 
   placements = page.place()
@@ -106,11 +107,11 @@ pub fn Frame.new(page: Page, stacking: Stacking) -> Frame {
     )
   }
 
-  proof stacking.lists_all_from_the_top(page)
+  proof ranking.lists_all_from_the_top(page)
   var covers = List<Candidate>()
-  for at, element in stacking.topmost_first {
+  for at, element in ranking.topmost_first {
     invariant every cover in covers { is_cover(page, cover) }
-    invariant every cover in covers, rest in stacking.topmost_first[at..] {
+    invariant every cover in covers, rest in ranking.topmost_first[at..] {
       is_before(page, cover.element, rest)
     }
 
@@ -118,27 +119,27 @@ pub fn Frame.new(page: Page, stacking: Stacking) -> Frame {
       is_before(page, covers[i].element, covers[j].element)
     }
 
-    invariant every done in stacking.topmost_first[..at] { is_listed_if_drawn(page, covers, done) }
+    invariant every done in ranking.topmost_first[..at] { is_listed_if_drawn(page, covers, done) }
 
     if unclipped[element] is some(rect) and not page.elements[element].is_transparent {
       covers.push(Candidate { element, obstacle: Obstacle { effect: :cover, rect } })
     }
   }
 
-  layer_ends = find_layer_ends(stacking, covers)
-  Frame { page: proof_only(page), stacking, placements, covers, layer_ends }
+  layer_ends = find_layer_ends(ranking, covers)
+  Frame { page: proof_only(page), ranking, placements, covers, layer_ends }
 }
 
-fn find_layer_ends(stacking: Stacking, covers: [Candidate]) -> List<Size> {
-  claim are_layer_ends(stacking.layers, covers, result)
+fn find_layer_ends(ranking: Ranking, covers: [Candidate]) -> List<Size> {
+  claim are_layer_ends(ranking.layers, covers, result)
 
   var ends = List.filled(covers.size, Size(covers.size))
   for at in reverse 1..covers.size {
     invariant every done in max(at - 1, 0)..covers.size {
-      is_run(stacking.layers, covers, done, ends[done])
+      is_run(ranking.layers, covers, done, ends[done])
     }
 
-    is_same = stacking.layers[covers[at - 1].element] == stacking.layers[covers[at].element]
+    is_same = ranking.layers[covers[at - 1].element] == ranking.layers[covers[at].element]
     ends[at - 1] = if is_same { ends[at] } else { at }
   }
 
@@ -266,8 +267,8 @@ fn Frame.candidates(self, banner: Id) -> List<Candidate> {
   for done, cover in @covers {
     invariant at == done and @has_searched(banner, clips, candidates, at)
 
-    if not @stacking.is_above(cover.element, banner) { break }
-    if rect.overlap(cover.obstacle.rect) is not none and @stacking.is_over(cover.element, banner) {
+    if not @ranking.is_above(cover.element, banner) { break }
+    if rect.overlap(cover.obstacle.rect) is not none and @ranking.is_over(cover.element, banner) {
       candidates.push(cover)
     }
 
@@ -276,18 +277,18 @@ fn Frame.candidates(self, banner: Id) -> List<Candidate> {
 
   // Then come the rest of its host's contents, of which only those in another layer cover it. The
   // others are skipped in runs, or nested banners would cost the square of their number.
-  host = @stacking.hosts[banner]
-  while at < @covers.size and @stacking.is_after(@covers[at].element, host) {
+  host = @ranking.hosts[banner]
+  while at < @covers.size and @ranking.is_after(@covers[at].element, host) {
     decreases @covers.size - at
     invariant @has_searched(banner, clips, candidates, at)
 
     cover = @covers[at]
-    if @stacking.is_over(cover.element, banner) {
+    if @ranking.is_over(cover.element, banner) {
       if rect.overlap(cover.obstacle.rect) is not none { candidates.push(cover) }
       at += 1
     } else {
       prove every i in at..@layer_ends[at] { not lies_over(@page, @covers[i].element, banner) } by {
-        @stacking.later_is_over_too(@page, cover.element, @covers[i].element, banner)
+        @ranking.later_is_over_too(@page, cover.element, @covers[i].element, banner)
       }
 
       at = @layer_ends[at]
@@ -295,7 +296,7 @@ fn Frame.candidates(self, banner: Id) -> List<Candidate> {
   }
 
   prove every rest in @covers[at..] { not lies_over(@page, rest.element, banner) } by {
-    @stacking.later_is_over_too(@page, @covers[at].element, rest.element, banner)
+    @ranking.later_is_over_too(@page, @covers[at].element, rest.element, banner)
   }
 
   candidates

@@ -5,8 +5,8 @@ fn block(name: Str, x: Offset, y: Offset, width: Length, height: Length) -> Elem
 }
 
 fn describe(page: Page, banner: Id) -> Text {
-  stacking = Stacking(page)
-  view = Frame(page, stacking).sightline(banner).view()
+  ranking = Ranking(page)
+  view = Frame(page, ranking).sightline(banner).view()
   var text = "{view.sight.visible} of {view.sight.area}"
   for loss in view.losses {
     text.add(
@@ -110,8 +110,8 @@ test "reassigned losses are added up, and stand where the first of them did" {
   low = page.add(Element { name: "low", width: 10, height: 7 })
   middle = page.add(Element { name: "middle", width: 10, height: 3 })
   high = page.add(Element { name: "high", width: 10, height: 1 })
-  stacking = Stacking(page)
-  var view = Frame(page, stacking).sightline(banner).view()
+  ranking = Ranking(page)
+  var view = Frame(page, ranking).sightline(banner).view()
   view.reassign([low, middle, low].map(element => Culprit { element, effect: :cover }))
   expect view.sight == Sight { visible: 30, area: 100 }
   expect view.losses.map(loss => (loss.culprit.element, loss.pixels)) == [(low, 50), (middle, 20)]

@@ -4,7 +4,8 @@ import ./frame { Culprit, Loss, View, lost_to, passed_to }
 import ./nesting { is_part_of }
 import ./page { Id, Page, is_inside }
 import ./pinned { is_outermost_pinned, outermost_pinned }
-import ./stacking { Stacking, is_stacked_with }
+import ./ranking { Ranking }
+import ./stacking { is_stacked_with }
 
 part proofs/merging
 
@@ -41,18 +42,18 @@ spec fn first_culprits(effect: Effect, count: Size) -> [Culprit] {
 
 pub type Groups {
   pub readonly page: ProofOnly<Page>,
-  stacking: read Stacking,
+  ranking: read Ranking,
   heads: List<Id?>,  // for each element, the one that its group is named after
 }
-  claim @stacking.fits(@page)
+  claim @ranking.fits(@page)
   claim every id, head in @heads { head == outermost_pinned(@page, id) }
 
-pub fn Groups.new(page: Page, stacking: Stacking) -> Groups {
-  from stacking
-  proved require stacking.fits(page)
+pub fn Groups.new(page: Page, ranking: Ranking) -> Groups {
+  from ranking
+  proved require ranking.fits(page)
   claim result.page == page
 
-  Groups { page: proof_only(page), stacking, heads: pinned.find_outermost_pinned(page) }
+  Groups { page: proof_only(page), ranking, heads: pinned.find_outermost_pinned(page) }
 }
 
 // Makes one loss of all that each group hides of a banner.
@@ -85,7 +86,7 @@ fn Groups.payer(self, culprit: Culprit, banner: Id) -> Culprit {
   // after one of those, its members keep their own names.
   if culprit.effect is :cover
       and @heads[culprit.element] is some(head)
-      and not @stacking.is_with(head, banner) {
+      and not @ranking.is_with(head, banner) {
     return Culprit { element: head, effect: :cover }
   }
 

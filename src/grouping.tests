@@ -11,9 +11,9 @@ fn Page.add_banner(edit self, name: Str, parent: Id = viewport, anchor: Anchor =
 }
 
 fn charged(page: Page, banner: Id) -> Text {
-  stacking = Stacking(page)
-  groups = Groups(page, stacking)
-  var view = Frame(page, stacking).sightline(banner).view()
+  ranking = Ranking(page)
+  groups = Groups(page, ranking)
+  var view = Frame(page, ranking).sightline(banner).view()
   groups.merge(edit view, banner)
   parts = view.losses.map(loss => {
     "{loss.pixels} {loss.culprit.effect.name} {page.elements[loss.culprit.element].name}"

@@ -1,6 +1,6 @@
 import ./frame { Frame }
 import ./page { Element, Length, Page }
-import ./stacking { Stacking }
+import ./ranking { Ranking }
 
 const header = Culprit { element: 2, effect: :cover }
 
@@ -9,8 +9,8 @@ fn covered(side: Length, rows: Length) -> View {
   var page = Page(side, side)
   banner = page.add(Element { name: "banner", width: side, height: side })
   _ = page.add(Element { name: "header", width: side, height: rows })
-  stacking = Stacking(page)
-  Frame(page, stacking).sightline(banner).view()
+  ranking = Ranking(page)
+  Frame(page, ranking).sightline(banner).view()
 }
 
 test "a culprit is charged for its pixels, for as long as it hid them" {

@@ -5,9 +5,9 @@ import ./grouping { Groups, members }
 import ./ledger { Ledger, charge_of }
 import ./page { Id, Page }
 import ./pixels { all_pixels, blamed_pixels, visible_pixels }
+import ./ranking { Ranking }
 import ./scene { Event, Scene }
 import ./showing { Ms, Stopwatch }
-import ./stacking { Stacking }
 import ./suspects { Lineup }
 
 part proofs/forking, proofs/timeline
@@ -153,12 +153,12 @@ pub fn run<E>(
   }
 
   var page = copy scene.page, outcomes = start(scene)
-  stacking = Stacking(page)  // No event changes it, the lineup or the groups.
+  ranking = Ranking(page)  // No event changes it, the lineup or the groups.
   lineup = Lineup(page, suspects)
-  groups: Groups? = if is_grouped { Groups(page, stacking) } else { none }
+  groups: Groups? = if is_grouped { Groups(page, ranking) } else { none }
   var now: Ms = 0
   for count in 0..scene.events.size + 1 {
-    invariant page == scene.page_after(count - 1) and stacking.fits(page)
+    invariant page == scene.page_after(count - 1) and ranking.fits(page)
     invariant now == if count == 0 { 0 } else { time_of_next(scene, count - 1) }
     invariant outcomes.map(outcome => Int(outcome.banner)) == banners(scene.page)
     invariant every outcome in outcomes { outcome.is_true(scene, is_grouped, now) }
@@ -166,7 +166,7 @@ pub fn run<E>(
 
     latest = scene.events.get(count - 1)
     if latest is some(event) {
-      proof stacking.survives(page, event.element, event.change)
+      proof ranking.survives(page, event.element, event.change)
       proof lineup.survives(page, event.element, event.change)
       page.apply(event.element, event.change)
     }
@@ -174,7 +174,7 @@ pub fn run<E>(
     until = scene.events.get(count)?.at_ms else scene.end_ms
     if until == now and not measures_all { continue }  // This page is never on screen.
 
-    measurements = measure(page, stacking, lineup, groups, outcomes)
+    measurements = measure(page, ranking, lineup, groups, outcomes)
     observe(latest, measurements)
     spec before = outcomes
     hold(edit outcomes, measurements, until)
@@ -254,17 +254,17 @@ fn start(scene: Scene) -> List<Outcome> {
 
 fn measure(
   page: Page,
-  stacking: Stacking,
+  ranking: Ranking,
   lineup: Lineup,
   groups: Groups?,
   outcomes: [Outcome],
 ) -> List<Measurement> {
-  proved require stacking.fits(page) and lineup.fits(page)
+  proved require ranking.fits(page) and lineup.fits(page)
   claim are_views(result, page, page_of(groups), outcomes)
   claim every each in result { each.sees_past(page, lineup.suspects) }
   claim terminates
 
-  now = Frame(page, stacking)
+  now = Frame(page, ranking)
   outcomes.map(outcome => measure_one(now, lineup, groups, outcome.banner))
 }
 

@@ -1,7 +1,7 @@
 // Why looking at one banner, an element's host, finds all that floats over it.
 part of stacking
 
-proof fn floats_inside_the_host(page: Page, upper: Int, lower: Int) {
+pub proof fn floats_inside_the_host(page: Page, upper: Int, lower: Int) {
   spec host = host_of(page, lower)
 
   require 0 <= lower < page.elements.size
@@ -67,102 +67,4 @@ proof fn parts_float_alike(page: Page, id: Int, banner: Int, other: Int) {
   floats_inside_the_host(page, banner, other)
   if is_inside(page, banner, host) { nesting.inside_is_transitive(page, id, banner, host) }
   if is_inside(page, id, host) { nesting.one_is_inside_the_other(page, id, banner, host) }
-}
-
-// An element's run of ranks is within its host's.
-proof fn host_has_its_run(stacking: Stacking, page: Page, id: Int) {
-  spec host = host_of(page, id)
-
-  require stacking.fits(page) and 0 <= id < page.elements.size
-
-  claim stacking.layers[host] == stacking.layers[id]
-  claim stacking.ranks[host] <= stacking.ranks[id]
-  claim stacking.ranks[id] + stacking.counts[id] <= stacking.ranks[host] + stacking.counts[host]
-
-  nesting.part_of_its_host(page, id)
-  nesting.fixed_contents_change_layer(page, id, host)
-  if host != id { nothing_leaves_its_holder(page, id, host) }
-  run_is_inside(stacking, page, id, host)
-}
-
-spec fn Stacking.has_floating_rank(self, upper: Int, lower: Int) -> Bool {
-  host = @hosts.get(lower) else return false
-  @layers.get(upper) != @layers.get(lower)
-    and @ranks.get(upper) is some(rank)
-    and @ranks.get(host) is some(first)
-    and @counts.get(host) is some(count)
-    and first <= rank < first + count
-}
-
-// What floats over an element is stacked in its host, or else has risen above it.
-proof fn ranks_give_floating(stacking: Stacking, page: Page, upper: Int, lower: Int) {
-  spec host = host_of(page, lower)
-
-  require stacking.fits(page)
-  require 0 <= upper < page.elements.size and 0 <= lower < page.elements.size
-
-  claim if stacking.has_floating_rank(upper, lower) { floats_over(page, upper, lower) }
-  claim if floats_over(page, upper, lower) {
-    stacking.has_floating_rank(upper, lower)
-      or stacking.ranks[upper] >= stacking.ranks[lower] + stacking.counts[lower]
-  }
-
-  floats_inside_the_host(page, upper, lower)
-  host_has_its_run(stacking, page, lower)
-  ranks_give_order(stacking, page, upper, host)
-  if is_stacked_in(page, upper, host) { stacked_is_inside(page, upper, host) }
-  if is_inside(page, upper, host) and upper != host {
-    contents_are_painted_later(page, upper, host)
-  }
-}
-
-proof fn ranks_give_covers(stacking: Stacking, page: Page, id: Int, banner: Int) {
-  require stacking.fits(page)
-  require 0 <= id < page.elements.size and 0 <= banner < page.elements.size
-  claim lies_over(page, id, banner)
-    == if stacking.ranks[id] >= stacking.ranks[banner] + stacking.counts[banner] {
-      not stacking.has_floating_rank(banner, id)
-    } else {
-      stacking.has_floating_rank(id, banner)
-    }
-
-  ranks_give_order(stacking, page, id, banner)
-  ranks_give_floating(stacking, page, id, banner)
-  ranks_give_floating(stacking, page, banner, id)
-  floating_goes_one_way(page, id, banner)
-}
-
-proof fn later_in_a_layer_is_over_too(
-  stacking: Stacking,
-  page: Page,
-  later: Int,
-  upper: Int,
-  banner: Int,
-) {
-  spec host = host_of(page, later)
-
-  require stacking.fits(page)
-  require every id in [later, upper, banner] { 0 <= id < page.elements.size }
-  require stacking.ranks[later] > stacking.ranks[upper]
-    and layer_of(page, later) == layer_of(page, upper)
-  require lies_over(page, upper, banner)
-
-  claim lies_over(page, later, banner)
-
-  ranks_give_covers(stacking, page, later, banner)
-  host_has_its_run(stacking, page, banner)
-  if stacking.has_floating_rank(banner, later) {
-    ranks_give_floating(stacking, page, banner, later)
-    floats_inside_the_host(page, banner, later)
-    floats_inside_the_host(page, upper, banner)
-    prove not floats_over(page, upper, banner)
-
-    // So `upper` is between the two in the order, and the banner would float over it as well.
-    host_has_its_run(stacking, page, later)
-    ranks_give_contents(stacking, page, upper, host)
-    stacked_is_inside(page, upper, host)
-    nesting.host_is_outermost(page, upper, host)
-    nesting.host_is_its_own(page, later)
-    ranks_give_floating(stacking, page, banner, upper)
-  }
 }

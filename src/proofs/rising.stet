@@ -1,14 +1,6 @@
 // How the stack, in which some elements have risen, relates to the page's real nesting.
 part of stacking
 
-spec fn are_layers(page: Page, layers: [Id]) -> Bool {
-  layers.size == page.elements.size and every id, layer in layers { layer == layer_of(page, id) }
-}
-
-spec fn are_hosts(page: Page, hosts: [Id]) -> Bool {
-  hosts.size == page.elements.size and every id, host in hosts { host == host_of(page, id) }
-}
-
 proof fn holder_is_around(page: Page, id: Int, is_fixed: Bool) {
   require 0 <= id < page.elements.size
   claim is_inside(page, id, holder(page, id, is_fixed))
@@ -27,7 +19,7 @@ proof fn only_the_viewport_holds(page: Page, id: Int, is_fixed: Bool) {
   claim holder(page, id, is_fixed) == viewport
 }
 
-proof fn stacked_is_inside(page: Page, id: Int, outer: Int) {
+pub proof fn stacked_is_inside(page: Page, id: Int, outer: Int) {
   require is_stacked_in(page, id, outer)
   claim is_inside(page, id, outer)
   decreases id
@@ -69,7 +61,7 @@ spec fn last_wrapper(page: Page, id: Int, is_fixed: Bool) -> Int {
 }
 
 // An element only rises past wrappers that have no z, so it stays on top of them.
-proof fn contents_are_painted_later(page: Page, id: Int, outer: Int) {
+pub proof fn contents_are_painted_later(page: Page, id: Int, outer: Int) {
   require is_inside(page, id, outer) and id != outer
   claim is_painted_after(page, id, outer)
   decreases id
@@ -81,48 +73,5 @@ proof fn contents_are_painted_later(page: Page, id: Int, outer: Int) {
     prove is_higher_sibling(page, id, last_wrapper(page, outer, is_fixed))
   } else if parent != outer {
     contents_are_painted_later(page, parent, outer)
-  }
-}
-
-proof fn stacked_is_transitive(page: Page, id: Int, middle: Int, outer: Int) {
-  require is_stacked_in(page, id, middle) and is_stacked_in(page, middle, outer)
-  claim is_stacked_in(page, id, outer)
-  decreases id
-
-  if id != middle {
-    stacked_is_transitive(page, stacking_parent(page, id), middle, outer)
-  }
-}
-
-// If `outer` has something of branch a but lacks something of its sibling b, it's within a.
-proof fn branch_has_the_holder(page: Page, id: Int, outer: Int, other: Int, a: Int, b: Int) {
-  require is_higher_sibling(page, a, b)
-    and is_stacked_in(page, id, a)
-    and is_stacked_in(page, other, b)
-  require is_stacked_in(page, id, outer) and not is_stacked_in(page, other, outer)
-  claim is_stacked_in(page, outer, a)
-  decreases id
-
-  if id != outer {
-    if id == a {
-      stacked_is_transitive(page, other, b, outer)
-    } else {
-      branch_has_the_holder(page, stacking_parent(page, id), outer, other, a, b)
-    }
-  }
-}
-
-// What's stacked in an element is in a higher branch than another just if that element is.
-proof fn contents_share_their_branch(page: Page, id: Int, outer: Int, other: Int) {
-  require is_stacked_in(page, id, outer) and not is_stacked_in(page, other, outer)
-  claim is_in_higher_branch(page, id, other) == is_in_higher_branch(page, outer, other)
-
-  prove every a in 1..page.elements.size, b in 1..page.elements.size {
-    if is_higher_sibling(page, a, b) and is_stacked_in(page, other, b) {
-      is_stacked_in(page, id, a) == is_stacked_in(page, outer, a)
-    }
-  } by {
-    if is_stacked_in(page, id, a) { branch_has_the_holder(page, id, outer, other, a, b) }
-    if is_stacked_in(page, outer, a) { stacked_is_transitive(page, id, outer, a) }
   }
 }

@@ -10,7 +10,7 @@ test "a higher z is on top, and a tie goes to the later one" {
   first = page.add_layer(viewport, 0)
   second = page.add_layer(viewport, 0)
   low = page.add_layer(viewport, -5)
-  expect Stacking(page).topmost_first == [high, second, first, low, viewport]
+  expect Ranking(page).topmost_first == [high, second, first, low, viewport]
 }
 
 test "a child stays with a parent that gives a z, whatever its own" {
@@ -20,11 +20,11 @@ test "a child stays with a parent that gives a z, whatever its own" {
   badge = page.add_layer(main, 9999)
   logo = page.add_layer(header, -9999)
 
-  stacking = Stacking(page)
-  expect stacking.topmost_first == [logo, header, badge, main, viewport]
-  expect stacking.is_over(header, badge) and stacking.is_over(logo, main)
-  expect not stacking.is_over(badge, main) and not stacking.is_over(main, badge)
-  expect not stacking.is_over(main, main)
+  ranking = Ranking(page)
+  expect ranking.topmost_first == [logo, header, badge, main, viewport]
+  expect ranking.is_over(header, badge) and ranking.is_over(logo, main)
+  expect not ranking.is_over(badge, main) and not ranking.is_over(main, badge)
+  expect not ranking.is_over(main, main)
 }
 
 const wrapper = Element { name: "wrapper", width: 1, height: 1 }
@@ -50,7 +50,7 @@ test "what holds a high z, and what lets it rise" {
   plain = page.add_layer(first, none)
   popup = page.add(Element { ..wrapper, parent: plain, z: 1, anchor })
   later = page.add(Element { ..wrapper, anchor: :fixed })  // It's over any of the wrappers.
-  expect Stacking(page).is_over(popup, later) == not is_held
+  expect Ranking(page).is_over(popup, later) == not is_held
 }
 
 test "a z that isn't above 0 stays with its parent, and a missing one rises if it's pinned" {
@@ -61,7 +61,7 @@ test "a z that isn't above 0 stays with its parent, and a missing one rises if i
   popup = page.add(Element { ..wrapper, parent: plain, z, anchor })
   later = page.add_layer(viewport, none)
   top_two = if z is none and anchor is not :scrolling { [popup, later] } else { [later, popup] }
-  expect Stacking(page).topmost_first == [top_two[0], top_two[1], plain, viewport]
+  expect Ranking(page).topmost_first == [top_two[0], top_two[1], plain, viewport]
 }
 
 test "what's pinned and has no z is between 0 and 1, and the later of two is on top" {
@@ -72,7 +72,7 @@ test "what's pinned and has no z is between 0 and 1, and the later of two is on 
   second = page.add(Element { ..wrapper, anchor: each(Anchor.fixed, Anchor.sticky(0)) })
   zero = page.add(Element { ..wrapper, z: 0, anchor: :fixed })
   lowest = page.add_layer(viewport, Int.min_value())
-  expect Stacking(page).topmost_first == [highest, one, second, first, zero, lowest, viewport]
+  expect Ranking(page).topmost_first == [highest, one, second, first, zero, lowest, viewport]
 }
 
 test "what rises takes its contents along, and a tie goes by the page and not by the wrappers" {
@@ -82,5 +82,5 @@ test "what rises takes its contents along, and a tie goes by the page and not by
   cookies = page.add_layer(right, 5)
   chat = page.add_layer(left, 5)
   button = page.add_layer(cookies, 99)
-  expect Stacking(page).topmost_first == [chat, button, cookies, right, left, viewport]
+  expect Ranking(page).topmost_first == [chat, button, cookies, right, left, viewport]
 }
