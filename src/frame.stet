@@ -267,8 +267,8 @@ fn Frame.candidates(self, banner: Id) -> List<Candidate> {
   for done, cover in @covers {
     invariant at == done and @has_searched(banner, clips, candidates, at)
 
-    if not @ranking.is_above(cover.element, banner) { break }
-    if rect.overlap(cover.obstacle.rect) is not none and @ranking.is_over(cover.element, banner) {
+    if not @ranking.is_in_higher_branch(cover.element, banner) { break }
+    if rect.overlap(cover.obstacle.rect) is not none and @ranking.lies_over(cover.element, banner) {
       candidates.push(cover)
     }
 
@@ -278,17 +278,17 @@ fn Frame.candidates(self, banner: Id) -> List<Candidate> {
   // Then come the rest of its host's contents, of which only those in another layer cover it. The
   // others are skipped in runs, or nested banners would cost the square of their number.
   host = @ranking.hosts[banner]
-  while at < @covers.size and @ranking.is_after(@covers[at].element, host) {
+  while at < @covers.size and @ranking.is_painted_after(@covers[at].element, host) {
     decreases @covers.size - at
     invariant @has_searched(banner, clips, candidates, at)
 
     cover = @covers[at]
-    if @ranking.is_over(cover.element, banner) {
+    if @ranking.lies_over(cover.element, banner) {
       if rect.overlap(cover.obstacle.rect) is not none { candidates.push(cover) }
       at += 1
     } else {
       prove every i in at..@layer_ends[at] { not lies_over(@page, @covers[i].element, banner) } by {
-        @ranking.later_is_over_too(@page, cover.element, @covers[i].element, banner)
+        @ranking.later_lies_over_too(@page, cover.element, @covers[i].element, banner)
       }
 
       at = @layer_ends[at]
@@ -296,7 +296,7 @@ fn Frame.candidates(self, banner: Id) -> List<Candidate> {
   }
 
   prove every rest in @covers[at..] { not lies_over(@page, rest.element, banner) } by {
-    @ranking.later_is_over_too(@page, @covers[at].element, rest.element, banner)
+    @ranking.later_lies_over_too(@page, @covers[at].element, rest.element, banner)
   }
 
   candidates

@@ -1,5 +1,5 @@
 // Numbers a page's elements in the order that they're painted, so that a few comparisons say what's
-// on top. Each answer is proved to be the one that stacking.stet defines.
+// on top. Each question is named after the definition in stacking.stet that it's proved to match.
 import ./nesting { host_of, layer_of }
 import ./page { Change, Element, Id, Page, is_inside, viewport }
 import ./stacking {
@@ -71,7 +71,8 @@ pub fn Ranking.new(page: Page) -> Ranking {
   }
 }
 
-pub fn Ranking.is_after(self, upper: Id, lower: Id) -> Bool {
+// Whether `upper` comes later in the order, as it does if it's among the contents of `lower`.
+pub fn Ranking.is_painted_after(self, upper: Id, lower: Id) -> Bool {
   claim every page: Page {
     if @fits(page) { result == is_painted_after(page, upper, lower) }
   } by {
@@ -82,7 +83,7 @@ pub fn Ranking.is_after(self, upper: Id, lower: Id) -> Bool {
 }
 
 // Whether `upper` is painted after `lower` and all that's stacked in it.
-pub fn Ranking.is_above(self, upper: Id, lower: Id) -> Bool {
+pub fn Ranking.is_in_higher_branch(self, upper: Id, lower: Id) -> Bool {
   claim every page: Page {
     if @fits(page) { result == is_in_higher_branch(page, upper, lower) }
   } by {
@@ -92,14 +93,19 @@ pub fn Ranking.is_above(self, upper: Id, lower: Id) -> Bool {
   @ranks[upper] >= @ranks[lower] + @counts[lower]
 }
 
-pub fn Ranking.is_over(self, id: Id, banner: Id) -> Bool {
+// Whether an element covers a banner wherever the two overlap.
+pub fn Ranking.lies_over(self, id: Id, banner: Id) -> Bool {
   claim every page: Page {
     if @fits(page) { result == lies_over(page, id, banner) }
   } by {
     ranks_give_covers(self, page, id, banner)
   }
 
-  if @is_above(id, banner) { not @floats_within(banner, id) } else { @floats_within(id, banner) }
+  if @is_in_higher_branch(id, banner) {
+    not @floats_within(banner, id)
+  } else {
+    @floats_within(id, banner)
+  }
 }
 
 // A banner's parts are those of its contents that are in its own layer.
@@ -111,11 +117,11 @@ pub fn Ranking.is_with(self, id: Id, banner: Id) -> Bool {
     stacking.only_relatives_are_stacked_with(page, id, banner)
   }
 
-  @is_within(banner, id) or (@is_within(id, banner) and @layers[id] == @layers[banner])
+  @is_stacked_in(banner, id) or (@is_stacked_in(id, banner) and @layers[id] == @layers[banner])
 }
 
 // Whether an element is `outer` itself, or is painted as part of it.
-fn Ranking.is_within(self, id: Id, outer: Id) -> Bool {
+fn Ranking.is_stacked_in(self, id: Id, outer: Id) -> Bool {
   claim every page: Page {
     if @fits(page) { result == is_stacked_in(page, id, outer) }
   } by {
@@ -127,7 +133,7 @@ fn Ranking.is_within(self, id: Id, outer: Id) -> Bool {
 
 // This misses what has risen out of the host, which is above all the host's parts anyway.
 fn Ranking.floats_within(self, upper: Id, lower: Id) -> Bool {
-  @layers[upper] != @layers[lower] and @is_within(upper, @hosts[lower])
+  @layers[upper] != @layers[lower] and @is_stacked_in(upper, @hosts[lower])
 }
 
 // A z may be any Int, so twice it needs more bits.

@@ -22,9 +22,9 @@ test "a child stays with a parent that gives a z, whatever its own" {
 
   ranking = Ranking(page)
   expect ranking.topmost_first == [logo, header, badge, main, viewport]
-  expect ranking.is_over(header, badge) and ranking.is_over(logo, main)
-  expect not ranking.is_over(badge, main) and not ranking.is_over(main, badge)
-  expect not ranking.is_over(main, main)
+  expect ranking.lies_over(header, badge) and ranking.lies_over(logo, main)
+  expect not ranking.lies_over(badge, main) and not ranking.lies_over(main, badge)
+  expect not ranking.lies_over(main, main)
 }
 
 const wrapper = Element { name: "wrapper", width: 1, height: 1 }
@@ -50,7 +50,7 @@ test "what holds a high z, and what lets it rise" {
   plain = page.add_layer(first, none)
   popup = page.add(Element { ..wrapper, parent: plain, z: 1, anchor })
   later = page.add(Element { ..wrapper, anchor: :fixed })  // It's over any of the wrappers.
-  expect Ranking(page).is_over(popup, later) == not is_held
+  expect Ranking(page).lies_over(popup, later) == not is_held
 }
 
 test "a z that isn't above 0 stays with its parent, and a missing one rises if it's pinned" {

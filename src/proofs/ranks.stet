@@ -121,7 +121,7 @@ proof fn ranks_give_covers(ranking: Ranking, page: Page, id: Int, banner: Int) {
   stacking.floating_goes_one_way(page, id, banner)
 }
 
-proof fn later_in_a_layer_is_over_too(
+proof fn later_in_a_layer_lies_over_too(
   ranking: Ranking,
   page: Page,
   later: Int,
@@ -171,7 +171,7 @@ pub proof fn Ranking.lists_all_from_the_top(self, page: Page) {
 
 // What's painted after something that's over a banner is painted after the banner's host. If the
 // two are in one layer, it's over the banner too.
-pub proof fn Ranking.later_is_over_too(self, page: Page, later: Id, upper: Id, banner: Id) {
+pub proof fn Ranking.later_lies_over_too(self, page: Page, later: Id, upper: Id, banner: Id) {
   require @fits(page) and every id in [later, upper, banner] { id < page.elements.size }
   claim if (later == upper or is_painted_after(page, later, upper))
       and lies_over(page, upper, banner) {
@@ -185,7 +185,7 @@ pub proof fn Ranking.later_is_over_too(self, page: Page, later: Id, upper: Id, b
     ranks_give_covers(self, page, upper, banner)
     host_has_its_run(self, page, banner)
     if later != upper and @layers[later] == @layers[upper] {
-      later_in_a_layer_is_over_too(self, page, later, upper, banner)
+      later_in_a_layer_lies_over_too(self, page, later, upper, banner)
     }
   }
 }
