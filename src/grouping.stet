@@ -1,18 +1,18 @@
 // Counts each outermost fixed or sticky element, with all that's inside it, as one cover.
 import ./exposure { Effect }
 import ./frame { Culprit, Loss, View, lost_to, passed_to }
-import ./nesting { is_part_of }
-import ./page { Id, Page, is_inside }
+import ./nesting { is_relative }
+import ./page { Id, Page, is_banner_at, is_inside }
 import ./pinned { is_outermost_pinned, outermost_pinned }
 import ./ranking { Ranking }
-import ./stacking { is_stacked_with }
 
 part proofs/merging
 
-// Who is charged for what a culprit hides of this banner.
+// Who is charged for what a culprit hides of this banner. A banner is never covered by a relative,
+// so if a group would be named after one, its members keep their own names.
 pub spec fn payer_of(page: Page, banner: Int, culprit: Culprit) -> Culprit {
   head = outermost_pinned(page, culprit.element) else return culprit
-  if culprit.effect is :clip or is_stacked_with(page, head, banner) { return culprit }
+  if culprit.effect is :clip or is_relative(page, head, banner) { return culprit }
   Culprit { element: head, effect: :cover }
 }
 
@@ -58,6 +58,7 @@ pub fn Groups.new(page: Page, ranking: Ranking) -> Groups {
 
 // Makes one loss of all that each group hides of a banner.
 pub fn Groups.merge(self, edit view: View, banner: Id) {
+  proved require is_banner_at(@page, banner)
   claim view.sight == (old view).sight
   claim every payer: Culprit {
     lost_to(view.losses, payer)
@@ -80,13 +81,12 @@ pub fn Groups.merge(self, edit view: View, banner: Id) {
 }
 
 fn Groups.payer(self, culprit: Culprit, banner: Id) -> Culprit {
+  proved require is_banner_at(@page, banner)
   claim result == payer_of(@page, banner, culprit)
 
-  // A banner is never covered by itself, its own parts or what it's inside. So if a group is named
-  // after one of those, its members keep their own names.
   if culprit.effect is :cover
       and @heads[culprit.element] is some(head)
-      and not @ranking.is_with(head, banner) {
+      and not @ranking.is_relative(head, banner) {
     return Culprit { element: head, effect: :cover }
   }
 
@@ -94,11 +94,6 @@ fn Groups.payer(self, culprit: Culprit, banner: Id) -> Culprit {
 }
 
 // The rest are checks on `payer_of` itself.
-
-// Whether an element is the banner, holds it, or is one of its own parts.
-spec fn is_relative(page: Page, id: Int, banner: Int) -> Bool {
-  is_inside(page, banner, id) or is_part_of(page, id, banner)
-}
 
 // An outermost fixed or sticky element pays for every cover inside it, unless it's a relative.
 pub proof fn no_member_is_left_out(page: Page, banner: Id, head: Id, id: Id) {
@@ -108,23 +103,15 @@ pub proof fn no_member_is_left_out(page: Page, banner: Id, head: Id, id: Id) {
     == Culprit { element: head, effect: :cover }
 
   pinned.contents_share_their_outermost(page, id, head)
-  stacking.only_relatives_are_stacked_with(page, head, banner)
 }
 
 // Nothing else changes its name, and no banner comes to be covered by a relative.
 pub proof fn only_members_are_renamed(page: Page, banner: Id, culprit: Culprit) {
   spec payer = payer_of(page, banner, culprit)
 
-  require page.elements.get(banner)?.is_banner == true and payer != culprit
+  require is_banner_at(page, banner) and payer != culprit
 
   claim culprit.effect is :cover and payer.effect is :cover
   claim is_outermost_pinned(page, payer.element) and is_inside(page, culprit.element, payer.element)
   claim not is_relative(page, payer.element, banner)
-
-  // The head and the banner both hold their contents, so relatives are stacked together.
-  if is_inside(page, banner, payer.element) {
-    stacking.nothing_leaves_its_holder(page, banner, payer.element)
-  } else if is_part_of(page, payer.element, banner) {
-    stacking.nothing_leaves_its_holder(page, payer.element, banner)
-  }
 }

@@ -1,6 +1,6 @@
 // Which elements belong to a banner, going by their real parents. Neither a z nor an event changes
 // that. These are definitions for the claims, and none of them runs.
-import ./page { Page, is_inside, viewport }
+import ./page { Page, is_banner_at, is_inside, viewport }
 
 part proofs/hosts
 
@@ -17,6 +17,11 @@ pub spec fn is_fixed_inside(page: Page, id: Int, banner: Int) -> Bool {
 // Whether an element is the banner itself, or is among its contents that aren't fixed.
 pub spec fn is_part_of(page: Page, id: Int, banner: Int) -> Bool {
   is_inside(page, id, banner) and not is_fixed_inside(page, id, banner)
+}
+
+// Whether an element is the banner, is around it, or is one of its own parts.
+pub spec fn is_relative(page: Page, id: Int, banner: Int) -> Bool {
+  is_inside(page, banner, id) or is_part_of(page, id, banner)
 }
 
 // An element's layer is the nearest fixed element at or around it, or else the viewport.

@@ -56,6 +56,8 @@ pub fn Page.add(edit self, take element: Element) -> Id {
   @elements.size - 1
 }
 
+pub spec fn is_banner_at(page: Page, id: Int) -> Bool { page.elements.get(id)?.is_banner == true }
+
 // Whether an element is `outer` itself, or is among its contents at any depth.
 pub spec fn is_inside(page: Page, id: Int, outer: Int) -> Bool {
   claim if result { outer <= id }

@@ -1,8 +1,8 @@
 // What becomes of each of a banner's pixels on a page. This is the definition that the claims hold
 // the program to, and none of it runs.
 import ./frame { Culprit }
-import ./nesting { is_fixed_inside, is_part_of }
-import ./page { Element, Id, Page, is_inside, viewport }
+import ./nesting { is_part_of, is_relative }
+import ./page { Element, Id, Page, is_banner_at, is_inside, viewport }
 import ./stacking { is_painted_after, lies_over }
 
 // The columns and rows of the screen that an element takes up, before anything hides it.
@@ -129,9 +129,7 @@ proof fn the_viewport_clips_all(page: Page, id: Int) {
 
 // A banner is never covered by itself, by what it's inside, or by contents that aren't fixed.
 pub proof fn no_relative_covers(page: Page, id: Id, banner: Int, x: Int, y: Int) {
-  require page.elements.get(banner)?.is_banner == true
-  require is_inside(page, banner, id)
-    or (is_inside(page, id, banner) and not is_fixed_inside(page, id, banner))
+  require is_banner_at(page, banner) and is_relative(page, id, banner)
   claim not hides(page, Culprit { element: id, effect: :cover }, banner, x, y)
 
   stacking.no_relative_lies_over(page, id, banner)
@@ -165,7 +163,7 @@ pub proof fn a_fixed_element_is_over_its_banners_parts(
   x: Int,
   y: Int,
 ) {
-  require page.elements.get(banner)?.is_banner == true and is_part_of(page, part, banner)
+  require is_banner_at(page, banner) and is_part_of(page, part, banner)
   require fixed != banner and is_inside(page, fixed, banner) and is_inside(page, id, fixed)
   require page.elements.get(fixed)?.anchor == :fixed
   claim if page.elements.get(id)?.is_transparent == false and is_drawn_at(page, id, x, y) {

@@ -1,10 +1,11 @@
 // Numbers a page's elements in the order that they're painted, so that a few comparisons say what's
-// on top. Each question is named after the definition in stacking.stet that it's proved to match.
-import ./nesting { host_of, layer_of }
-import ./page { Change, Element, Id, Page, is_inside, viewport }
+// on top. Each question is named after the definition that it's proved to match, which is in
+// stacking.stet or nesting.stet.
+import ./nesting { host_of, is_relative, layer_of }
+import ./page { Change, Element, Id, Page, is_banner_at, is_inside, viewport }
 import ./stacking {
-  floats_over, holder, is_higher_sibling, is_in_higher_branch, is_painted_after, is_stacked_in,
-  is_stacked_with, level_of, lies_over, stacking_parent,
+  floats_over, holder, holds_all, is_higher_sibling, is_in_higher_branch, is_painted_after,
+  is_stacked_in, level_of, lies_over, stacking_parent,
 }
 
 part proofs/counting, proofs/ranks
@@ -108,13 +109,16 @@ pub fn Ranking.lies_over(self, id: Id, banner: Id) -> Bool {
   }
 }
 
-// A banner's parts are those of its contents that are in its own layer.
-pub fn Ranking.is_with(self, id: Id, banner: Id) -> Bool {
+// Ranks follow the stack, and not real parents. The two agree for a banner and an element that
+// holds its contents, as a fixed or sticky one does. The banner's parts are in its own layer.
+pub fn Ranking.is_relative(self, id: Id, banner: Id) -> Bool {
   claim every page: Page {
-    if @fits(page) { result == is_stacked_with(page, id, banner) }
+    if @fits(page) and holds_all(page, id) and is_banner_at(page, banner) {
+      result == is_relative(page, id, banner)
+    }
   } by {
     nesting.fixed_contents_change_layer(page, id, banner)
-    stacking.only_relatives_are_stacked_with(page, id, banner)
+    stacking.relatives_are_stacked_together(page, id, banner)
   }
 
   @is_stacked_in(banner, id) or (@is_stacked_in(id, banner) and @layers[id] == @layers[banner])

@@ -3,7 +3,7 @@ import ./forks { Tally }
 import ./frame { Culprit, Frame, View, lost_to }
 import ./grouping { Groups, members }
 import ./ledger { Ledger, charge_of }
-import ./page { Id, Page }
+import ./page { Id, Page, is_banner_at }
 import ./pixels { all_pixels, blamed_pixels, visible_pixels }
 import ./ranking { Ranking }
 import ./scene { Event, Scene }
@@ -235,7 +235,7 @@ pub proof fn a_group_is_the_sum_of_its_rows(
 }
 
 pub spec fn banners(page: Page) -> [Int] {
-  range_list(0, page.elements.size).filter(id => page.elements.get(id)?.is_banner == true)
+  range_list(0, page.elements.size).filter(id => is_banner_at(page, id))
 }
 
 fn start(scene: Scene) -> List<Outcome> {
@@ -260,6 +260,10 @@ fn measure(
   outcomes: [Outcome],
 ) -> List<Measurement> {
   proved require ranking.fits(page) and lineup.fits(page)
+  proved require every outcome in outcomes {
+    if groups is some(given) { is_banner_at(given.page, outcome.banner) }
+  }
+
   claim are_views(result, page, page_of(groups), outcomes)
   claim every each in result { each.sees_past(page, lineup.suspects) }
   claim terminates
@@ -270,6 +274,7 @@ fn measure(
 
 fn measure_one(now: Frame, lineup: Lineup, groups: Groups?, banner: Id) -> Measurement {
   proved require lineup.fits(now.page)
+  proved require if groups is some(given) { is_banner_at(given.page, banner) }
   claim result.banner == banner and is_view(result.view, now.page, page_of(groups), banner)
   claim result.sees_past(now.page, lineup.suspects)
 

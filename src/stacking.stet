@@ -10,8 +10,8 @@
 // its contents, over all of that banner's parts. So an element is floated over by just what's
 // inside its host but in another layer. A host is the outermost banner that it's a part of, and a
 // layer is the nearest fixed element around it, as nesting.stet defines them.
-import ./nesting { host_of, is_fixed_inside, is_part_of, layer_of }
-import ./page { Element, Id, Page, is_inside, viewport }
+import ./nesting { host_of, is_fixed_inside, is_part_of, is_relative, layer_of }
+import ./page { Element, Id, Page, is_banner_at, is_inside, viewport }
 
 part proofs/branches, proofs/floating, proofs/rising, proofs/stacking_rules
 
@@ -57,12 +57,6 @@ pub spec fn is_stacked_in(page: Page, id: Int, outer: Int) -> Bool {
 
   id == outer
     or (0 < id < page.elements.size and is_stacked_in(page, stacking_parent(page, id), outer))
-}
-
-// Whether the banner is painted as part of an element, or the element as one of the banner's parts.
-pub spec fn is_stacked_with(page: Page, id: Int, banner: Int) -> Bool {
-  is_stacked_in(page, banner, id)
-    or (is_stacked_in(page, id, banner) and not is_fixed_inside(page, id, banner))
 }
 
 pub spec fn is_higher_sibling(page: Page, upper: Int, lower: Int) -> Bool {

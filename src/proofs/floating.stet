@@ -35,7 +35,7 @@ pub proof fn floating_goes_one_way(page: Page, a: Int, b: Int) {
 
 proof fn no_relative_floats_over(page: Page, id: Int, banner: Int) {
   require 0 <= banner < page.elements.size
-  require is_inside(page, banner, id) or is_part_of(page, id, banner)
+  require is_relative(page, id, banner)
   claim not floats_over(page, id, banner)
 
   nesting.fixed_contents_change_layer(page, id, banner)
@@ -54,7 +54,7 @@ proof fn separate_banners_are_apart(page: Page, a: Int, b: Int) {
 proof fn parts_float_alike(page: Page, id: Int, banner: Int, other: Int) {
   spec host = host_of(page, other)
 
-  require page.elements.get(banner)?.is_banner == true and is_part_of(page, id, banner)
+  require is_banner_at(page, banner) and is_part_of(page, id, banner)
   require 0 <= other < page.elements.size
 
   claim floats_over(page, id, other) == floats_over(page, banner, other)

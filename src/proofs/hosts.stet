@@ -46,7 +46,7 @@ pub proof fn host_is_its_own(page: Page, id: Int) {
 
 // A banner's parts have the host that it does.
 pub proof fn host_is_outermost(page: Page, id: Int, banner: Int) {
-  require page.elements.get(banner)?.is_banner == true and is_inside(page, id, banner)
+  require is_banner_at(page, banner) and is_inside(page, id, banner)
   require layer_of(page, id) == layer_of(page, banner)
   claim host_of(page, id) == host_of(page, banner)
   decreases id

@@ -79,8 +79,8 @@ pub proof fn a_header_lies_over_ordinary_content(page: Page, header: Id, banner:
 }
 
 spec fn are_separate_banners(page: Page, a: Int, b: Int) -> Bool {
-  page.elements.get(a)?.is_banner == true
-    and page.elements.get(b)?.is_banner == true
+  is_banner_at(page, a)
+    and is_banner_at(page, b)
     and not is_part_of(page, a, b)
     and not is_part_of(page, b, a)
 }
@@ -110,18 +110,30 @@ pub proof fn parts_go_with_their_banner(page: Page, id: Id, a: Id, b: Id) {
   }
 }
 
-pub proof fn only_relatives_are_stacked_with(page: Page, id: Int, banner: Int) {
-  claim if is_stacked_with(page, id, banner) {
-    is_inside(page, banner, id) or is_part_of(page, id, banner)
+// Only its relatives are stacked with a banner. Each one that holds its contents is, since neither
+// of the two can rise out of the other.
+pub proof fn relatives_are_stacked_together(page: Page, id: Int, banner: Int) {
+  spec is_stacked_with = is_stacked_in(page, banner, id)
+    or (is_stacked_in(page, id, banner) and not is_fixed_inside(page, id, banner))
+
+  claim if is_stacked_with { is_relative(page, id, banner) }
+  claim if is_relative(page, id, banner) and is_banner_at(page, banner) and holds_all(page, id) {
+    is_stacked_with
   }
 
   if is_stacked_in(page, id, banner) { stacked_is_inside(page, id, banner) }
+  if is_stacked_in(page, banner, id) { stacked_is_inside(page, banner, id) }
+  if holds_all(page, id) and is_inside(page, banner, id) {
+    nothing_leaves_its_holder(page, banner, id)
+  }
+
+  if is_banner_at(page, banner) and is_part_of(page, id, banner) {
+    nothing_leaves_its_holder(page, id, banner)
+  }
 }
 
 pub proof fn no_relative_lies_over(page: Page, id: Int, banner: Int) {
-  require page.elements.get(banner)?.is_banner == true
-  require is_inside(page, banner, id)
-    or (is_inside(page, id, banner) and not is_fixed_inside(page, id, banner))
+  require is_banner_at(page, banner) and is_relative(page, id, banner)
   claim not lies_over(page, id, banner)
 
   no_relative_floats_over(page, id, banner)
