@@ -135,25 +135,9 @@ pub proof fn no_relative_covers(page: Page, id: Id, banner: Int, x: Int, y: Int)
   stacking.no_relative_lies_over(page, id, banner)
 }
 
-// Nothing is visible where a fixed element inside the banner, or any of its contents, is drawn.
-pub proof fn a_fixed_element_hides_its_banner(
-  page: Page,
-  id: Id,
-  fixed: Id,
-  banner: Id,
-  x: Int,
-  y: Int,
-) {
-  require fixed != banner and is_inside(page, fixed, banner) and is_inside(page, id, fixed)
-  require page.elements.get(fixed)?.anchor == :fixed
-  require page.elements.get(id)?.is_transparent == false and is_drawn_at(page, id, x, y)
-  claim not is_visible(page, banner, x, y)
-
-  prove hides(page, Culprit { element: id, effect: :cover }, banner, x, y)
-}
-
-// Nor is anything visible there of a banner among that banner's parts. And none of those parts ever
-// covers a banner that is the fixed element, or is inside it.
+// Where a fixed element inside a banner, or any of its contents, is drawn, nothing is visible of
+// the banner, or of a banner among its parts. And neither the banner nor its parts ever cover a
+// banner that is the fixed element, or is inside it.
 pub proof fn a_fixed_element_is_over_its_banners_parts(
   page: Page,
   id: Id,
@@ -163,7 +147,7 @@ pub proof fn a_fixed_element_is_over_its_banners_parts(
   x: Int,
   y: Int,
 ) {
-  require is_banner_at(page, banner) and is_part_of(page, part, banner)
+  require part == banner or (is_banner_at(page, banner) and is_part_of(page, part, banner))
   require fixed != banner and is_inside(page, fixed, banner) and is_inside(page, id, fixed)
   require page.elements.get(fixed)?.anchor == :fixed
   claim if page.elements.get(id)?.is_transparent == false and is_drawn_at(page, id, x, y) {
