@@ -1,6 +1,7 @@
 // These tests run the real main on a simulated machine.
 import tasks
 import server/scenarios { CommandResult, run_command, start_command }
+import ./cases/scenes { scene_json, scrolls, tiny, tiny_ad }
 import ./model { World }
 import ./model_report
 
@@ -9,19 +10,6 @@ const shop_report: [u8] = embed "../examples/shop.txt"
 
 fn with_tool(steps: fn()) {
   scenarios.run(main, autostart: false, files: [("shop.json", shop_json.utf8_lossy())], steps)
-}
-
-// A scene with one banner, 10 pixels high, that has to be above 12.5% for 5 ms.
-fn one_banner(width: Int, events: Str, end_ms: Int) -> Text {
-  """
-    \{"viewport": \{"width": 10, "height": 10}, "rule": \{"above_percent": 12.5, "for_ms": 5},
-     "elements": [\{"name": "ad", "width": {width}, "height": 10, "banner": true}],
-     "events": [{events}], "end_ms": {end_ms}}
-    """
-}
-
-fn scrolls(steps: [(Int, Int)]) -> Text {
-  steps.map(((at_ms, y)) => "\{\"at_ms\": {at_ms}, \"do\": \"scroll\", \"y\": {y}}").join(",")
 }
 
 test "the example, from a file or from standard input" with scenarios {
@@ -94,7 +82,7 @@ test "--events lists every event, even one that's undone at once, before the rep
 
 
     """
-  input = one_banner(10, events, 9)
+  input = scene_json(tiny_ad, events, end_ms: 9, setting: tiny)
   with_tool(() => {
     summary = run_command("", input: input).stdout
     expect run_command("--events", input: input) == CommandResult { stdout: listing + summary }
@@ -104,20 +92,21 @@ test "--events lists every event, even one that's undone at once, before the rep
 test "several showings, some of them too short" with scenarios {
   events = scrolls([(5, 10), (6, 0), (8, 9), (9, 8), (13, 10), (14, 0)])
   with_tool(() => {
-    expect run_command("", input: one_banner(10, events, 20)).stdout == """
-      Replayed 6 events over 20 ms.
-      A showing qualifies if it stays above 12.5% visible for 5 ms.
+    expect run_command("", input: scene_json(tiny_ad, events, end_ms: 20, setting: tiny)).stdout
+      == """
+        Replayed 6 events over 20 ms.
+        A showing qualifies if it stays above 12.5% visible for 5 ms.
 
-      ad: 2 qualifying showings, 11 ms in all
-        0 to 5 ms (5 ms)
-        14 to 20 ms (6 ms)
-        2 showings were too short. The longest: 9 to 13 ms (4 ms)
-                     share  pixel-ms   for  at most
-        visible      69.5%     1,390
-        off screen   30.5%       610  7 ms   100 px
-        total       100.0%     2,000
+        ad: 2 qualifying showings, 11 ms in all
+          0 to 5 ms (5 ms)
+          14 to 20 ms (6 ms)
+          2 showings were too short. The longest: 9 to 13 ms (4 ms)
+                       share  pixel-ms   for  at most
+          visible      69.5%     1,390
+          off screen   30.5%       610  7 ms   100 px
+          total       100.0%     2,000
 
-      """
+        """
   })
 }
 
@@ -132,13 +121,15 @@ test "the longest of the short showings is named wherever it comes, or the first
   )
   events = scrolls([(ends[0], 10), (10, 0), (ends[1], 10), (20, 0), (ends[2], 10)])
   with_tool(() => {
-    printed = run_command("", input: one_banner(10, events, 30)).stdout
+    printed = run_command("", input: scene_json(tiny_ad, events, end_ms: 30, setting: tiny)).stdout
     expect printed.lines()[4] == "  3 showings were too short. The longest: {longest}"
   })
 }
 
 test "a banner with no area, or a replay with no time, never shows" with scenarios {
-  input = each(one_banner(0, "", 20), one_banner(10, "", 0))
+  (ad, end_ms) =
+    each((`{"name": "ad", "width": 0, "height": 10, "banner": true}`, 20), (tiny_ad, 0))
+  input = scene_json(ad, end_ms: end_ms, setting: tiny)
   with_tool(() => {
     printed = run_command("", input: input).stdout
     expect printed.ends_with(
@@ -147,35 +138,29 @@ test "a banner with no area, or a replay with no time, never shows" with scenari
   })
 }
 
-// A banner, and then elements that are each 10 pixels square, with the given fields.
-fn with_others(others: [Str], events: [Str]) -> Text {
-  listed = others.map(fields => ", \{{fields}, \"width\": 10, \"height\": 10}").join("")
-  timed = events.map(fields => "\{\"at_ms\": 6, {fields}}").join(",")
-  one_banner(10, timed, 20).replace("true}]", "true}{listed}]")
-}
-
 test "README.md's ways to close a pop-up or a header work, and those it warns of don't"
     with scenarios {
-  popup = `"name": "top", "fixed": true, "clips": true`
-  child = `"name": "form", "parent": "top"`
-  fixed_child = `"name": "form", "parent": "top", "fixed": true`
-  header = `"name": "top", "sticky_top": 0`
-  clipping_header = `"name": "top", "sticky_top": 0, "clips": true`
-  shrink = `"do": "resize", "element": "top", "height": 0`
-  shrink_child = `"do": "resize", "element": "form", "height": 0`
-  move_up = `"do": "move", "element": "top", "y": -10`
-  (input, is_closed) = each(
-    (with_others([popup, child], [shrink]), true),
-    (with_others([popup, child], [move_up]), true),
-    (with_others([popup, fixed_child], [shrink]), false),
-    (with_others([popup, fixed_child], [move_up]), false),
-    (with_others([header], [shrink]), true),
-    (with_others([header], [move_up]), false),
-    (with_others([header, child], [shrink]), false),
-    (with_others([header, child], [shrink, shrink_child]), true),
-    (with_others([clipping_header, child], [shrink]), true),
-    (with_others([clipping_header, fixed_child], [shrink]), false),
+  popup = `{"name": "top", "fixed": true, "clips": true, "width": 10, "height": 10}`
+  child = `{"name": "form", "parent": "top", "width": 10, "height": 10}`
+  fixed_child = `{"name": "form", "parent": "top", "fixed": true, "width": 10, "height": 10}`
+  header = `{"name": "top", "sticky_top": 0, "width": 10, "height": 10}`
+  clipping_header = `{"name": "top", "sticky_top": 0, "clips": true, "width": 10, "height": 10}`
+  shrink = `{"at_ms": 6, "do": "resize", "element": "top", "height": 0}`
+  shrink_child = `{"at_ms": 6, "do": "resize", "element": "form", "height": 0}`
+  move_up = `{"at_ms": 6, "do": "move", "element": "top", "y": -10}`
+  (covers, events, is_closed) = each(
+    ("{popup}, {child}", shrink, true),
+    ("{popup}, {child}", move_up, true),
+    ("{popup}, {fixed_child}", shrink, false),
+    ("{popup}, {fixed_child}", move_up, false),
+    (header, shrink, true),
+    (header, move_up, false),
+    ("{header}, {child}", shrink, false),
+    ("{header}, {child}", "{shrink}, {shrink_child}", true),
+    ("{clipping_header}, {child}", shrink, true),
+    ("{clipping_header}, {fixed_child}", shrink, false),
   )
+  input = scene_json("{tiny_ad}, {covers}", events, end_ms: 20, setting: tiny)
   verdict = if is_closed {
     "1 qualifying showing, 14 ms in all"
   } else {
@@ -189,8 +174,10 @@ test "README.md's ways to close a pop-up or a header work, and those it warns of
 
 test "a failure prints its reason, and no report" with scenarios {
   with_tool(() => {
-    expect run_command("", input: one_banner(10, scrolls([(21, 0)]), 20))
-      == CommandResult { exit_code: 1, stderr: "bannertime: events[0]: it's later than end_ms\n" }
+    expect run_command(
+      "",
+      input: scene_json(tiny_ad, scrolls([(21, 0)]), end_ms: 20, setting: tiny),
+    ) == CommandResult { exit_code: 1, stderr: "bannertime: events[0]: it's later than end_ms\n" }
     expect run_command("x")
       == CommandResult { exit_code: 2, stderr: "bannertime: \"x\": no such file or folder\n" }
     expect run_command("--nonsense").exit_code == 2
@@ -223,14 +210,6 @@ test "a reader that goes away ends the tool with 141" with scenarios {
   })
 }
 
-// A screen of 1,000 by 600, where a banner has to be above 50% for a second.
-fn shop_page(elements: Str, events: Str = "", end_ms: Int = 2000) -> Text {
-  """
-    \{"viewport": \{"width": 1000, "height": 600}, "rule": \{"above_percent": 50, "for_ms": 1000},
-     "elements": [{elements}], "events": [{events}], "end_ms": {end_ms}}
-    """
-}
-
 test "a fixed dialog inside a banner interrupts its showing" with scenarios {
   elements = """
     \{"name": "sale", "x": 100, "y": 100, "width": 800, "height": 200, "banner": true},
@@ -254,7 +233,8 @@ test "a fixed dialog inside a banner interrupts its showing" with scenarios {
 
     """
   with_tool(() => {
-    expect run_command("", input: shop_page(elements, events)) == CommandResult { stdout: expected }
+    expect run_command("", input: scene_json(elements, events))
+      == CommandResult { stdout: expected }
   })
 }
 
@@ -277,7 +257,7 @@ test "a fixed pop-up rises out of a wrapper that's listed before the banner" wit
 
     """
   with_tool(() => {
-    expect run_command("", input: shop_page(elements)) == CommandResult { stdout: expected }
+    expect run_command("", input: scene_json(elements)) == CommandResult { stdout: expected }
   })
 }
 
@@ -312,7 +292,7 @@ test "a wrapper that's fixed, is sticky or gives a z holds its pop-up, and a z o
 
     """
   with_tool(() => {
-    expect run_command("", input: shop_page(elements)) == CommandResult { stdout: expected }
+    expect run_command("", input: scene_json(elements)) == CommandResult { stdout: expected }
   })
 }
 
@@ -349,7 +329,7 @@ test "a menu that rises is still scrolled and clipped by its real parents" with 
 
     """
   with_tool(() => {
-    expect run_command("--events", input: shop_page(elements, events))
+    expect run_command("--events", input: scene_json(elements, events))
       == CommandResult { stdout: expected }
   })
 }
@@ -386,7 +366,8 @@ test "of the elements that rise, the topmost is charged" with scenarios {
 
     """
   with_tool(() => {
-    expect run_command("--events", input: shop_page(elements)) == CommandResult { stdout: expected }
+    expect run_command("--events", input: scene_json(elements))
+      == CommandResult { stdout: expected }
   })
 }
 
@@ -423,7 +404,8 @@ test "a fixed dialog rises out of a banner, and a tip doesn't" with scenarios {
 
     """
   with_tool(() => {
-    expect run_command("--events", input: shop_page(elements)) == CommandResult { stdout: expected }
+    expect run_command("--events", input: scene_json(elements))
+      == CommandResult { stdout: expected }
   })
 }
 
@@ -458,7 +440,7 @@ test "a banner rises, and a fixed element with a z below 0 covers the banner tha
 
     """
   with_tool(() => {
-    expect run_command("", input: shop_page(elements)) == CommandResult { stdout: expected }
+    expect run_command("", input: scene_json(elements)) == CommandResult { stdout: expected }
   })
 }
 
@@ -488,7 +470,7 @@ test "two covers of the same pixels gain nothing apart, and much together" with 
 
     """
   with_tool(() => {
-    expect run_command("--without over --without under", input: shop_page(elements))
+    expect run_command("--without over --without under", input: scene_json(elements))
       == CommandResult { stdout: expected }
   })
 }
@@ -541,7 +523,7 @@ test "a name given twice counts once, and showings that join are listed whole" w
   with_tool(() => {
     expect run_command(
       "--events --without pop-up --without pop-up",
-      input: shop_page(elements, events, end_ms: 5000),
+      input: scene_json(elements, events, end_ms: 5000),
     ) == CommandResult { stdout: expected }
   })
 }
@@ -579,7 +561,7 @@ test "a suspect still clips, and may be a banner or hold one" with scenarios {
 
     """
   with_tool(() => {
-    expect run_command("--without boots --without carousel", input: shop_page(elements))
+    expect run_command("--without boots --without carousel", input: scene_json(elements))
       == CommandResult { stdout: expected }
   })
 }
@@ -598,16 +580,18 @@ test "an unknown suspect is refused, but only after a mistake in the scene" with
   )
   message = "bannertime: --without: \"{name}\" isn't one of the scene's elements\n"
   with_tool(() => {
-    expect run_command(options, input: shop_page(badged_sale))
+    expect run_command(options, input: scene_json(badged_sale))
       == CommandResult { exit_code: 2, stderr: message }
-    expect run_command(options, input: one_banner(10, scrolls([(21, 0)]), 20))
-      == CommandResult { exit_code: 1, stderr: "bannertime: events[0]: it's later than end_ms\n" }
+    expect run_command(
+      options,
+      input: scene_json(tiny_ad, scrolls([(21, 0)]), end_ms: 20, setting: tiny),
+    ) == CommandResult { exit_code: 1, stderr: "bannertime: events[0]: it's later than end_ms\n" }
   })
 }
 
 test "any name that an element can have can be a suspect's" with scenarios {
   name = each("-badge", "--events", "badge ", "a,b=c", "größe")
-  input = shop_page(badged_sale.replace("badge", name))
+  input = scene_json(badged_sale.replace("badge", name))
   with_tool(() => {
     expect run_command("--without '{name}'", input: input).stdout.contains(
       "\nWithout {name}: 0 banners rescued, 0 ms gained\n  sale: 100.0% visible (was 87.5%)"
@@ -708,7 +692,7 @@ test "--suspects ranks a shop's header and pop-ups by what they cost" with scena
 
     """
   with_tool(() => {
-    expect run_command("--suspects", input: shop_page(elements, events, end_ms: 9000))
+    expect run_command("--suspects", input: scene_json(elements, events, end_ms: 9000))
       == CommandResult { stdout: expected }
   })
 }
@@ -749,7 +733,7 @@ test "both options add up, and a gain too small to read is still listed" with sc
 
     """
   with_tool(() => {
-    expect run_command("--suspects --without badge --without bar", input: shop_page(elements))
+    expect run_command("--suspects --without badge --without bar", input: scene_json(elements))
       == CommandResult { stdout: expected }
   })
 }
@@ -767,7 +751,7 @@ test "--suspects says so if it finds none, unless one was named" with scenarios 
       total             100.0%  160,000,000
 
     """
-  input = shop_page(badged_sale)
+  input = scene_json(badged_sale)
   with_tool(() => {
     expect run_command("--suspects", input: input)
       == CommandResult { stdout: summary + "\nNo suspects.\n" }
@@ -797,7 +781,7 @@ test "sections go by banners rescued, then time, then pixels, and then the scene
   options = each(ranked, ranked.reversed()).map(name => "--without {name}")
   with_tool(() => {
     printed =
-      run_command(options.join(" "), input: shop_page(elements, events, end_ms: 5000)).stdout
+      run_command(options.join(" "), input: scene_json(elements, events, end_ms: 5000)).stdout
     expect printed.lines().filter(line => line.starts_with("Without")) == [
       "Without rescue: 1 banner rescued, 1,500 ms gained",
       "Without time: 0 banners rescued, 4,000 ms gained",
@@ -819,7 +803,7 @@ fn header_in_four_parts() -> Text {
     \{"name": "sale", "y": 400, "width": 1000, "height": 200, "banner": true},
     \{"name": "chat", "x": 700, "y": 300, "width": 300, "height": 300, "fixed": true, "z": 6}
     """
-  shop_page(elements, scrolls([(1500, 330), (2000, 400)]), end_ms: 3000)
+  scene_json(elements, scrolls([(1500, 330), (2000, 400)]), end_ms: 3000)
 }
 
 test "without --group, each part of a header has its own row" with scenarios {
@@ -926,7 +910,7 @@ test "a group's time counts each millisecond once, and its peak is of one moment
 
     """
   with_tool(() => {
-    expect run_command("--group --events", input: shop_page(elements, events))
+    expect run_command("--group --events", input: scene_json(elements, events))
       == CommandResult { stdout: expected }
   })
 }
@@ -958,7 +942,7 @@ test "a group has all its contents at any depth, and a transparent element's nam
 
     """
   with_tool(() => {
-    expect run_command("--group", input: shop_page(elements)) == CommandResult { stdout: expected }
+    expect run_command("--group", input: scene_json(elements)) == CommandResult { stdout: expected }
   })
 }
 
@@ -990,7 +974,7 @@ test "a group stands where its topmost charged part does" with scenarios {
 
     """
   with_tool(() => {
-    expect run_command("--events --group", input: shop_page(elements))
+    expect run_command("--events --group", input: scene_json(elements))
       == CommandResult { stdout: expected }
   })
 }
@@ -1020,7 +1004,7 @@ test "--group leaves what's off screen or clipped as it was" with scenarios {
 
     """
   with_tool(() => {
-    expect run_command("--group", input: shop_page(elements, events))
+    expect run_command("--group", input: scene_json(elements, events))
       == CommandResult { stdout: expected }
   })
 }
@@ -1045,7 +1029,7 @@ test "--group changes nothing if nothing is fixed or sticky" with scenarios {
 
     """
   with_tool(() => {
-    expect run_command("--group", input: shop_page(elements)) == CommandResult { stdout: expected }
+    expect run_command("--group", input: scene_json(elements)) == CommandResult { stdout: expected }
   })
 }
 
@@ -1074,7 +1058,7 @@ test "a sticky header with no z covers a banner that's listed after it" with sce
 
     """
   with_tool(() => {
-    expect run_command("--suspects", input: shop_page(elements, events))
+    expect run_command("--suspects", input: scene_json(elements, events))
       == CommandResult { stdout: expected }
   })
 }
@@ -1118,7 +1102,8 @@ test "what's fixed and has no z is over a z of 0, under a z of 1, and rises" wit
 
     """
   with_tool(() => {
-    expect run_command("--events", input: shop_page(elements)) == CommandResult { stdout: expected }
+    expect run_command("--events", input: scene_json(elements))
+      == CommandResult { stdout: expected }
   })
 }
 
@@ -1147,7 +1132,7 @@ test "a fixed banner inside another isn't covered by the other's parts" with sce
 
     """
   with_tool(() => {
-    expect run_command("", input: shop_page(elements)) == CommandResult { stdout: expected }
+    expect run_command("", input: scene_json(elements)) == CommandResult { stdout: expected }
   })
 }
 
@@ -1193,7 +1178,8 @@ test "a dialog inside a banner covers the banners among its parts, whatever the 
 
     """
   with_tool(() => {
-    expect run_command("--events", input: shop_page(elements)) == CommandResult { stdout: expected }
+    expect run_command("--events", input: scene_json(elements))
+      == CommandResult { stdout: expected }
   })
 }
 
@@ -1251,7 +1237,7 @@ test "only a moment's last page counts in a reflow, and --events still lists the
 
 
     """
-  input = shop_page(elements, events)
+  input = scene_json(elements, events)
   with_tool(() => {
     expect run_command("", input: input) == CommandResult { stdout: expected }
     expect run_command("--events", input: input) == CommandResult { stdout: listing + expected }
@@ -1336,7 +1322,7 @@ test "each sticky title in a feed gains only its own banner" with scenarios {
 
     """
   with_tool(() => {
-    expect run_command("--suspects", input: shop_page(elements, events, end_ms: 4500))
+    expect run_command("--suspects", input: scene_json(elements, events, end_ms: 4500))
       == CommandResult { stdout: expected }
   })
 }
@@ -1363,7 +1349,7 @@ test "a header that clips takes its menu with it when it's resized to 0" with sc
 
     """
   with_tool(() => {
-    expect run_command("--group", input: shop_page(elements, events))
+    expect run_command("--group", input: scene_json(elements, events))
       == CommandResult { stdout: expected }
   })
 }
