@@ -100,7 +100,43 @@ test "a fixed pop-up rises out of a wrapper that's listed before the banner" wit
   })
 }
 
-test "a wrapper that's fixed, is sticky or gives a z holds its pop-up, and a z of 0 doesn't rise"
+test "a fixed or sticky wrapper holds its pop-up, and a z below 0 doesn't sink under its parent"
+    with scenarios {
+  elements = """
+    \{"name": "stuck", "width": 1000, "height": 80, "sticky_top": 0, "transparent": true},
+    \{"name": "a", "x": 100, "y": 100, "width": 100, "height": 200, "parent": "stuck", "z": 9},
+    \{"name": "pinned", "width": 1000, "height": 80, "fixed": true, "transparent": true},
+    \{"name": "b", "x": 200, "y": 100, "width": 100, "height": 200, "parent": "pinned", "z": 9},
+    \{"name": "plain", "width": 1000, "height": 80, "transparent": true},
+    \{"name": "c", "x": 300, "y": 100, "width": 100, "height": 200, "parent": "plain", "z": 9},
+    \{"name": "sale", "x": 100, "y": 100, "width": 800, "height": 200, "z": 1, "banner": true},
+    \{"name": "card", "y": 400, "width": 400, "height": 200},
+    \{"name": "boots", "width": 400, "height": 200, "parent": "card", "z": -1, "banner": true}
+    """
+  expected = """
+    Replayed 0 events over 2,000 ms.
+    A showing qualifies if it stays above 50% visible for 1,000 ms.
+
+    sale: 1 qualifying showing, 2,000 ms in all
+      0 to 2,000 ms (2,000 ms)
+                     share     pixel-ms       for    at most
+      visible        87.5%  280,000,000
+      covered by c   12.5%   40,000,000  2,000 ms  20,000 px
+      total         100.0%  320,000,000
+
+    boots: 1 qualifying showing, 2,000 ms in all
+      0 to 2,000 ms (2,000 ms)
+                share     pixel-ms  for  at most
+      visible  100.0%  160,000,000
+      total    100.0%  160,000,000
+
+    """
+  with_tool(() => {
+    expect run_command("", input: scene_json(elements)) == CommandResult { stdout: expected }
+  })
+}
+
+test "a z of 0 holds a pop-up and doesn't rise, and what's in a pinned wrapper covers a banner"
     with scenarios {
   elements = """
     \{"name": "zero", "width": 1000, "height": 80, "z": 0, "transparent": true},
@@ -383,6 +419,53 @@ test "a dialog inside a banner covers the banners among its parts, whatever the 
     """
   with_tool(() => {
     expect run_command("--events", input: scene_json(elements))
+      == CommandResult { stdout: expected }
+  })
+}
+
+test "a sticky title covers a banner in a scrolled panel, after each clip has taken its part"
+    with scenarios {
+  elements = """
+    \{"name": "panel", "width": 400, "height": 300, "clips": true},
+    \{"name": "section", "width": 500, "height": 300, "parent": "panel", "transparent": true},
+    \{"name": "title", "width": 500, "height": 50, "parent": "section", "sticky_top": 0},
+    \{"name": "frame", "y": 100, "width": 300, "height": 200, "parent": "section", "clips": true},
+    \{"name": "sale", "width": 500, "height": 200, "parent": "frame", "banner": true}
+    """
+  events = """
+    \{"at_ms": 500, "do": "scroll", "element": "panel", "y": 100},
+    \{"at_ms": 1000, "do": "scroll", "element": "panel", "y": 280},
+    \{"at_ms": 1500, "do": "scroll", "element": "panel", "y": -50}
+    """
+  expected = """
+    At the start
+      sale: 60,000 of 100,000 px visible (60.0%); 20,000 clipped by panel; 20,000 clipped by frame
+
+    At 500 ms, scroll panel to y 100
+      sale: 45,000 of 100,000 px visible (45.0%); 20,000 clipped by panel; 20,000 clipped by frame; 15,000 covered by title
+
+    At 1,000 ms, scroll panel to y 280
+      sale: 0 of 100,000 px visible (0.0%); 90,000 off screen; 2,000 clipped by panel; 2,000 clipped by frame; 6,000 covered by title
+
+    At 1,500 ms, scroll panel to y -50
+      sale: 45,000 of 100,000 px visible (45.0%); 40,000 clipped by panel; 15,000 clipped by frame
+
+    Replayed 3 events over 2,000 ms.
+    A showing qualifies if it stays above 50% visible for 1,000 ms.
+
+    sale: no qualifying showing
+      1 showing was too short: 0 to 500 ms (500 ms)
+                         share     pixel-ms       for    at most
+      visible            37.5%   75,000,000
+      off screen         22.5%   45,000,000    500 ms  90,000 px
+      clipped by panel   20.5%   41,000,000  2,000 ms  40,000 px
+      clipped by frame   14.3%   28,500,000  2,000 ms  20,000 px
+      covered by title    5.3%   10,500,000  1,000 ms  15,000 px
+      total             100.0%  200,000,000
+
+    """
+  with_tool(() => {
+    expect run_command("--events", input: scene_json(elements, events))
       == CommandResult { stdout: expected }
   })
 }

@@ -242,3 +242,79 @@ test "--group changes nothing if nothing is fixed or sticky" with scenarios {
     expect run_command("--group", input: scene_json(elements)) == CommandResult { stdout: expected }
   })
 }
+
+test "a page that's all inside one fixed wrapper gets no groups" with scenarios {
+  elements = """
+    \{"name": "app", "width": 1000, "height": 600, "fixed": true, "transparent": true},
+    \{"name": "sale", "width": 1000, "height": 200, "parent": "app", "banner": true},
+    \{"name": "header", "width": 1000, "height": 120, "parent": "app", "sticky_top": 0,
+     "transparent": true},
+    \{"name": "logo", "width": 200, "height": 120, "parent": "header"},
+    \{"name": "menu", "x": 200, "width": 800, "height": 120, "parent": "header"},
+    \{"name": "chat", "x": 900, "y": 150, "width": 100, "height": 100, "parent": "app",
+     "fixed": true}
+    """
+  expected = """
+    Replayed 0 events over 2,000 ms.
+    A showing qualifies if it stays above 50% visible for 1,000 ms.
+
+    sale: never above the threshold
+                        share     pixel-ms       for    at most
+      visible           37.5%  150,000,000
+      covered by menu   48.0%  192,000,000  2,000 ms  96,000 px
+      covered by logo   12.0%   48,000,000  2,000 ms  24,000 px
+      covered by chat    2.5%   10,000,000  2,000 ms   5,000 px
+      total            100.0%  400,000,000
+
+    Without app: 1 banner rescued, 2,000 ms gained
+      sale: 100.0% visible (was 37.5%), 2,000 ms qualifying (was 0 ms), rescued
+        0 to 2,000 ms (2,000 ms)
+
+    Without header: 1 banner rescued, 2,000 ms gained
+      sale: 97.5% visible (was 37.5%), 2,000 ms qualifying (was 0 ms), rescued
+        0 to 2,000 ms (2,000 ms)
+
+    Without all of these: 1 banner rescued, 2,000 ms gained
+      sale: 100.0% visible (was 37.5%), 2,000 ms qualifying (was 0 ms), rescued
+        0 to 2,000 ms (2,000 ms)
+
+    """
+  with_tool(() => {
+    expect run_command("--group --suspects --without header", input: scene_json(elements))
+      == CommandResult { stdout: expected }
+  })
+}
+
+test "a banner's sticky part gives its name to a fixed element that covers another banner"
+    with scenarios {
+  elements = """
+    \{"name": "ad", "width": 1000, "height": 400, "z": 0, "banner": true},
+    \{"name": "offer", "width": 400, "height": 200, "parent": "ad", "fixed": true, "banner": true},
+    \{"name": "caption", "width": 1000, "height": 100, "parent": "ad", "sticky_top": 0},
+    \{"name": "tip", "x": 300, "y": 150, "width": 200, "height": 100, "parent": "caption",
+     "fixed": true}
+    """
+  expected = """
+    Replayed 0 events over 2,000 ms.
+    A showing qualifies if it stays above 50% visible for 1,000 ms.
+
+    ad: 1 qualifying showing, 2,000 ms in all
+      0 to 2,000 ms (2,000 ms)
+                         share     pixel-ms       for    at most
+      visible            76.3%  610,000,000
+      covered by offer   18.8%  150,000,000  2,000 ms  75,000 px
+      covered by tip      5.0%   40,000,000  2,000 ms  20,000 px
+      total             100.0%  800,000,000
+
+    offer: 1 qualifying showing, 2,000 ms in all
+      0 to 2,000 ms (2,000 ms)
+                           share     pixel-ms       for   at most
+      visible              93.8%  150,000,000
+      covered by caption    6.3%   10,000,000  2,000 ms  5,000 px
+      total               100.0%  160,000,000
+
+    """
+  with_tool(() => {
+    expect run_command("--group", input: scene_json(elements)) == CommandResult { stdout: expected }
+  })
+}

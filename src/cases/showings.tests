@@ -1,7 +1,7 @@
 // How the command follows a banner through time: its showings, and what --events lists.
-import server/scenarios { CommandResult, run_command }
+import server/scenarios { CommandResult, run_command, write_file }
 import ../main { with_tool }
-import ./scenes { scene_json, scrolls, tiny, tiny_ad }
+import ./scenes { Setting, scene_json, scrolls, tiny, tiny_ad }
 
 test "several showings, some of them too short" with scenarios {
   events = scrolls([(5, 10), (6, 0), (8, 9), (9, 8), (13, 10), (14, 0)])
@@ -37,6 +37,40 @@ test "the longest of the short showings is named wherever it comes, or the first
   with_tool(() => {
     printed = run_command("", input: scene_json(tiny_ad, events, end_ms: 30, setting: tiny)).stdout
     expect printed.lines()[4] == "  3 showings were too short. The longest: {longest}"
+  })
+}
+
+test "a showing needs more than the threshold's share of the banner's current size" with scenarios {
+  elements = """
+    \{"name": "sale", "width": 1000, "height": 100, "banner": true},
+    \{"name": "empty", "y": 300, "width": 0, "height": 100, "banner": true},
+    \{"name": "bar", "width": 875, "height": 100, "fixed": true}
+    """
+  events = """
+    \{"at_ms": 500, "do": "resize", "element": "bar", "width": 874},
+    \{"at_ms": 1000, "do": "resize", "element": "sale", "width": 900},
+    \{"at_ms": 1500, "do": "resize", "element": "sale", "height": 200}
+    """
+  expected = """
+    Replayed 3 events over 2,000 ms.
+    A showing qualifies if it stays above 12.5% visible for 500 ms.
+
+    sale: 2 qualifying showings, 1,000 ms in all
+      500 to 1,000 ms (500 ms)
+      1,500 to 2,000 ms (500 ms)
+                       share     pixel-ms       for    at most
+      visible          25.6%   60,150,000
+      covered by bar   74.4%  174,850,000  2,000 ms  87,500 px
+      total           100.0%  235,000,000
+
+    empty: never above the threshold
+      It had no area, or no time passed.
+
+    """
+  setting = Setting { above_percent: "12.5", for_ms: 500 }
+  with_tool(() => {
+    write_file("visit.json", scene_json(elements, events, setting: setting))
+    expect run_command("visit.json") == CommandResult { stdout: expected }
   })
 }
 

@@ -26,6 +26,21 @@ test "an unknown suspect is refused, but only after a mistake in the scene" with
   })
 }
 
+test "--events lists nothing of a scene with a mistake, even beside an unknown suspect"
+    with scenarios {
+  elements = """
+    \{"name": "sale", "width": 400, "height": 200, "banner": true}
+    """
+  events = """
+    \{"at_ms": 2001, "do": "scroll", "y": 10}
+    """
+  message = "bannertime: events[0]: it's later than end_ms\n"
+  with_tool(() => {
+    expect run_command("--events --without headr", input: scene_json(elements, events))
+      == CommandResult { exit_code: 1, stderr: message }
+  })
+}
+
 test "any name that an element can have can be a suspect's" with scenarios {
   name = each("-badge", "--events", "badge ", "a,b=c", "größe")
   input = scene_json(badged_sale.replace("badge", name))
@@ -431,6 +446,45 @@ test "each sticky title in a feed gains only its own banner" with scenarios {
     """
   with_tool(() => {
     expect run_command("--suspects", input: scene_json(elements, events, end_ms: 4500))
+      == CommandResult { stdout: expected }
+  })
+}
+
+test "going without a pop-up that's open for no time changes nothing" with scenarios {
+  elements = """
+    \{"name": "sale", "width": 1000, "height": 500, "banner": true},
+    \{"name": "pop-up", "width": 0, "height": 600, "fixed": true},
+    \{"name": "dot", "width": 1, "height": 1}
+    """
+  events = """
+    \{"at_ms": 600, "do": "resize", "element": "pop-up", "width": 1000},
+    \{"at_ms": 600, "do": "resize", "element": "pop-up", "width": 0}
+    """
+  expected = """
+    At the start
+      sale: 499,999 of 500,000 px visible (>99.9%); 1 covered by dot
+
+    At 600 ms, resize pop-up to width 1000
+      sale: 0 of 500,000 px visible (0.0%); 500,000 covered by pop-up
+
+    At 600 ms, resize pop-up to width 0
+      sale: 499,999 of 500,000 px visible (>99.9%); 1 covered by dot
+
+    Replayed 2 events over 1,200 ms.
+    A showing qualifies if it stays above 50% visible for 1,000 ms.
+
+    sale: 1 qualifying showing, 1,200 ms in all
+      0 to 1,200 ms (1,200 ms)
+                       share     pixel-ms       for  at most
+      visible         >99.9%  599,998,800
+      covered by dot   <0.1%        1,200  1,200 ms     1 px
+      total           100.0%  600,000,000
+
+    Without pop-up: no change
+
+    """
+  with_tool(() => {
+    expect run_command("--events --suspects", input: scene_json(elements, events, end_ms: 1200))
       == CommandResult { stdout: expected }
   })
 }
