@@ -1,26 +1,14 @@
 import ./page { Element, Length, Offset }
+import ./views { add_banner, describe }
 
 fn block(name: Str, x: Offset, y: Offset, width: Length, height: Length) -> Element {
   Element { name, x, y, width, height }
 }
 
-fn describe(page: Page, banner: Id) -> Text {
-  ranking = Ranking(page)
-  view = Frame(page, ranking).sightline(banner).view()
-  var text = "{view.sight.visible} of {view.sight.area}"
-  for loss in view.losses {
-    text.add(
-      ", {loss.pixels} {loss.culprit.effect.name} {page.elements[loss.culprit.element].name}"
-    )
-  }
-
-  text
-}
-
 test "blame goes to the viewport, then to clips, and then to the topmost cover" {
   var page = Page(100, 100)
   panel = page.add(Element { ..block("panel", -1, 0, 9, 100), clips: true })
-  banner = page.add(Element { ..block("banner", -1, 0, 12, 10), parent: panel })
+  banner = page.add(Element { ..block("banner", -1, 0, 12, 10), parent: panel, is_banner: true })
   _ = page.add(Element { ..block("popup", -50, 0, 200, 2), z: 2 })
   _ = page.add(Element { ..block("header", -50, 0, 200, 5), z: 1 })
   expect describe(page, banner)
@@ -30,7 +18,7 @@ test "blame goes to the viewport, then to clips, and then to the topmost cover" 
 test "a banner isn't hidden by its own contents, by what's under it or by what's transparent" {
   var page = Page(100, 100)
   _ = page.add(block("backdrop", 0, 0, 100, 100))
-  banner = page.add(block("banner", 0, 0, 10, 10))
+  banner = add_banner(edit page, "banner")
   _ = page.add(Element { ..block("button", 0, 0, 5, 5), parent: banner })
   glass = page.add(Element { ..block("glass", 0, 0, 100, 100), is_transparent: true })
   expect describe(page, banner) == "100 of 100"
@@ -41,7 +29,7 @@ test "a banner isn't hidden by its own contents, by what's under it or by what's
 
 test "only the unclipped part of a cover hides anything" {
   var page = Page(100, 100)
-  banner = page.add(block("banner", 0, 0, 10, 10))
+  banner = add_banner(edit page, "banner")
   drawer = page.add(Element { ..block("drawer", 0, 0, 3, 10), clips: true, is_transparent: true })
   _ = page.add(Element { ..block("menu", 0, 0, 50, 50), parent: drawer })
   expect describe(page, banner) == "70 of 100, 30 cover menu"
@@ -50,13 +38,9 @@ test "only the unclipped part of a cover hides anything" {
   expect describe(page, banner) == "100 of 100"
 }
 
-fn add_banner(edit page: Page, parent: Id = viewport) -> Id {
-  page.add(Element { ..block("banner", 0, 0, 10, 10), parent, is_banner: true })
-}
-
 test "a fixed element deep in a banner covers it, whatever its z and whatever is on top of it" {
   var page = Page(100, 100)
-  banner = add_banner(edit page)
+  banner = add_banner(edit page, "banner")
   row = page.add(Element { ..block("row", 0, 0, 1, 1), parent: banner, clips: true })
   _ = page.add(Element {
     ..block("terms", 0, 0, 3, 50),
@@ -71,7 +55,7 @@ test "a fixed element deep in a banner covers it, whatever its z and whatever is
 
 test "a fixed element's contents cover the banner around it, where they aren't clipped" {
   var page = Page(100, 100)
-  banner = add_banner(edit page)
+  banner = add_banner(edit page, "banner")
   dialog = page.add(Element {
     ..block("dialog", 0, 0, 4, 10),
     parent: banner,
@@ -88,7 +72,7 @@ test "a fixed element's contents cover the banner around it, where they aren't c
 
 test "a fixed banner keeps its own contents, and covers the banner that it's inside" {
   var page = Page(100, 100)
-  outer = add_banner(edit page)
+  outer = add_banner(edit page, "banner")
   inner = page.add(Element {
     ..block("inner", 0, 0, 5, 10),
     parent: outer,
@@ -120,7 +104,7 @@ test "reassigned losses are added up, and stand where the first of them did" {
 test "a fixed element at any depth covers the parts of each banner around it, and they never cover it" {
   var page = Page(100, 100)
   outer = page.add(Element { ..block("outer", 0, 0, 10, 10), z: 0, is_banner: true })
-  middle = add_banner(edit page, outer)
+  middle = add_banner(edit page, "banner", outer)
   dialog =
     page.add(Element { ..block("dialog", 0, 0, 5, 10), parent: middle, z: -1, anchor: :fixed })
   offer = page.add(Element { ..block("offer", 0, 0, 2, 10), parent: dialog, is_banner: true })
