@@ -4,7 +4,7 @@
 import cli
 import io
 import system
-import ./replay
+import ./replay { Plan }
 import ./report
 import ./scene
 import ./suspects
@@ -59,20 +59,15 @@ fn main() -> u8 {
     return complain(:unknown_name, "--without: \"{e.name}\" isn't one of the scene's elements")
   }
 
+  plan = Plan { suspects: chosen, is_grouped: options.group, measures_all: options.events }
   io.with_stdout(print => {
-    outcomes = replay.run(
-      script,
-      chosen,
-      options.group,
-      measures_all: options.events,
-      (event, measurements) => {
-        if options.events { print(report.step(script.page, event, measurements)) }
-      },
-    )
+    outcomes = replay.run(script, plan, (event, measurements) => {
+      if options.events { print(report.step(script.page, event, measurements)) }
+    })
 
     print(report.summary(script, outcomes))
     if options.suspects or not names.is_empty() {
-      print(report.sections(script.page, trial.investigate(script, outcomes, chosen)))
+      print(report.sections(script.page, trial.investigate(script, outcomes, plan.suspects)))
     }
   }) catch e {
     return complain(:output_lost, "the report is incomplete: {e}")

@@ -84,10 +84,7 @@ test "damaged input gives a report or a refusal, and never a panic or a hang" (
   if new_byte is some(byte) { input[index] = byte } else { input.truncate(index) }
   _ = tasks.isolated(limits: tasks.Limits { cpu: :total(1s), memory: 1 << 28 }, () => {
     script = scene.read(input) catch _ { return 0 }
-    report.summary(
-      script,
-      replay.run(script, [], is_grouped: false, measures_all: false, (_, _) => {}),
-    ).size
+    report.summary(script, replay.outcomes_of(script)).size
   })
 }
 

@@ -94,16 +94,37 @@ pub spec fn is_rightly_named(
   any member in members(scene.page, banner, culprit) { ever_hid(scene, banner, member) }
 }
 
+// Whether these are what replaying the scene gives.
+pub spec fn are_outcomes(outcomes: [Outcome], scene: Scene) -> Bool {
+  outcomes.map(outcome => Int(outcome.banner)) == banners(scene.page)
+    and every outcome in outcomes { is_outcome(outcome, scene) }
+}
+
+pub spec fn is_outcome(outcome: Outcome, scene: Scene) -> Bool {
+  outcome.stopwatch.rule == scene.rule
+    and outcome.has_true_history(scene, scene.end_ms)
+    and outcome.has_true_totals(scene, scene.end_ms)
+}
+
+// What a replay does beyond measuring each page that's on screen.
+pub data Plan {
+  suspects: List<Id> = [],     // also follow how each banner would fare without each of these
+  is_grouped: Bool = false,    // charge each outermost pinned element and its contents as one cover
+  measures_all: Bool = false,  // also measure the pages that last no time, for an observer to see
+}
+
+// A plain replay, which nobody observes.
+pub fn outcomes_of(scene: Scene) -> List<Outcome> {
+  claim are_outcomes(result, scene)
+
+  run(scene, Plan {}, (_, _) => {})
+}
+
 // Returns an outcome for each banner, in the page's order. `observe` is given the measurements of
-// each page, with the event that left it, or none at the start. A page that lasts no time is
-// skipped, unless `measures_all` is set. `is_grouped` charges each outermost fixed or sticky
-// element and its contents as one cover, in the measurements and the outcomes alike. The outcomes
-// also say how each banner would fare without each of the suspects.
+// each page, with the event that left it, or none at the start.
 pub fn run<E>(
   scene: Scene,
-  suspects: [Id],
-  is_grouped: Bool,
-  measures_all: Bool,
+  plan: Plan,
   observe: fn(Event?, [Measurement]) fails E,
 ) -> List<Outcome> {
   // Every banner gets one outcome, and nothing else does.
@@ -123,13 +144,13 @@ pub fn run<E>(
       outcome.has_true_history(scene, scene.end_ms)
         and outcome.has_true_totals(scene, scene.end_ms)
         and every culprit: Culprit {
-          outcome.has_true_charge(scene, is_grouped, scene.end_ms, culprit)
+          outcome.has_true_charge(scene, plan.is_grouped, scene.end_ms, culprit)
         }
     }
   }
 
   claim if succeeds {
-    every outcome in result, suspect in suspects {
+    every outcome in result, suspect in plan.suspects {
       outcome.without(suspect).is_without(scene, suspect, outcome.banner, scene.end_ms)
     }
   }
@@ -147,22 +168,22 @@ pub fn run<E>(
   claim if succeeds {
     every outcome in result {
       every culprit, _ in outcome.ledger.charges {
-        is_rightly_named(scene, is_grouped, outcome.banner, culprit)
+        is_rightly_named(scene, plan.is_grouped, outcome.banner, culprit)
       }
     }
   }
 
   var page = copy scene.page, outcomes = start(scene)
   ranking = Ranking(page)  // No event changes it, the lineup or the groups.
-  lineup = Lineup(page, suspects)
-  groups: Groups? = if is_grouped { Groups(page, ranking) } else { none }
+  lineup = Lineup(page, plan.suspects)
+  groups: Groups? = if plan.is_grouped { Groups(page, ranking) } else { none }
   var now: Ms = 0
   for count in 0..scene.events.size + 1 {
     invariant page == scene.page_after(count - 1) and ranking.fits(page)
     invariant now == if count == 0 { 0 } else { time_of_next(scene, count - 1) }
     invariant outcomes.map(outcome => Int(outcome.banner)) == banners(scene.page)
-    invariant every outcome in outcomes { outcome.is_true(scene, is_grouped, now) }
-    invariant lineup.fits(page) and have_true_forks(outcomes, scene, suspects, now)
+    invariant every outcome in outcomes { outcome.is_true(scene, plan.is_grouped, now) }
+    invariant lineup.fits(page) and have_true_forks(outcomes, scene, plan.suspects, now)
 
     latest = scene.events.get(count - 1)
     if latest is some(event) {
@@ -172,23 +193,23 @@ pub fn run<E>(
     }
 
     until = scene.events.get(count)?.at_ms else scene.end_ms
-    if until == now and not measures_all { continue }  // This page is never on screen.
+    if until == now and not plan.measures_all { continue }  // This page is never on screen.
 
     measurements = measure(page, ranking, lineup, groups, outcomes)
     observe(latest, measurements)
     spec before = outcomes
     hold(edit outcomes, measurements, until)
-    proof all_stay_true(scene, is_grouped, count, measurements, before, outcomes)
-    proof forks_stay_true(scene, suspects, count, measurements, before, outcomes)
+    proof all_stay_true(scene, plan.is_grouped, count, measurements, before, outcomes)
+    proof forks_stay_true(scene, plan.suspects, count, measurements, before, outcomes)
     now = until
   }
 
   prove every outcome in outcomes {
     every culprit, _ in outcome.ledger.charges {
-      is_rightly_named(scene, is_grouped, outcome.banner, culprit)
+      is_rightly_named(scene, plan.is_grouped, outcome.banner, culprit)
     }
   } by {
-    the_charged_hid_something(scene, is_grouped, outcome)
+    the_charged_hid_something(scene, plan.is_grouped, outcome)
   }
 
   outcomes

@@ -2,7 +2,7 @@
 import ./forks { Tally }
 import ./page { Id }
 import ./pixels { all_pixels }
-import ./replay { Outcome, banners }
+import ./replay { Outcome, are_outcomes, banners, is_outcome }
 import ./scene { Scene }
 import ./showing { Showing }
 import ./totals {
@@ -96,18 +96,6 @@ pub spec fn Solo.may_precede(self, other: Solo) -> Bool {
   @suspect <= other.suspect
 }
 
-// Whether these are what replaying the scene gives.
-pub spec fn are_outcomes(outcomes: [Outcome], scene: Scene) -> Bool {
-  outcomes.map(outcome => Int(outcome.banner)) == banners(scene.page)
-    and every outcome in outcomes { is_outcome(outcome, scene) }
-}
-
-pub spec fn is_outcome(outcome: Outcome, scene: Scene) -> Bool {
-  outcome.stopwatch.rule == scene.rule
-    and outcome.has_true_history(scene, scene.end_ms)
-    and outcome.has_true_totals(scene, scene.end_ms)
-}
-
 // Whether the replay followed this suspect.
 pub spec fn have_forks(outcomes: [Outcome], scene: Scene, suspect: Id) -> Bool {
   every outcome in outcomes {
@@ -184,7 +172,7 @@ fn run(scene: Scene, real: [Outcome], suspects: [Id]) -> Trial {
   claim result.loses_nothing()
 
   edited = scene.without(suspects)
-  outcomes = replay.run(edited, [], is_grouped: false, measures_all: false, (_, _) => {})
+  outcomes = replay.outcomes_of(edited)
   proof same_banners(edited, scene)
   var trial = Trial { edited: proof_only(edited) }
   for at, outcome in outcomes {

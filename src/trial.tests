@@ -2,11 +2,7 @@ import ./model { World }
 
 fn try_without(world: World, suspects: [Int]) -> Trial {
   script = scene.read(world.json())
-  run(
-    script,
-    replay.run(script, [], is_grouped: false, measures_all: false, (_, _) => {}),
-    suspects.map(id => Id(id)),
-  )
+  run(script, replay.outcomes_of(script), suspects.map(id => Id(id)))
 }
 
 fn score_in(world: World, banner: Int) -> Score {
@@ -41,7 +37,7 @@ test "a suspect's forks give what a replay without it does, whoever else is foll
   world = World(seed)
   script = scene.read(world.json())
   suspects = world.pick_suspects(choice).map(id => Id(id))
-  real = replay.run(script, suspects, is_grouped, measures_all, (_, _) => {})
+  real = replay.run(script, replay.Plan { suspects, is_grouped, measures_all }, (_, _) => {})
   for suspect in suspects {
     expect read_forks(script, real, suspect).gains == run(script, real, [suspect]).gains
   }

@@ -1,4 +1,6 @@
-// Why measuring once after each event gives the same answer as looking at every millisecond.
+// Why measuring only the last page of each moment that has events, and the page at the start, gives
+// the same answer as looking at every millisecond. Measuring the pages that last no time adds
+// nothing.
 part of replay
 
 spec fn Outcome.is_true(self, scene: Scene, is_grouped: Bool, end: Int) -> Bool {
