@@ -16,14 +16,14 @@ pub spec fn payer_of(page: Page, banner: Int, culprit: Culprit) -> Culprit {
   Culprit { element: head, effect: :cover }
 }
 
-// The culprits whose rows a payer's row replaces.
-pub spec fn members(page: Page, banner: Int, payer: Culprit) -> [Culprit] {
+// The culprits whose rows a payer's row replaces. Without grouping, each row is its own.
+pub spec fn members(page: Page, is_grouped: Bool, banner: Int, payer: Culprit) -> [Culprit] {
   claim every culprit: Culprit {
-    result.count(each => each == culprit)
-      == if payer_of(page, banner, culprit) == payer { 1 } else { 0 }
+    paying = if is_grouped { payer_of(page, banner, culprit) } else { culprit }
+    result.count(each => each == culprit) == if paying == payer { 1 } else { 0 }
   }
 
-  if payer.element >= page.elements.size { return [payer] }
+  if not is_grouped or payer.element >= page.elements.size { return [payer] }
   first_culprits(payer.effect, page.elements.size)
     .filter(culprit => payer_of(page, banner, culprit) == payer)
 }
@@ -40,20 +40,23 @@ spec fn first_culprits(effect: Effect, count: Size) -> [Culprit] {
   first_culprits(effect, count - 1) + [Culprit { element: count - 1, effect }]
 }
 
+// A page's groups. Without grouping there are none, and merging changes nothing.
 pub type Groups {
   pub readonly page: ProofOnly<Page>,
+  pub readonly is_grouped: Bool,
   ranking: read Ranking,
   heads: List<Id?>,  // for each element, the one that its group is named after
 }
   claim @ranking.fits(@page)
   claim every id, head in @heads { head == outermost_pinned(@page, id) }
 
-pub fn Groups.new(page: Page, ranking: Ranking) -> Groups {
+pub fn Groups.new(page: Page, ranking: Ranking, is_grouped: Bool) -> Groups {
   from ranking
   proved require ranking.fits(page)
-  claim result.page == page
+  claim result.page == page and result.is_grouped == is_grouped
 
-  Groups { page: proof_only(page), ranking, heads: pinned.find_outermost_pinned(page) }
+  heads: List<Id?> = if is_grouped { pinned.find_outermost_pinned(page) } else { [] }
+  Groups { page: proof_only(page), is_grouped, ranking, heads }
 }
 
 // Makes one loss of all that each group hides of a banner.
@@ -61,11 +64,13 @@ pub fn Groups.merge(self, edit view: View, banner: Id) {
   proved require is_banner_at(@page, banner)
   claim view.sight == (old view).sight
   claim every payer: Culprit {
-    lost_to(view.losses, payer)
-      == members(@page, banner, payer).sum(member => lost_to((old view).losses, member))
+    lost_to(view.losses, payer) == members(@page, @is_grouped, banner, payer)
+      .sum(member => lost_to((old view).losses, member))
   } by {
-    members_add_up(@page, banner, payer, (old view).losses)
+    members_add_up(@page, @is_grouped, banner, payer, (old view).losses)
   }
+
+  if not @is_grouped { return }
 
   // Most banners are off screen or in the clear, and shouldn't pay for a Map after every event.
   if view.losses.all(loss => @payer(loss.culprit, banner) == loss.culprit) { return }

@@ -72,8 +72,8 @@ pub spec fn Outcome.has_true_charge(
 
 // The pixels that a culprit was to blame for, or with grouping, that all of its members were.
 pub spec fn owed_at(scene: Scene, is_grouped: Bool, ms: Int, banner: Int, culprit: Culprit) -> Int {
-  if not is_grouped { return blamed_at(scene, ms, banner, culprit) }
-  members(scene.page, banner, culprit).sum(member => blamed_at(scene, ms, banner, member))
+  members(scene.page, is_grouped, banner, culprit)
+    .sum(member => blamed_at(scene, ms, banner, member))
 }
 
 pub spec fn blamed_at(scene: Scene, ms: Int, banner: Int, culprit: Culprit) -> Int {
@@ -90,8 +90,7 @@ pub spec fn is_rightly_named(
   banner: Int,
   culprit: Culprit,
 ) -> Bool {
-  if not is_grouped { return ever_hid(scene, banner, culprit) }
-  any member in members(scene.page, banner, culprit) { ever_hid(scene, banner, member) }
+  any member in members(scene.page, is_grouped, banner, culprit) { ever_hid(scene, banner, member) }
 }
 
 // Whether these are what replaying the scene gives.
@@ -176,7 +175,7 @@ pub fn run<E>(
   var page = copy scene.page, outcomes = start(scene)
   ranking = Ranking(page)  // No event changes it, the lineup or the groups.
   lineup = Lineup(page, plan.suspects)
-  groups: Groups? = if plan.is_grouped { Groups(page, ranking) } else { none }
+  groups = Groups(page, ranking, plan.is_grouped)
   var now: Ms = 0
   for count in 0..scene.events.size + 1 {
     invariant page == scene.page_after(count - 1) and ranking.fits(page)
@@ -238,13 +237,24 @@ pub proof fn a_group_is_the_sum_of_its_rows(
   payer: Culprit,
 ) {
   spec banner = plain.banner
-  spec rows = members(scene.page, banner, payer)
+  spec rows = members(scene.page, true, banner, payer)
 
   require grouped.banner == banner and grouped.has_true_charge(scene, true, scene.end_ms, payer)
   require every row in rows { plain.has_true_charge(scene, false, scene.end_ms, row) }
 
   claim charge_of(grouped.ledger.charges, payer).pixel_ms
     == rows.sum(row => charge_of(plain.ledger.charges, row).pixel_ms)
+
+  prove every ms in 0..scene.end_ms {
+    owed_at(scene, true, ms, banner, payer)
+      == rows.sum(row => owed_at(scene, false, ms, banner, row))
+  } by {
+    sum_same(
+      rows,
+      row => owed_at(scene, false, ms, banner, row),
+      row => blamed_at(scene, ms, banner, row),
+    )
+  }
 
   sum_by_rows_or_columns(
     rows,
@@ -277,15 +287,12 @@ fn measure(
   page: Page,
   ranking: Ranking,
   lineup: Lineup,
-  groups: Groups?,
+  groups: Groups,
   outcomes: [Outcome],
 ) -> List<Measurement> {
   proved require ranking.fits(page) and lineup.fits(page)
-  proved require every outcome in outcomes {
-    if groups is some(given) { is_banner_at(given.page, outcome.banner) }
-  }
-
-  claim are_views(result, page, page_of(groups), outcomes)
+  proved require every outcome in outcomes { is_banner_at(groups.page, outcome.banner) }
+  claim are_views(result, page, groups.page, groups.is_grouped, outcomes)
   claim every each in result { each.sees_past(page, lineup.suspects) }
   claim terminates
 
@@ -293,16 +300,17 @@ fn measure(
   outcomes.map(outcome => measure_one(now, lineup, groups, outcome.banner))
 }
 
-fn measure_one(now: Frame, lineup: Lineup, groups: Groups?, banner: Id) -> Measurement {
+fn measure_one(now: Frame, lineup: Lineup, groups: Groups, banner: Id) -> Measurement {
   proved require lineup.fits(now.page)
-  proved require if groups is some(given) { is_banner_at(given.page, banner) }
-  claim result.banner == banner and is_view(result.view, now.page, page_of(groups), banner)
+  proved require is_banner_at(groups.page, banner)
+  claim result.banner == banner
+    and is_view(result.view, now.page, groups.page, groups.is_grouped, banner)
   claim result.sees_past(now.page, lineup.suspects)
 
   line = now.sightline(banner)
   var view = line.view()
   visible_without = forks.look_past(line, view, lineup)  // It needs the covers' own names.
-  if groups is some(given) { given.merge(edit view, banner) }
+  groups.merge(edit view, banner)
   Measurement { banner, view, visible_without }
 }
 

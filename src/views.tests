@@ -18,7 +18,7 @@ pub fn add_banner(
 pub fn describe(page: Page, banner: Id, is_grouped: Bool = false) -> Text {
   ranking = Ranking(page)
   var view = Frame(page, ranking).sightline(banner).view()
-  if is_grouped { Groups(page, ranking).merge(edit view, banner) }
+  Groups(page, ranking, is_grouped).merge(edit view, banner)
 
   var text = "{view.sight.visible} of {view.sight.area}"
   for loss in view.losses {

@@ -23,14 +23,14 @@ proof fn payers_get_what_they_owe(
   }
 }
 
-proof fn members_add_up(page: Page, banner: Int, payer: Culprit, losses: [Loss]) {
-  claim members(page, banner, payer).sum(member => lost_to(losses, member))
-    == owed_by(page, banner, payer, losses)
+proof fn members_add_up(page: Page, is_grouped: Bool, banner: Int, payer: Culprit, losses: [Loss]) {
+  claim members(page, is_grouped, banner, payer).sum(member => lost_to(losses, member))
+    == if is_grouped { owed_by(page, banner, payer, losses) } else { lost_to(losses, payer) }
   decreases losses.size
 
   if losses.last() is some(last) {
-    members_add_up(page, banner, payer, losses[..losses.size - 1])
-    one_more_loss(members(page, banner, payer), losses[..losses.size - 1], last)
+    members_add_up(page, is_grouped, banner, payer, losses[..losses.size - 1])
+    one_more_loss(members(page, is_grouped, banner, payer), losses[..losses.size - 1], last)
   }
 }
 

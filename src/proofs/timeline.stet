@@ -10,33 +10,25 @@ spec fn Outcome.is_true(self, scene: Scene, is_grouped: Bool, end: Int) -> Bool 
     and every culprit: Culprit { @has_true_charge(scene, is_grouped, end, culprit) }
 }
 
-// The page that the groups were made from, if there are any.
-spec fn grouped_by(scene: Scene, is_grouped: Bool) -> Page? {
-  if is_grouped { scene.page } else { none }
-}
-
-spec fn page_of(groups: Groups?) -> Page? {
-  if groups is some(given) { given.page } else { none }
-}
-
-spec fn is_view(view: View, page: Page, grouped: Page?, banner: Int) -> Bool {
-  first = grouped else return view.is_of(page, banner)
+// `first` is the page before any event, which the groups are made from.
+spec fn is_view(view: View, page: Page, first: Page, is_grouped: Bool, banner: Int) -> Bool {
   view.sight.area == all_pixels(page, banner)
     and view.sight.visible == visible_pixels(page, banner)
     and every payer: Culprit {
-      lost_to(view.losses, payer)
-        == members(first, banner, payer).sum(member => blamed_pixels(page, banner, member))
+      lost_to(view.losses, payer) == members(first, is_grouped, banner, payer)
+        .sum(member => blamed_pixels(page, banner, member))
     }
 }
 
 spec fn are_views(
   measurements: [Measurement],
   page: Page,
-  grouped: Page?,
+  first: Page,
+  is_grouped: Bool,
   outcomes: [Outcome],
 ) -> Bool {
   measurements.size == outcomes.size and every at, each in measurements {
-    each.banner == outcomes[at].banner and is_view(each.view, page, grouped, each.banner)
+    each.banner == outcomes[at].banner and is_view(each.view, page, first, is_grouped, each.banner)
   }
 }
 
@@ -155,7 +147,7 @@ proof fn view_has_what_is_owed(
   banner: Int,
   culprit: Culprit,
 ) {
-  require is_view(view, scene.page_at(ms), grouped_by(scene, is_grouped), banner)
+  require is_view(view, scene.page_at(ms), scene.page, is_grouped, banner)
   claim owed_at(scene, is_grouped, ms, banner, culprit) == lost_to(view.losses, culprit)
 }
 
@@ -172,7 +164,7 @@ proof fn holding_keeps_it_true(
 
   require before.is_true(scene, is_grouped, from)
   require stands(scene, page, from, to)
-    and is_view(view, page, grouped_by(scene, is_grouped), before.banner)
+    and is_view(view, page, scene.page, is_grouped, before.banner)
   require after.has_held(before, view, to)
 
   claim after.is_true(scene, is_grouped, to)
@@ -207,7 +199,7 @@ proof fn all_stay_true(
   after: [Outcome],
 ) {
   require 0 <= count <= scene.events.size
-  require are_views(measurements, scene.page_after(count), grouped_by(scene, is_grouped), before)
+  require are_views(measurements, scene.page_after(count), scene.page, is_grouped, before)
   require every outcome in before { outcome.is_true(scene, is_grouped, time_after(scene, count)) }
   require have_held(after, before, measurements, time_of_next(scene, count))
   claim after.map(outcome => Int(outcome.banner)) == before.map(outcome => Int(outcome.banner))
