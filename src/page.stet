@@ -58,6 +58,10 @@ pub fn Page.add(edit self, take element: Element) -> Id {
 
 pub spec fn is_banner_at(page: Page, id: Int) -> Bool { page.elements.get(id)?.is_banner == true }
 
+pub spec fn banners(page: Page) -> [Int] {
+  range_list(0, page.elements.size).filter(id => is_banner_at(page, id))
+}
+
 // Whether an element is `outer` itself, or is among its contents at any depth.
 pub spec fn is_inside(page: Page, id: Int, outer: Int) -> Bool {
   claim if result { outer <= id }

@@ -3,14 +3,15 @@ import ./forks { Tally }
 import ./frame { Culprit, Frame, View, lost_to }
 import ./grouping { Groups, members }
 import ./ledger { Ledger, charge_of }
-import ./page { Id, Page, is_banner_at }
+import ./page { Id, Page, banners, is_banner_at }
 import ./pixels { all_pixels, blamed_pixels, visible_pixels }
 import ./ranking { Ranking }
 import ./scene { Event, Scene }
 import ./showing { Ms, Stopwatch }
 import ./suspects { Lineup }
+import ./totals { blamed_at, ever_hid, is_rightly_named, owed_at }
 
-part proofs/forking, proofs/timeline
+part proofs/forking, proofs/grouped_rows, proofs/timeline
 
 pub data Outcome {
   banner: Id,
@@ -68,29 +69,6 @@ pub spec fn Outcome.has_true_charge(
     and (charge.peak == 0 or any ms in 0..end {
       owed_at(scene, is_grouped, ms, @banner, culprit) == charge.peak
     })
-}
-
-// The pixels that a culprit was to blame for, or with grouping, that all of its members were.
-pub spec fn owed_at(scene: Scene, is_grouped: Bool, ms: Int, banner: Int, culprit: Culprit) -> Int {
-  members(scene.page, is_grouped, banner, culprit)
-    .sum(member => blamed_at(scene, ms, banner, member))
-}
-
-pub spec fn blamed_at(scene: Scene, ms: Int, banner: Int, culprit: Culprit) -> Int {
-  blamed_pixels(scene.page_at(ms), banner, culprit)
-}
-
-pub spec fn ever_hid(scene: Scene, banner: Int, culprit: Culprit) -> Bool {
-  any ms in 0..scene.end_ms { pixels.hides_any(scene.page_at(ms), culprit, banner) }
-}
-
-pub spec fn is_rightly_named(
-  scene: Scene,
-  is_grouped: Bool,
-  banner: Int,
-  culprit: Culprit,
-) -> Bool {
-  any member in members(scene.page, is_grouped, banner, culprit) { ever_hid(scene, banner, member) }
 }
 
 // Whether these are what replaying the scene gives.
@@ -212,61 +190,6 @@ pub fn run<E>(
   }
 
   outcomes
-}
-
-// Of two outcomes that `run` gives for one banner, with and without grouping, only the rows differ.
-pub proof fn grouping_changes_no_figure(scene: Scene, plain: Outcome, grouped: Outcome) {
-  require plain.banner == grouped.banner
-  require plain.is_true(scene, false, scene.end_ms) and grouped.is_true(scene, true, scene.end_ms)
-  claim grouped.ledger.visible == plain.ledger.visible
-    and grouped.ledger.total == plain.ledger.total
-  claim grouped.stopwatch.history == plain.stopwatch.history
-
-  // Showings are in order and never touch, so this leaves them no way to differ.
-  claim every ms in 0..scene.end_ms {
-    (any showing in grouped.stopwatch.showings { showing.has(ms) })
-      == any showing in plain.stopwatch.showings { showing.has(ms) }
-  }
-}
-
-// A grouped row's pixel-ms are exactly the sum of the rows that it replaces.
-pub proof fn a_group_is_the_sum_of_its_rows(
-  scene: Scene,
-  plain: Outcome,
-  grouped: Outcome,
-  payer: Culprit,
-) {
-  spec banner = plain.banner
-  spec rows = members(scene.page, true, banner, payer)
-
-  require grouped.banner == banner and grouped.has_true_charge(scene, true, scene.end_ms, payer)
-  require every row in rows { plain.has_true_charge(scene, false, scene.end_ms, row) }
-
-  claim charge_of(grouped.ledger.charges, payer).pixel_ms
-    == rows.sum(row => charge_of(plain.ledger.charges, row).pixel_ms)
-
-  prove every ms in 0..scene.end_ms {
-    owed_at(scene, true, ms, banner, payer)
-      == rows.sum(row => owed_at(scene, false, ms, banner, row))
-  } by {
-    sum_same(
-      rows,
-      row => owed_at(scene, false, ms, banner, row),
-      row => blamed_at(scene, ms, banner, row),
-    )
-  }
-
-  sum_by_rows_or_columns(
-    rows,
-    range_list(0, scene.end_ms),
-    (row, ms) => owed_at(scene, false, ms, banner, row),
-    row => charge_of(plain.ledger.charges, row).pixel_ms,
-    ms => owed_at(scene, true, ms, banner, payer),
-  )
-}
-
-pub spec fn banners(page: Page) -> [Int] {
-  range_list(0, page.elements.size).filter(id => is_banner_at(page, id))
 }
 
 fn start(scene: Scene) -> List<Outcome> {

@@ -1,6 +1,8 @@
 // What a banner's pixels come to over a whole scene. This is the definition that the claims hold a
-// trial to, and none of it runs.
-import ./pixels { all_pixels, visible_pixels }
+// replay and a trial to, and none of it runs.
+import ./frame { Culprit }
+import ./grouping { members }
+import ./pixels { all_pixels, blamed_pixels, visible_pixels }
 import ./scene { Scene }
 import ./showing { Showing }
 
@@ -32,4 +34,27 @@ pub spec fn qualifies(scene: Scene, banner: Int, showing: Showing) -> Bool {
 
 pub spec fn qualifying_time(scene: Scene, banner: Int) -> Int {
   range_list(0, scene.end_ms).count(ms => qualifies_at(scene, banner, ms))
+}
+
+pub spec fn blamed_at(scene: Scene, ms: Int, banner: Int, culprit: Culprit) -> Int {
+  blamed_pixels(scene.page_at(ms), banner, culprit)
+}
+
+// The pixels that a culprit was to blame for, or with grouping, that all of its members were.
+pub spec fn owed_at(scene: Scene, is_grouped: Bool, ms: Int, banner: Int, culprit: Culprit) -> Int {
+  members(scene.page, is_grouped, banner, culprit)
+    .sum(member => blamed_at(scene, ms, banner, member))
+}
+
+pub spec fn ever_hid(scene: Scene, banner: Int, culprit: Culprit) -> Bool {
+  any ms in 0..scene.end_ms { pixels.hides_any(scene.page_at(ms), culprit, banner) }
+}
+
+pub spec fn is_rightly_named(
+  scene: Scene,
+  is_grouped: Bool,
+  banner: Int,
+  culprit: Culprit,
+) -> Bool {
+  any member in members(scene.page, is_grouped, banner, culprit) { ever_hid(scene, banner, member) }
 }

@@ -1,8 +1,8 @@
 // Replays a scene without some of its elements, and works out what each banner would gain.
 import ./forks { Tally }
-import ./page { Id }
+import ./page { Id, banners }
 import ./pixels { all_pixels }
-import ./replay { Outcome, are_outcomes, banners, is_outcome }
+import ./replay { Outcome, are_outcomes, is_outcome }
 import ./scene { Scene }
 import ./showing { Showing }
 import ./totals {
