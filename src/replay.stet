@@ -1,87 +1,19 @@
 // Plays a scene's events in order, and measures every banner in each page that they put on screen.
 import ./forks { Tally }
 import ./frame { Culprit, Frame, View, lost_to }
-import ./grouping { Groups, members }
+import ./grouping { Groups }
 import ./ledger { Ledger, charge_of }
+import ./measurement { Measurement, is_view }
+import ./outcome { Outcome, are_outcomes }
 import ./page { Id, Page, banners, is_banner_at }
-import ./pixels { all_pixels, blamed_pixels, visible_pixels }
+import ./pixels { all_pixels, visible_pixels }
 import ./ranking { Ranking }
 import ./scene { Event, Scene }
 import ./showing { Ms, Stopwatch }
 import ./suspects { Lineup }
 import ./totals { blamed_at, ever_hid, is_rightly_named, owed_at }
 
-part proofs/forking, proofs/grouped_rows, proofs/timeline
-
-pub data Outcome {
-  banner: Id,
-  stopwatch: Stopwatch,
-  ledger: Ledger,
-  forks: Map<Id, Tally> = Map(),  // how it fared without each suspect that ever hid any of it
-}
-
-pub data Measurement {
-  banner: Id,
-  view: View,
-  visible_without: Map<Id, Int>,  // its pixels without each suspect that hides any of it now
-}
-
-spec fn Measurement.without(self, suspect: Id) -> Int {
-  @visible_without.get(suspect) else @view.sight.visible
-}
-
-pub fn Outcome.tally(self) -> Tally { Tally { stopwatch: @stopwatch, visible: @ledger.visible } }
-
-// Whether the history is that of the page as it stood in each millisecond before `end`.
-pub spec fn Outcome.has_true_history(self, scene: Scene, end: Int) -> Bool {
-  @stopwatch.now == end and every ms, sight in @stopwatch.history {
-    sight.visible == visible_pixels(scene.page_at(ms), @banner)
-      and sight.area == all_pixels(scene.page_at(ms), @banner)
-  }
-}
-
-// How the banner has fared without a suspect. Until it forks, that's as it really has.
-pub spec fn Outcome.without(self, suspect: Id) -> Tally {
-  @forks.get(suspect) else Tally { stopwatch: @stopwatch, visible: @ledger.visible }
-}
-
-// Whether the totals are those of the same pages.
-pub spec fn Outcome.has_true_totals(self, scene: Scene, end: Int) -> Bool {
-  @ledger.total == range_list(0, end).sum(ms => all_pixels(scene.page_at(ms), @banner))
-    and @ledger.visible == range_list(0, end).sum(ms => visible_pixels(scene.page_at(ms), @banner))
-}
-
-// Whether a culprit is charged for just the pixels that it owed in those pages.
-pub spec fn Outcome.has_true_charge(
-  self,
-  scene: Scene,
-  is_grouped: Bool,
-  end: Int,
-  culprit: Culprit,
-) -> Bool {
-  charge = charge_of(@ledger.charges, culprit)
-  charge.pixel_ms == range_list(0, end).sum(ms => owed_at(scene, is_grouped, ms, @banner, culprit))
-    and charge.ms
-      == range_list(0, end).count(ms => owed_at(scene, is_grouped, ms, @banner, culprit) > 0)
-    and (every ms in 0..end {
-      owed_at(scene, is_grouped, ms, @banner, culprit) <= charge.peak
-    })
-    and (charge.peak == 0 or any ms in 0..end {
-      owed_at(scene, is_grouped, ms, @banner, culprit) == charge.peak
-    })
-}
-
-// Whether these are what replaying the scene gives.
-pub spec fn are_outcomes(outcomes: [Outcome], scene: Scene) -> Bool {
-  outcomes.map(outcome => Int(outcome.banner)) == banners(scene.page)
-    and every outcome in outcomes { is_outcome(outcome, scene) }
-}
-
-pub spec fn is_outcome(outcome: Outcome, scene: Scene) -> Bool {
-  outcome.stopwatch.rule == scene.rule
-    and outcome.has_true_history(scene, scene.end_ms)
-    and outcome.has_true_totals(scene, scene.end_ms)
-}
+part proofs/forking, proofs/timeline
 
 // What a replay does beyond measuring each page that's on screen.
 pub data Plan {
@@ -220,21 +152,7 @@ fn measure(
   claim terminates
 
   now = Frame(page, ranking)
-  outcomes.map(outcome => measure_one(now, lineup, groups, outcome.banner))
-}
-
-fn measure_one(now: Frame, lineup: Lineup, groups: Groups, banner: Id) -> Measurement {
-  proved require lineup.fits(now.page)
-  proved require is_banner_at(groups.page, banner)
-  claim result.banner == banner
-    and is_view(result.view, now.page, groups.page, groups.is_grouped, banner)
-  claim result.sees_past(now.page, lineup.suspects)
-
-  line = now.sightline(banner)
-  var view = line.view()
-  visible_without = forks.look_past(line, view, lineup)  // It needs the covers' own names.
-  groups.merge(edit view, banner)
-  Measurement { banner, view, visible_without }
+  outcomes.map(outcome => Measurement(now, lineup, groups, outcome.banner))
 }
 
 // Lets time pass while nothing changes.
@@ -246,23 +164,4 @@ fn hold(edit outcomes: List<Outcome>, measurements: [Measurement], until: Ms) {
   }
 
   for at, edit outcome in outcomes { outcome.hold(measurements[at], until) }
-}
-
-fn Outcome.hold(edit self, measurement: Measurement, until: Ms) {
-  claim @has_held(old self, measurement.view, until)
-  claim @has_held_forks(old self, measurement, until)
-
-  view = measurement.view
-  for suspect, _ in measurement.visible_without {
-    invariant identical(self, Outcome { ..old self, forks: @forks })
-    invariant every other: Id { @without(other) == (old self).without(other) }
-    invariant every done, _ in measurement.visible_without { _rest.has(done) or @forks.has(done) }
-
-    if not @forks.has(suspect) { @forks[suspect] = @tally() }
-  }
-
-  forks.hold_all(edit @forks, view.sight, measurement.visible_without, until)
-
-  @ledger.add(view, until - @stopwatch.now)
-  @stopwatch.hold(view.sight, until)
 }

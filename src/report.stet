@@ -2,8 +2,9 @@
 import unicode
 import ./frame { Culprit }
 import ./ledger { Ledger }
+import ./measurement { Measurement }
+import ./outcome { Outcome }
 import ./page { Page, viewport }
-import ./replay { Measurement, Outcome }
 import ./scene { Event, Scene }
 import ./showing { Showing, Stopwatch }
 import ./trial { Findings, Gain, Trial }

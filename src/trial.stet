@@ -1,13 +1,12 @@
 // Replays a scene without some of its elements, and works out what each banner would gain.
 import ./forks { Tally }
+import ./outcome { Outcome, are_outcomes, is_outcome }
 import ./page { Id, banners }
 import ./pixels { all_pixels }
-import ./replay { Outcome, are_outcomes, is_outcome }
+import ./replay
 import ./scene { Scene }
 import ./showing { Showing }
-import ./totals {
-  is_above_at, is_enough, qualifies, qualifies_at, qualifying_time, visible_pixel_ms,
-}
+import ./totals { is_enough, qualifies, qualifies_at, qualifying_time, visible_pixel_ms }
 import ./transparency { is_clearer, no_time_is_lost }
 
 part proofs/gains

@@ -1,28 +1,6 @@
 // Why a banner's forks have the figures of a replay without each suspect.
 part of replay
 
-spec fn Measurement.sees_past(self, page: Page, suspects: [Id]) -> Bool {
-  @view.sight.area == all_pixels(page, @banner) and every suspect in suspects {
-    @without(suspect) == pixels.visible_without(page, suspect, @banner)
-  }
-}
-
-spec fn Outcome.has_held_forks(
-  self,
-  before: Outcome,
-  measurement: Measurement,
-  until: Int,
-) -> Bool {
-  every suspect: Id {
-    @without(suspect).has_held(
-      before.without(suspect),
-      measurement.without(suspect),
-      measurement.view.sight.area,
-      until,
-    )
-  }
-}
-
 spec fn have_true_forks(outcomes: [Outcome], scene: Scene, suspects: [Id], end: Int) -> Bool {
   every outcome in outcomes, suspect in suspects {
     outcome.without(suspect).is_without(scene, suspect, outcome.banner, end)

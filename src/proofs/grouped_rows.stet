@@ -1,7 +1,8 @@
 // Checks on what --group does to a banner's outcome: it merges rows, and changes nothing else.
-part of replay
+part of outcome
 
-// Of two outcomes that `run` gives for one banner, with and without grouping, only the rows differ.
+// Of two outcomes that replays give for one banner, with and without grouping, only the rows
+// differ.
 pub proof fn grouping_changes_no_figure(scene: Scene, plain: Outcome, grouped: Outcome) {
   require plain.banner == grouped.banner
   require plain.is_true(scene, false, scene.end_ms) and grouped.is_true(scene, true, scene.end_ms)

@@ -3,23 +3,6 @@
 // nothing.
 part of replay
 
-spec fn Outcome.is_true(self, scene: Scene, is_grouped: Bool, end: Int) -> Bool {
-  @stopwatch.rule == scene.rule
-    and @has_true_history(scene, end)
-    and @has_true_totals(scene, end)
-    and every culprit: Culprit { @has_true_charge(scene, is_grouped, end, culprit) }
-}
-
-// `first` is the page before any event, which the groups are made from.
-spec fn is_view(view: View, page: Page, first: Page, is_grouped: Bool, banner: Int) -> Bool {
-  view.sight.area == all_pixels(page, banner)
-    and view.sight.visible == visible_pixels(page, banner)
-    and every payer: Culprit {
-      lost_to(view.losses, payer) == members(first, is_grouped, banner, payer)
-        .sum(member => blamed_pixels(page, banner, member))
-    }
-}
-
 spec fn are_views(
   measurements: [Measurement],
   page: Page,
@@ -38,25 +21,6 @@ spec fn time_after(scene: Scene, count: Int) -> Int { scene.events.get(count - 1
 // When the next one happens, or else the replay ends.
 spec fn time_of_next(scene: Scene, count: Int) -> Int {
   scene.events.get(count)?.at_ms else scene.end_ms
-}
-
-// Whether this outcome is `before`, with the same view added for each millisecond up to `until`.
-spec fn Outcome.has_held(self, before: Outcome, view: View, until: Int) -> Bool {
-  from = before.stopwatch.now
-  @banner == before.banner
-    and @stopwatch.rule == before.stopwatch.rule
-    and from <= until == @stopwatch.now
-    and @stopwatch.history
-      == before.stopwatch.history + range_list(from, until).map(_ => view.sight)
-    and @ledger.total == before.ledger.total + view.sight.area * (until - from)
-    and @ledger.visible == before.ledger.visible + view.sight.visible * (until - from)
-    and every culprit: Culprit {
-      charge_of(@ledger.charges, culprit).follows(
-        charge_of(before.ledger.charges, culprit),
-        lost_to(view.losses, culprit),
-        until - from,
-      )
-    }
 }
 
 spec fn have_held(
