@@ -2,6 +2,7 @@
 // suspect is charged for one of the banner's pixels, going without it changes nothing. So that's
 // when the banner's figures fork, and only while it's charged is the banner measured again.
 import ./frame { Sightline, View }
+import ./ledger { Ledger }
 import ./page { Id }
 import ./pixels { all_pixels, goes_with, visible_without }
 import ./scene { Scene }
@@ -45,8 +46,45 @@ fn Tally.hold(edit self, sight: Sight, until: Ms) {
   @stopwatch.hold(sight, until)
 }
 
-// Lets time pass in each fork. One whose suspect hides nothing just now sees what's really seen.
-pub fn hold_all(edit forks: Map<Id, Tally>, real: Sight, seen_past: Map<Id, Int>, until: Ms) {
+// Lets time pass in each of a banner's forks. A suspect that hides any of it for the first time
+// gets a new one, which starts from the real stopwatch and ledger.
+pub fn hold(
+  edit forks: Map<Id, Tally>,
+  stopwatch: Stopwatch,
+  ledger: Ledger,
+  real: Sight,
+  seen_past: Map<Id, Int>,
+  until: Ms,
+) {
+  claim every suspect: Id {
+    forks.has(suspect) == ((old forks).has(suspect) or seen_past.has(suspect))
+  }
+
+  claim every suspect, fork in forks {
+    before = (old forks).get(suspect) else Tally { stopwatch, visible: ledger.visible }
+    fork.has_held(before, seen_past.get(suspect) else real.visible, real.area, until)
+  }
+
+  for suspect, _ in seen_past {
+    invariant every other: Id {
+      forks.has(other)
+        == ((old forks).has(other) or (seen_past.has(other) and not _rest.has(other)))
+    }
+
+    invariant every other, fork in forks {
+      fork == ((old forks).get(other) else Tally { stopwatch, visible: ledger.visible })
+    }
+
+    if not forks.has(suspect) {
+      forks[suspect] = Tally { stopwatch, visible: ledger.visible }
+    }
+  }
+
+  advance(edit forks, real, seen_past, until)
+}
+
+// A fork whose suspect hides nothing just now sees what's really seen.
+fn advance(edit forks: Map<Id, Tally>, real: Sight, seen_past: Map<Id, Int>, until: Ms) {
   claim every suspect: Id { forks.has(suspect) == (old forks).has(suspect) }
   claim every suspect, fork in forks {
     fork.has_held((old forks)[suspect], seen_past.get(suspect) else real.visible, real.area, until)

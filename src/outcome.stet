@@ -79,6 +79,13 @@ pub spec fn are_outcomes(outcomes: [Outcome], scene: Scene) -> Bool {
     and every outcome in outcomes { is_outcome(outcome, scene) }
 }
 
+// Whether the replay has followed each of these suspects up to `end`.
+pub spec fn have_true_forks(outcomes: [Outcome], scene: Scene, suspects: [Id], end: Int) -> Bool {
+  every outcome in outcomes, suspect in suspects {
+    outcome.without(suspect).is_without(scene, suspect, outcome.banner, end)
+  }
+}
+
 // Whether this outcome is `before`, with the same view added for each millisecond up to `until`.
 pub spec fn Outcome.has_held(self, before: Outcome, view: View, until: Int) -> Bool {
   from = before.stopwatch.now
@@ -120,16 +127,7 @@ pub fn Outcome.hold(edit self, measurement: Measurement, until: Ms) {
   claim @has_held_forks(old self, measurement, until)
 
   view = measurement.view
-  for suspect, _ in measurement.visible_without {
-    invariant identical(self, Outcome { ..old self, forks: @forks })
-    invariant every other: Id { @without(other) == (old self).without(other) }
-    invariant every done, _ in measurement.visible_without { _rest.has(done) or @forks.has(done) }
-
-    if not @forks.has(suspect) { @forks[suspect] = @tally() }
-  }
-
-  forks.hold_all(edit @forks, view.sight, measurement.visible_without, until)
-
+  forks.hold(edit @forks, @stopwatch, @ledger, view.sight, measurement.visible_without, until)
   @ledger.add(view, until - @stopwatch.now)
   @stopwatch.hold(view.sight, until)
 }

@@ -4,7 +4,7 @@ import ./frame { Culprit, Frame, View, lost_to }
 import ./grouping { Groups }
 import ./ledger { Ledger, charge_of }
 import ./measurement { Measurement, is_view }
-import ./outcome { Outcome, are_outcomes }
+import ./outcome { Outcome, are_outcomes, have_true_forks }
 import ./page { Id, Page, banners, is_banner_at }
 import ./pixels { all_pixels, visible_pixels }
 import ./ranking { Ranking }
@@ -58,11 +58,8 @@ pub fn run<E>(
     }
   }
 
-  claim if succeeds {
-    every outcome in result, suspect in plan.suspects {
-      outcome.without(suspect).is_without(scene, suspect, outcome.banner, scene.end_ms)
-    }
-  }
+  // Every banner is also followed without each suspect.
+  claim if succeeds { have_true_forks(result, scene, plan.suspects, scene.end_ms) }
 
   // No showing has a millisecond in which too little of the banner could be seen.
   claim if succeeds {

@@ -1,6 +1,7 @@
-// Replays a scene without some of its elements, and works out what each banner would gain.
+// Works out what each banner would gain without the suspects, and ranks them. One suspect's figures
+// are read from the forks that the real replay kept, and all of them together take one more replay.
 import ./forks { Tally }
-import ./outcome { Outcome, are_outcomes, is_outcome }
+import ./outcome { Outcome, are_outcomes, have_true_forks, is_outcome }
 import ./page { Id, banners }
 import ./pixels { all_pixels }
 import ./replay
@@ -95,17 +96,10 @@ pub spec fn Solo.may_precede(self, other: Solo) -> Bool {
   @suspect <= other.suspect
 }
 
-// Whether the replay followed this suspect.
-pub spec fn have_forks(outcomes: [Outcome], scene: Scene, suspect: Id) -> Bool {
-  every outcome in outcomes {
-    outcome.without(suspect).is_without(scene, suspect, outcome.banner, scene.end_ms)
-  }
-}
-
 // Tries each suspect alone, and then all of them.
 pub fn investigate(scene: Scene, real: [Outcome], suspects: [Id]) -> Findings {
   proved require are_outcomes(real, scene)
-  proved require every suspect in suspects { have_forks(real, scene, suspect) }
+  proved require have_true_forks(real, scene, suspects, scene.end_ms)
 
   // Each suspect gets one trial, which depends on no other, and the best comes first.
   claim is_permutation(result.alone.map(solo => solo.suspect), suspects)
@@ -132,7 +126,7 @@ pub fn investigate(scene: Scene, real: [Outcome], suspects: [Id]) -> Findings {
   prove every i in 0..alone.size, j in i + 1..alone.size { alone[i].may_precede(alone[j]) }
   if suspects.size < 2 { return Findings { alone, together: none } }
 
-  together = run(scene, real, suspects)
+  together = replay_without(scene, real, suspects)
   prove every solo in alone { together.gains_as_much_as(solo.trial) } by {
     more_suspects_gain_more(scene, solo.suspect, suspects, solo.trial, together)
   }
@@ -142,45 +136,56 @@ pub fn investigate(scene: Scene, real: [Outcome], suspects: [Id]) -> Findings {
 
 // The real replay has already followed each banner that the suspect ever hid.
 fn read_forks(scene: Scene, real: [Outcome], suspect: Id) -> Trial {
-  proved require are_outcomes(real, scene) and have_forks(real, scene, suspect)
+  proved require are_outcomes(real, scene) and have_true_forks(real, scene, [suspect], scene.end_ms)
   claim result.is_of(scene, [suspect])
   claim result.loses_nothing()
 
   spec edited = scene.cleared_of(suspect)
-  var trial = Trial { edited: proof_only(edited) }
-  for at, outcome in real {
-    invariant trial.is_between(scene, edited, banners(scene.page)[..at]) and trial.loses_nothing()
-
-    proof fork_is_a_replay(scene, edited, suspect, outcome.banner, outcome.without(suspect))
-    proof no_time_is_lost(edited, scene, outcome.banner)
-    if outcome.forks.get(suspect) is some(fork) {
-      gain = compare(outcome, fork)
-      proof gain_is_true(scene, edited, outcome, fork, gain)
-      trial.add(gain)
-    } else {
-      proof one_tally_has_one_score(scene, edited, outcome.banner, outcome.without(suspect))
-    }
+  prove every outcome in real { is_tally(outcome.without(suspect), edited, outcome.banner) } by {
+    fork_is_a_replay(scene, edited, suspect, outcome.banner, outcome.without(suspect))
   }
 
-  trial
+  add_up(scene, real, proof_only(edited), :forks_of(suspect))
 }
 
-fn run(scene: Scene, real: [Outcome], suspects: [Id]) -> Trial {
+fn replay_without(scene: Scene, real: [Outcome], suspects: [Id]) -> Trial {
   proved require are_outcomes(real, scene)
   claim result.is_of(scene, suspects)
   claim result.loses_nothing()
 
   edited = scene.without(suspects)
-  outcomes = replay.outcomes_of(edited)
   proof same_banners(edited, scene)
-  var trial = Trial { edited: proof_only(edited) }
-  for at, outcome in outcomes {
+  add_up(scene, real, proof_only(edited), :replayed(replay.outcomes_of(edited)))
+}
+
+// Where a trial finds how the banners fared in the edited scene.
+type Source = forks_of(Id) | replayed(List<Outcome>)
+
+// It's inlined so that the loop needn't ask which source it has, for every suspect and banner.
+inline fn add_up(scene: Scene, real: [Outcome], edited: ProofOnly<Scene>, source: Source) -> Trial {
+  proved require are_outcomes(real, scene) and is_clearer(edited, scene)
+  proved require source.tells_of(real, edited)
+  claim result.edited == edited and result.is_between(scene, edited, banners(scene.page))
+  claim result.loses_nothing()
+
+  var trial = Trial { edited }
+  for at, outcome in real {
     invariant trial.is_between(scene, edited, banners(scene.page)[..at]) and trial.loses_nothing()
 
     proof no_time_is_lost(edited, scene, outcome.banner)
-    gain = compare(real[at], outcome.tally())
-    proof gain_is_true(scene, edited, real[at], outcome.tally(), gain)
-    trial.add(gain)
+    tried: read Tally? = match source {
+      :forks_of(suspect) => outcome.forks.get(suspect)
+      :replayed(outcomes) => outcomes[at].tally()
+    }
+
+    if tried is some(tally) {
+      gain = compare(outcome, tally)
+      proof gain_is_true(scene, edited, outcome, tally, gain)
+      trial.add(gain)
+    } else {
+      // The suspect never hid this banner, so there's nothing to add.
+      proof one_tally_has_one_score(scene, edited, outcome.banner, outcome.tally())
+    }
   }
 
   trial

@@ -2,7 +2,7 @@ import ./model { World }
 
 fn try_without(world: World, suspects: [Int]) -> Trial {
   script = scene.read(world.json())
-  run(script, replay.outcomes_of(script), suspects.map(id => Id(id)))
+  replay_without(script, replay.outcomes_of(script), suspects.map(id => Id(id)))
 }
 
 fn score_in(world: World, banner: Int) -> Score {
@@ -39,7 +39,7 @@ test "a suspect's forks give what a replay without it does, whoever else is foll
   suspects = world.pick_suspects(choice).map(id => Id(id))
   real = replay.run(script, replay.Plan { suspects, is_grouped, measures_all }, (_, _) => {})
   for suspect in suspects {
-    expect read_forks(script, real, suspect).gains == run(script, real, [suspect]).gains
+    expect read_forks(script, real, suspect).gains == replay_without(script, real, [suspect]).gains
   }
 }
 

@@ -1,12 +1,6 @@
 // Why a banner's forks have the figures of a replay without each suspect.
 part of replay
 
-spec fn have_true_forks(outcomes: [Outcome], scene: Scene, suspects: [Id], end: Int) -> Bool {
-  every outcome in outcomes, suspect in suspects {
-    outcome.without(suspect).is_without(scene, suspect, outcome.banner, end)
-  }
-}
-
 proof fn holding_keeps_a_fork_true(
   scene: Scene,
   page: Page,

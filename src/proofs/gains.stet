@@ -12,6 +12,18 @@ spec fn is_tally(tally: Tally, scene: Scene, banner: Int) -> Bool {
     }
 }
 
+// Whether the source has each banner's figures in the edited scene.
+spec fn Source.tells_of(self, real: [Outcome], edited: Scene) -> Bool {
+  match self {
+    :forks_of(suspect) => every outcome in real {
+      is_tally(outcome.without(suspect), edited, outcome.banner)
+    }
+    :replayed(outcomes) => outcomes.size == real.size and every at, outcome in outcomes {
+      outcome.banner == real[at].banner and is_outcome(outcome, edited)
+    }
+  }
+}
+
 spec fn Score.sums_up(self, tally: Tally) -> Bool {
   stopwatch = tally.stopwatch
   @visible == tally.visible
