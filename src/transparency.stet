@@ -39,7 +39,7 @@ pub proof fn no_pixel_is_lost(clear: Scene, scene: Scene, banner: Int, ms: Int) 
     pixel_stays_visible(clear.page_at(ms), scene.page_at(ms), banner, x, y)
   }
 
-  events_keep_it_clearer(clear, scene, scene.events.count(event => event.at_ms <= ms))
+  events_keep_the_difference(clear, scene, scene.events.count(event => event.at_ms <= ms))
   count_never_falls(clear.page_at(ms), scene.page_at(ms), banner)
 }
 
@@ -71,7 +71,7 @@ pub proof fn only_the_suspect_goes(edited: Scene, scene: Scene, suspect: Id, ban
 
   claim visible_pixels(clear, banner) == pixels.visible_without(page, suspect, banner)
 
-  events_keep_it_without(edited, scene, suspect, scene.events.count(event => event.at_ms <= ms))
+  events_keep_the_difference(edited, scene, scene.events.count(event => event.at_ms <= ms))
   same_count_without(clear, page, suspect, banner)
 }
 
@@ -101,36 +101,22 @@ proof fn same_pixel_without(clear: Page, page: Page, suspect: Id, banner: Int, x
   }
 }
 
-proof fn events_keep_it_without(edited: Scene, scene: Scene, suspect: Id, count: Int) {
-  require edited.is_without(scene, [suspect])
-  claim edited.page_after(count).is_without(scene.page_after(count), [suspect])
-  decreases count
+// No event changes what's transparent, or what's inside a suspect.
+proof fn events_keep_the_difference(clear: Scene, scene: Scene, count: Int) {
+  spec page = scene.page_after(count)
 
-  if scene.events.get(count - 1) is some(event) {
-    events_keep_it_without(edited, scene, suspect, count - 1)
-    change_keeps_it_without(
-      edited.page_after(count - 1),
-      scene.page_after(count - 1),
-      suspect,
-      event.element,
-      event.change,
-    )
-  }
-}
-
-proof fn change_keeps_it_without(clear: Page, page: Page, suspect: Id, id: Id, change: Change) {
-  require clear.is_without(page, [suspect])
-  claim clear.after(id, change).is_without(page.after(id, change), [suspect])
-}
-
-proof fn events_keep_it_clearer(clear: Scene, scene: Scene, count: Int) {
   require is_clearer(clear, scene)
-  claim is_clearer_page(clear.page_after(count), scene.page_after(count))
+
+  claim is_clearer_page(clear.page_after(count), page)
+  claim every suspect: Id {
+    if clear.is_without(scene, [suspect]) { clear.page_after(count).is_without(page, [suspect]) }
+  }
+
   decreases count
 
   if scene.events.get(count - 1) is some(event) {
-    events_keep_it_clearer(clear, scene, count - 1)
-    change_keeps_it_clearer(
+    events_keep_the_difference(clear, scene, count - 1)
+    change_keeps_the_difference(
       clear.page_after(count - 1),
       scene.page_after(count - 1),
       event.element,
@@ -139,9 +125,15 @@ proof fn events_keep_it_clearer(clear: Scene, scene: Scene, count: Int) {
   }
 }
 
-proof fn change_keeps_it_clearer(clear: Page, page: Page, id: Id, change: Change) {
+proof fn change_keeps_the_difference(clear: Page, page: Page, id: Id, change: Change) {
+  spec changed = clear.after(id, change)
+
   require is_clearer_page(clear, page)
-  claim is_clearer_page(clear.after(id, change), page.after(id, change))
+
+  claim is_clearer_page(changed, page.after(id, change))
+  claim every suspect: Id {
+    if clear.is_without(page, [suspect]) { changed.is_without(page.after(id, change), [suspect]) }
+  }
 }
 
 proof fn count_never_falls(clear: Page, page: Page, banner: Int) {
