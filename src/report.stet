@@ -31,7 +31,7 @@ fn showings(stopwatch: Stopwatch) -> Text {
   var text: Text = "no qualifying showing\n"
   if not qualifying.is_empty() {
     count = qualifying.size.with_noun("qualifying showing", "qualifying showings")
-    text = "{count}, {duration(qualifying.sum(each => Int(each.length())))} in all\n"
+    text = "{count}, {duration(stopwatch.qualifying_ms())} in all\n"
   }
 
   for each in qualifying { text.add("  {interval(each)}\n") }
