@@ -2,41 +2,12 @@
 # Runs large and extreme scenes through the built program, $PROGRAM, and checks answers that can be
 # worked out by hand.
 set -eu
+. "$(dirname "$0")/helpers.sh"
 
-# replay SIDE END_MS ELEMENTS EVENTS. The last two are awk code that calls element(), and event()
-# or change().
+# replay SIDE END_MS ELEMENTS EVENTS. The last two are awk code. The screen is a square.
 replay() {
-  awk -v side="$1" -v end_ms="$2" '
-    function element(name, x, y, width, height, more) {
-      printf "%s{\"name\": \"%s\", \"x\": %d, \"y\": %d, \"width\": %d, \"height\": %d%s}\n",
-        (elements++ ? "," : ""), name, x, y, width, height, more
-    }
-    function event(at_ms, y) {
-      printf "%s{\"at_ms\": %d, \"do\": \"scroll\", \"y\": %d}\n", (events++ ? "," : ""), at_ms, y
-    }
-    function change(at_ms, verb, name, values) {
-      printf "%s{\"at_ms\": %d, \"do\": \"%s\", \"element\": \"%s\", %s}\n",
-        (events++ ? "," : ""), at_ms, verb, name, values
-    }
-    BEGIN {
-      banner = ", \"banner\": true"
-      printf "{\"viewport\": {\"width\": %s, \"height\": %s}, \"end_ms\": %s,", side, side, end_ms
-      printf "\"rule\": {\"above_percent\": 50, \"for_ms\": 1000}, \"elements\": ["
-      '"$3"'
-      printf "], \"events\": ["
-      '"$4"'
-      print "]}"
-    }' > scene.json
-  run_with
-}
-
-# Runs the latest scene, with any options.
-run_with() {
-  (ulimit -t 20; "$PROGRAM" "$@" scene.json > out) || { echo "the replay failed or took too long"; exit 1; }
-}
-
-expect_line() {
-  grep -qE -- "$1" out || { echo "expected '$1', but got: $(head -n 40 out)"; exit 1; }
+  generate "BEGIN { begin_scene($1, $1, 1000, $2); $3; $4; end_scene() }"
+  run_within 20
 }
 
 # Five minutes of scrolling, 5 px every 16 ms, past 5,000 tiles, of which 200 are banners. Tile 2500
@@ -44,9 +15,9 @@ expect_line() {
 replay 1000 320000 '
   element("header", 0, 0, 1000, 100, ", \"sticky_top\": 0, \"z\": 1")
   for (i = 0; i < 5000; i++) element("tile" i, i % 5 * 200, int(i / 5) * 100, 200, 100, i % 25 ? "" : banner)
-' 'for (i = 0; i < 20000; i++) event(i * 16, i * 5)'
+' 'for (i = 0; i < 20000; i++) scroll(i * 16, i * 5)'
 expect_line '^tile2500: 1 qualifying showing, 2,864 ms in all$'
-run_with --suspects  # Without the header, it stays until a scroll of 50,045.
+run_within 20 --suspects  # Without the header, it stays until a scroll of 50,045.
 expect_line '^  tile2500: .* 3,184 ms qualifying \(was 2,864 ms\)$'
 
 # A window narrows in 120 steps, and at each, all of those tiles are moved and resized. Tile 0 is
@@ -55,8 +26,8 @@ replay 1000 2000 '
   for (i = 0; i < 5000; i++) element("tile" i, i % 5 * 200, int(i / 5) * 100, 200, 100, i % 25 ? "" : banner)
 ' '
   for (step = 1; step <= 120; step++) for (i = 0; i < 5000; i++) {
-    change(step * 16, "move", "tile" i, "\"x\": " i % 5 * (200 - step))
-    change(step * 16, "resize", "tile" i, "\"width\": " (200 - step))
+    event(step * 16, "move", "tile" i, "x", i % 5 * (200 - step))
+    event(step * 16, "resize", "tile" i, "width", 200 - step)
   }
 '
 expect_line '^  visible +100.0% +27,616,000$'
@@ -67,23 +38,23 @@ expect_line '^  visible +100.0% +27,616,000$'
 replay 1000 340000 '
   element("header", 0, 0, 1000, 80, ", \"sticky_top\": 0, \"z\": 10")
   for (i = 0; i < 200; i++) {
-    inside = ", \"parent\": \"section" i "\""
+    in_section = inside("section" i)
     element("section" i, 0, 80 + i * 1500, 1000, 1500, ", \"transparent\": true")
-    element("title" i, 0, 0, 1000, 60, inside ", \"sticky_top\": 80, \"z\": 5")
-    element("promo" i, 0, 60, 1000, 200, inside banner)
-    for (j = 0; j < 22; j++) element("tile" i "-" j, j % 2 * 500, 260 + int(j / 2) * 110, 500, 110, inside)
+    element("title" i, 0, 0, 1000, 60, in_section ", \"sticky_top\": 80, \"z\": 5")
+    element("promo" i, 0, 60, 1000, 200, in_section banner)
+    for (j = 0; j < 22; j++) element("tile" i "-" j, j % 2 * 500, 260 + int(j / 2) * 110, 500, 110, in_section)
   }
-' 'for (i = 0; i < 20000; i++) event(i * 17, i * 15)'
-run_with --suspects
+' 'for (i = 0; i < 20000; i++) scroll(i * 17, i * 15)'
+run_within 20 --suspects
 expect_line '^Without title100: 1 banner rescued, 1,037 ms gained$'
 expect_line '^  promo100: .* 1,037 ms qualifying \(was 0 ms\), rescued$'
-[ "$(grep -c '^Without' out)" = 202 ] || { echo "a section is missing"; exit 1; }
+expect_count 202 '^Without'
 
 # 100,000 clips, one inside another, each a pixel narrower.
 replay 200000 1000 '
   element("box0", 0, 0, 200000, 1, "")
-  for (i = 1; i <= 100000; i++) element("box" i, 0, 0, 200000 - i, 1, ", \"clips\": true, \"parent\": \"box" (i - 1) "\"")
-  element("ad", 0, 0, 200000, 1, banner ", \"parent\": \"box100000\"")
+  for (i = 1; i <= 100000; i++) element("box" i, 0, 0, 200000 - i, 1, ", \"clips\": true" inside("box" (i - 1)))
+  element("ad", 0, 0, 200000, 1, banner inside("box100000"))
 ' ''
 expect_line '^ad: never above the threshold$'
 expect_line '^  visible +50.0% +100,000,000$'
@@ -92,38 +63,38 @@ expect_line '^  visible +50.0% +100,000,000$'
 # innermost. Looking through each banner's contents for the strip would take minutes.
 replay 1000 1000 '
   element("ad0", 0, 0, 100, 100, banner ", \"fixed\": true")
-  for (i = 1; i <= 100000; i++) element("ad" i, 0, 0, 100, 100, banner ", \"parent\": \"ad" (i - 1) "\"")
-  element("strip", 0, 0, 100, 10, ", \"fixed\": true, \"z\": -1, \"parent\": \"ad100000\"")
-  for (i = 0; i < 100000; i++) element("dot" i, 0, 0, 1, 1, ", \"parent\": \"ad100000\"")
-' 'for (i = 0; i < 3; i++) event(i, i)'
-[ "$(grep -cE '^  covered by strip +10.0% ' out)" = 100001 ] || { echo "the strip missed a banner"; exit 1; }
-run_with --suspects  # The strip is 100,000 deep in the panel, so the panel is the only suspect.
-[ "$(grep -c '^Without' out)" = 1 ] || { echo "the strip was a suspect"; exit 1; }
-[ "$(grep -cF ': 100.0% visible (was 90.0%)' out)" = 100001 ] || { echo "a banner didn't gain"; exit 1; }
-run_with --group  # Every banner is in the panel, so none is covered by it.
-[ "$(grep -cE '^  covered by strip +10.0% ' out)" = 100001 ] || { echo "the strip lost its name"; exit 1; }
+  for (i = 1; i <= 100000; i++) element("ad" i, 0, 0, 100, 100, banner inside("ad" (i - 1)))
+  element("strip", 0, 0, 100, 10, ", \"fixed\": true, \"z\": -1" inside("ad100000"))
+  for (i = 0; i < 100000; i++) element("dot" i, 0, 0, 1, 1, inside("ad100000"))
+' 'for (i = 0; i < 3; i++) scroll(i, i)'
+expect_count 100001 '^  covered by strip +10.0% '
+run_within 20 --suspects  # The strip is 100,000 deep in the panel, so the panel is the only suspect.
+expect_count 1 '^Without'
+expect_count 100001 ': 100\.0% visible \(was 90\.0%\)'
+run_within 20 --group  # Every banner is in the panel, so none is covered by it.
+expect_count 100001 '^  covered by strip +10.0% '
 
 # A header whose 100,000 parts are one inside another, and 100,000 pop-ups of two parts each.
 # Looking through the groups for each part's would take minutes.
 replay 400000 1000 '
   element("ad", 0, 0, 400000, 1, banner)
   element("part0", 0, 0, 1, 1, ", \"fixed\": true")
-  for (i = 1; i < 100000; i++) element("part" i, 1, 0, 1, 1, ", \"parent\": \"part" (i - 1) "\"")
+  for (i = 1; i < 100000; i++) element("part" i, 1, 0, 1, 1, inside("part" (i - 1)))
   for (i = 0; i < 100000; i++) {
     element("pop" i, 100000 + 2 * i, 0, 1, 1, ", \"fixed\": true")
-    element("close" i, 1, 0, 1, 1, ", \"parent\": \"pop" i "\"")
+    element("close" i, 1, 0, 1, 1, inside("pop" i))
   }
-' 'for (i = 0; i < 3; i++) event(i, 0)'
-run_with --group
+' 'for (i = 0; i < 3; i++) scroll(i, 0)'
+run_within 20 --group
 expect_line '^  covered by part0 +25.0% +100,000,000 +1,000 ms +100,000 px$'
-[ "$(grep -cE '^  covered by pop.* 2,000 +1,000 ms +2 px$' out)" = 100000 ] || { echo "a pop-up wasn't one cover"; exit 1; }
+expect_count 100000 '^  covered by pop.* 2,000 +1,000 ms +2 px$'
 
 # 100,000 wrappers, one inside another, each with a pixel that rises out of them all.
 replay 200000 1000 '
   element("box0", 0, 0, 0, 0, "")
   for (i = 1; i <= 100000; i++) {
-    element("box" i, 0, 0, 0, 0, ", \"parent\": \"box" (i - 1) "\"")
-    element("dot" i, i, 0, 1, 1, ", \"z\": 1, \"parent\": \"box" i "\"")
+    element("box" i, 0, 0, 0, 0, inside("box" (i - 1)))
+    element("dot" i, i, 0, 1, 1, ", \"z\": 1" inside("box" i))
   }
   element("ad", 0, 0, 200000, 1, banner)
 ' ''
@@ -158,35 +129,35 @@ replay 1000000000 1000000000000 '
 ' ''
 expect_line '^  visible +>99.9% +999,999,999,999,999,999,000,000,000,000$'
 expect_line '^  covered by speck +<0.1% +1,000,000,000,000 '
-run_with --without speck
+run_within 20 --without speck
 expect_line '^  ad: 100.0% visible \(was >99.9%\), 1,000,000,000,000 ms qualifying '
 
 # The same banner, wholly under the two halves of a pop-up.
 replay 1000000000 1000000000000 '
   element("ad", 0, 0, 1000000000, 1000000000, banner)
   element("pop", 0, 0, 500000000, 1000000000, ", \"fixed\": true")
-  element("half", 500000000, 0, 500000000, 1000000000, ", \"parent\": \"pop\"")
+  element("half", 500000000, 0, 500000000, 1000000000, inside("pop"))
 ' ''
-run_with --group
+run_within 20 --group
 expect_line '^  covered by pop +100.0% +1(,000){10} +1(,000){4} ms +1(,000){6} px$'
 
 # 1,000 such banners, under two covers of nearly half each. The later is a column wider, so it's ranked first.
 replay 1000000000 1000000000000 '
   element("ad0", 0, 0, 1000000000, 1000000000, banner)
-  for (i = 1; i < 1000; i++) element("ad" i, 0, 0, 1000000000, 1000000000, banner ", \"parent\": \"ad" (i - 1) "\"")
+  for (i = 1; i < 1000; i++) element("ad" i, 0, 0, 1000000000, 1000000000, banner inside("ad" (i - 1)))
   element("left", 0, 0, 499999998, 1000000000, ", \"fixed\": true")
   element("right", 500000001, 0, 499999999, 1000000000, ", \"fixed\": true")
 ' ''
-run_with --suspects
+run_within 20 --suspects
 [ "$(grep '^Without' out | cut -d: -f1 | tr '\n' ,)" = 'Without right,Without left,Without all of these,' ] ||
-  { echo "the sections are out of order"; exit 1; }
+  fail "the sections are out of order"
 expect_line '^Without left: 1,000 banners rescued, 1,000,000,000,000,000 ms gained$'
 
 # 200,000 showings, which all stay as they were. Looking for each among the others would take minutes.
 replay 1000 400000000 '
   element("ad", 0, 0, 100, 100, banner)
   element("speck", 0, 0, 1, 1, "")
-' 'for (i = 0; i < 400000; i++) event(i * 1000, i % 2 * 100)'
-run_with --without speck
+' 'for (i = 0; i < 400000; i++) scroll(i * 1000, i % 2 * 100)'
+run_within 20 --without speck
 [ "$(tail -n 1 out)" = '  ad: 50.0% visible (was 50.0%), 200,000,000 ms qualifying (was 200,000,000 ms)' ] ||
-  { echo "the section ends with: $(tail -n 1 out)"; exit 1; }
+  fail "the section ends with: $(tail -n 1 out)"
