@@ -19,6 +19,13 @@ run_within() {
     fail "the replay${seed:+ of seed $seed} failed or took over $seconds s of CPU time"
 }
 
+# replay SIDE END_MS ELEMENTS EVENTS. Writes a scene with a square screen, and replays it with no
+# options. The last two are awk code.
+replay() {
+  generate "BEGIN { begin_scene($1, $1, 1000, $2); $3; $4; end_scene() }"
+  run_within 20
+}
+
 expect_line() {
   grep -qE -- "$1" out || fail "expected '$1', but got: $(head -n 40 out)"
 }

@@ -4,12 +4,6 @@
 set -eu
 . "$(dirname "$0")/helpers.sh"
 
-# replay SIDE END_MS ELEMENTS EVENTS. The last two are awk code. The screen is a square.
-replay() {
-  generate "BEGIN { begin_scene($1, $1, 1000, $2); $3; $4; end_scene() }"
-  run_within 20
-}
-
 # Five minutes of scrolling, 5 px every 16 ms, past 5,000 tiles, of which 200 are banners. Tile 2500
 # starts at y 50,000, and is more than half in view for scrolls of 49,055 to 49,945.
 replay 1000 320000 '
@@ -19,36 +13,6 @@ replay 1000 320000 '
 expect_line '^tile2500: 1 qualifying showing, 2,864 ms in all$'
 run_within 20 --suspects  # Without the header, it stays until a scroll of 50,045.
 expect_line '^  tile2500: .* 3,184 ms qualifying \(was 2,864 ms\)$'
-
-# A window narrows in 120 steps, and at each, all of those tiles are moved and resized. Tile 0 is
-# 200 px wide for 16 ms, a pixel less for each 16 ms after that, and then 80 px wide for 80 ms.
-replay 1000 2000 '
-  for (i = 0; i < 5000; i++) element("tile" i, i % 5 * 200, int(i / 5) * 100, 200, 100, i % 25 ? "" : banner)
-' '
-  for (step = 1; step <= 120; step++) for (i = 0; i < 5000; i++) {
-    event(step * 16, "move", "tile" i, "x", i % 5 * (200 - step))
-    event(step * 16, "resize", "tile" i, "width", 200 - step)
-  }
-'
-expect_line '^  visible +100.0% +27,616,000$'
-
-# A feed of 200 sections, whose sticky titles each hide only their own banner, scrolled 15 px at a
-# time. Banner 100 is more than half in view for scrolls of 149,250 to 150,090, or to 150,150
-# without its title.
-replay 1000 340000 '
-  element("header", 0, 0, 1000, 80, ", \"sticky_top\": 0, \"z\": 10")
-  for (i = 0; i < 200; i++) {
-    in_section = inside("section" i)
-    element("section" i, 0, 80 + i * 1500, 1000, 1500, ", \"transparent\": true")
-    element("title" i, 0, 0, 1000, 60, in_section ", \"sticky_top\": 80, \"z\": 5")
-    element("promo" i, 0, 60, 1000, 200, in_section banner)
-    for (j = 0; j < 22; j++) element("tile" i "-" j, j % 2 * 500, 260 + int(j / 2) * 110, 500, 110, in_section)
-  }
-' 'for (i = 0; i < 20000; i++) scroll(i * 17, i * 15)'
-run_within 20 --suspects
-expect_line '^Without title100: 1 banner rescued, 1,037 ms gained$'
-expect_line '^  promo100: .* 1,037 ms qualifying \(was 0 ms\), rescued$'
-expect_count 202 '^Without'
 
 # 100,000 clips, one inside another, each a pixel narrower.
 replay 200000 1000 '

@@ -4,6 +4,18 @@
 set -eu
 . "$(dirname "$0")/helpers.sh"
 
+# A window narrows in 120 steps, and at each, all of 5,000 tiles are moved and resized. Tile 0 is
+# 200 px wide for 16 ms, a pixel less for each 16 ms after that, and then 80 px wide for 80 ms.
+replay 1000 2000 '
+  for (i = 0; i < 5000; i++) element("tile" i, i % 5 * 200, int(i / 5) * 100, 200, 100, i % 25 ? "" : banner)
+' '
+  for (step = 1; step <= 120; step++) for (i = 0; i < 5000; i++) {
+    event(step * 16, "move", "tile" i, "x", i % 5 * (200 - step))
+    event(step * 16, "resize", "tile" i, "width", 200 - step)
+  }
+'
+expect_line '^  visible +100.0% +27,616,000$'
+
 # moments SEED REPEATS. Writes 10,000 elements, and a few moments with 100 events each. Before each
 # event come REPEATS others like it, whose values it replaces at once.
 moments() {

@@ -4,6 +4,24 @@
 set -eu
 . "$(dirname "$0")/helpers.sh"
 
+# A feed of 200 sections, whose sticky titles each hide only their own banner, scrolled 15 px at a
+# time. Banner 100 is more than half in view for scrolls of 149,250 to 150,090, or to 150,150
+# without its title.
+replay 1000 340000 '
+  element("header", 0, 0, 1000, 80, ", \"sticky_top\": 0, \"z\": 10")
+  for (i = 0; i < 200; i++) {
+    in_section = inside("section" i)
+    element("section" i, 0, 80 + i * 1500, 1000, 1500, ", \"transparent\": true")
+    element("title" i, 0, 0, 1000, 60, in_section ", \"sticky_top\": 80, \"z\": 5")
+    element("promo" i, 0, 60, 1000, 200, in_section banner)
+    for (j = 0; j < 22; j++) element("tile" i "-" j, j % 2 * 500, 260 + int(j / 2) * 110, 500, 110, in_section)
+  }
+' 'for (i = 0; i < 20000; i++) scroll(i * 17, i * 15)'
+run_within 20 --suspects
+expect_line '^Without title100: 1 banner rescued, 1,037 ms gained$'
+expect_line '^  promo100: .* 1,037 ms qualifying \(was 0 ms\), rescued$'
+expect_count 202 '^Without'
+
 # Writes a feed of 400 sections and 5,000 moments. Each section has a banner, and a cover in two parts.
 random_feed() {
   generate '
