@@ -1,6 +1,6 @@
 #!/bin/sh
-# A banner under 100,000 rows, columns, specks, stairs or backdrops gets its report in a few seconds.
-# Some other shapes take far longer, as the table of speeds in README.md says.
+# A banner under 100,000 rows, columns, specks, stairs or backdrops gets its report in a few
+# seconds. Some other shapes take far longer, as the table of speeds in README.md says.
 set -eu
 . "$(dirname "$0")/helpers.sh"
 

@@ -17,7 +17,21 @@ expect_text() {
   grep -qF -- "$2" "$1" || fail "expected '$2' in $1, but got: $(cat "$1")"
 }
 
+# Prints the indented block that follows a line of README.md.
+readme_block() {
+  awk -v after="$1" '
+    found && /^[^ ]/ { exit }
+    found && /^    / { printf "%s%s\n", gap, substr($0, 5); gap = ""; started = 1 }
+    started && /^$/ { gap = "\n" }
+    index($0, after) { found = 1 }' "$(dirname "$0")/../README.md"
+}
+
+# The README's first scene and its report are just as it shows them.
 examples=$(dirname "$0")/../examples
+readme_block 'for a whole second.' | diff "$examples/sale.json" -
+expect_exit 0 "$PROGRAM" "$examples/sale.json"
+readme_block 'It prints this report:' | diff - out
+
 expect_exit 0 "$PROGRAM" "$examples/shop.json"
 diff "$examples/shop.txt" out
 
