@@ -79,6 +79,7 @@ pub fn Groups.merge(self, edit view: View, banner: Id) {
   prove every payer: Culprit {
     passed_to(view.losses, payers, payers.size, payer) == owed_by(@page, banner, payer, view.losses)
   } by {
+    // The losses are passed on one at a time, each to its own payer.
     payers_get_what_they_owe(@page, banner, payer, view.losses, payers, payers.size)
   }
 
@@ -107,7 +108,7 @@ pub proof fn no_member_is_left_out(page: Page, banner: Id, head: Id, id: Id) {
   claim payer_of(page, banner, Culprit { element: id, effect: :cover })
     == Culprit { element: head, effect: :cover }
 
-  pinned.contents_share_their_outermost(page, id, head)
+  pinned.contents_share_their_outermost(page, id, head)  // So `payer_of` finds this head.
 }
 
 // Nothing else changes its name, and no banner comes to be covered by a relative.

@@ -220,6 +220,7 @@ pub fn Page.place(self) -> List<Placement> {
   var placements = List<Placement>()
   placements.push(Placement { rect: Rect.at(0, 0, screen.width, screen.height), clipper: viewport })
   for id in 1..@elements.size {
+    // An element's ancestors come before it, so they're already in their places.
     invariant every done, placement in placements { @is_placed(done, placement) }
 
     placements.push(@place_one(@elements[id], placements))

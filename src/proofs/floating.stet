@@ -37,8 +37,6 @@ proof fn no_relative_floats_over(page: Page, id: Int, banner: Int) {
   require 0 <= banner < page.elements.size
   require is_relative(page, id, banner)
   claim not floats_over(page, id, banner)
-
-  nesting.fixed_contents_change_layer(page, id, banner)
 }
 
 // If one of two separate banners is inside the other, it floats over it.

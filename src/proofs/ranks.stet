@@ -144,7 +144,7 @@ proof fn later_in_a_layer_lies_over_too(
     ranks_give_floating(ranking, page, banner, later)
     stacking.floats_inside_the_host(page, banner, later)
     stacking.floats_inside_the_host(page, upper, banner)
-    prove not floats_over(page, upper, banner)
+    prove not floats_over(page, upper, banner)  // It lies over the banner by the order alone.
 
     // So `upper` is between the two in the order, and the banner would float over it as well.
     host_has_its_run(ranking, page, later)

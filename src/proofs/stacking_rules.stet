@@ -122,13 +122,8 @@ pub proof fn relatives_are_stacked_together(page: Page, id: Int, banner: Int) {
   }
 
   if is_stacked_in(page, id, banner) { stacked_is_inside(page, id, banner) }
-  if is_stacked_in(page, banner, id) { stacked_is_inside(page, banner, id) }
   if holds_all(page, id) and is_inside(page, banner, id) {
     nothing_leaves_its_holder(page, banner, id)
-  }
-
-  if is_banner_at(page, banner) and is_part_of(page, id, banner) {
-    nothing_leaves_its_holder(page, id, banner)
   }
 }
 
